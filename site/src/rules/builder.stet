@@ -1,0 +1,104 @@
+// How the builder chooses three balls for a snowman. Widths are in centimeters.
+
+// A smaller ball has no room for a face.
+pub const smallest_head = 20
+
+// The builder won't stack three balls whose shape is worse than this.
+pub const poorest_shape = 50
+
+// What the builder knows of a ball.
+pub data Offer { width: Int, is_within_reach: Bool }
+
+// Three balls from the bottom up, each given by its position in the order thrown.
+pub data Trio { base: Int, body: Int, head: Int }
+
+// How near three widths are to 4 : 3 : 2, as a percentage. A point is lost for each hundredth of
+// the base's width by which the body or the head is off, so only the exact ratio gets 100.
+pub fn shape_of(base: Int, body: Int, head: Int) -> Int {
+  claim 0 <= result <= 100
+  claim (result == 100) == (base > 0 and 4 * body == 3 * base and 2 * head == base)
+
+  if base <= 0 { return 0 }
+  quarters_off = (4 * body - 3 * base).abs() + (4 * head - 2 * base).abs()
+  max(0, 100 - (25 * quarters_off).ceil_div(base))
+}
+
+pub fn Trio.shape(self, offers: [Offer]) -> Int {
+  shape_of(offers[@base].width, offers[@body].width, offers[@head].width)
+}
+
+pub fn Trio.height(self, offers: [Offer]) -> Int {
+  offers[@base].width + offers[@body].width + offers[@head].width
+}
+
+// The rule for a snowman, which `best_trio` is proved against.
+pub spec fn can_stand(offers: [Offer], trio: Trio) -> Bool {
+  0 <= trio.base < offers.size
+    and 0 <= trio.body < offers.size
+    and 0 <= trio.head < offers.size
+    and trio.base != trio.body
+    and trio.body != trio.head
+    and trio.base != trio.head
+    and offers[trio.base].is_within_reach
+    and offers[trio.body].is_within_reach
+    and offers[trio.head].is_within_reach
+    and offers[trio.base].width
+      >= offers[trio.body].width
+      >= offers[trio.head].width
+      >= smallest_head
+    and trio.shape(offers) >= poorest_shape
+}
+
+pub spec fn is_as_good(offers: [Offer], trio: Trio, other: Trio) -> Bool {
+  trio.shape(offers) > other.shape(offers)
+    or (trio.shape(offers) == other.shape(offers) and trio.height(offers) >= other.height(offers))
+}
+
+// Returns the best-shaped trio that can stand, and the tallest of those that tie.
+pub fn best_trio(offers: [Offer]) -> Trio? {
+  claim if result is some(best) { can_stand(offers, best) }
+  claim every other: Trio {
+    if can_stand(offers, other) { result is some(best) and is_as_good(offers, best, other) }
+  }
+
+  var best: Trio? = none
+  for base in 0..offers.size {
+    invariant is_best_before(offers, best, base, 0, 0)
+
+    for body in 0..offers.size {
+      invariant is_best_before(offers, best, base, body, 0)
+
+      for head in 0..offers.size {
+        invariant is_best_before(offers, best, base, body, head)
+
+        trio = Trio { base, body, head }
+        if trio.is_suitable(offers) and trio.beats(best, offers) { best = trio }
+      }
+    }
+  }
+
+  best
+}
+
+// No trio that the search has passed on its way to this one is better than `best`.
+spec fn is_best_before(offers: [Offer], best: Trio?, base: Int, body: Int, head: Int) -> Bool {
+  every other: Trio {
+    if can_stand(offers, other) and (other.base, other.body, other.head) < (base, body, head) {
+      best is some(trio) and is_as_good(offers, trio, other)
+    }
+  }
+}
+
+fn Trio.is_suitable(self, offers: [Offer]) -> Bool {
+  if @base == @body or @body == @head or @base == @head { return false }
+  (base, body, head) = (offers[@base], offers[@body], offers[@head])
+  if not (base.is_usable() and body.is_usable() and head.is_usable()) { return false }
+  head.width <= body.width <= base.width and @shape(offers) >= poorest_shape
+}
+
+pub fn Offer.is_usable(self) -> Bool { @is_within_reach and @width >= smallest_head }
+
+fn Trio.beats(self, rival: Trio?, offers: [Offer]) -> Bool {
+  other = rival else return true
+  (@shape(offers), @height(offers)) > (other.shape(offers), other.height(offers))
+}

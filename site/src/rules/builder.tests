@@ -1,0 +1,38 @@
+fn within_reach(widths: [Int]) -> List<Offer> {
+  widths.map(width => Offer { width, is_within_reach: true })
+}
+
+expect shape_of(100, 75, 50) == 100
+expect shape_of(100, 80, 43) == 88
+expect shape_of(120, 91, 60) == 99
+expect shape_of(60, 60, 60) == 25
+
+test "the balls are stacked by size, whatever order they came in" {
+  expect best_trio(within_reach([50, 100, 75])) == Trio { base: 1, body: 2, head: 0 }
+}
+
+test "a better shape wins over the biggest balls" {
+  expect best_trio(within_reach([130, 80, 60, 40])) == Trio { base: 1, body: 2, head: 3 }
+}
+
+test "of two perfect trios, the taller is built" {
+  expect best_trio(within_reach([40, 30, 20, 100, 75, 50])) == Trio { base: 3, body: 4, head: 5 }
+}
+
+test "a perfect ball that's out of reach is passed over" {
+  var offers = within_reach([100, 75, 50, 60])
+  offers[2].is_within_reach = false
+  expect best_trio(offers) == Trio { base: 0, body: 1, head: 3 }
+}
+
+test "a ball may go on one of its own size" {
+  expect best_trio(within_reach([80, 80, 40])) == Trio { base: 0, body: 1, head: 2 }
+}
+
+test "there's no snowman without three suitable balls" {
+  expect best_trio([]) is none
+  expect best_trio(within_reach([100, 75])) is none
+  expect best_trio(within_reach([40, 30, 19])) is none
+  expect best_trio(within_reach([100, 100, 76])) is none
+  expect best_trio(within_reach([100, 100, 75])) is not none
+}
