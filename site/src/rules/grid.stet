@@ -1,0 +1,42 @@
+// The hillside is a grid of cells, each 10 cm square, and positions on it are measured in cells.
+// x runs from left to right, and y runs from the ridge down to the meadow.
+import ./vector { Vector }
+
+pub const columns = 160
+pub const rows = 170
+pub const cell_count = columns * rows
+
+pub const width = F64(columns)
+pub const length = F64(rows)
+pub const centimeters_per_cell = 10.0
+
+// A position that's off the grid gets the nearest cell.
+pub fn cell_at(position: Vector) -> Int {
+  claim 0 <= result < cell_count
+
+  row_at(position.y) * columns + column_at(position.x)
+}
+
+pub fn center_of(cell: Int) -> Vector {
+  Vector(F64(cell % columns) + 0.5, F64(cell / columns) + 0.5)
+}
+
+// The cells whose centers are within `radius` of a position.
+pub fn cells_near(position: Vector, radius: F64) -> List<Int> {
+  var cells = List<Int>()
+  for row in row_at(position.y - radius)..=row_at(position.y + radius) {
+    for column in column_at(position.x - radius)..=column_at(position.x + radius) {
+      cell = row * columns + column
+      if center_of(cell).distance_to(position) <= radius { cells.push(cell) }
+    }
+  }
+
+  cells
+}
+
+fn column_at(x: F64) -> Int { x.to_int_clamped(0, columns - 1) }
+fn row_at(y: F64) -> Int { y.to_int_clamped(0, rows - 1) }
+
+expect cell_at(Vector(3.9, 1.2)) == 163 and center_of(163) == Vector(3.5, 1.5)
+expect cells_near(Vector(3.5, 1.5), 1.0) == [3, 162, 163, 164, 323]
+expect cells_near(Vector(0.5, 1.5), 1.0) == [0, 160, 161, 320]

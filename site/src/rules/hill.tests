@@ -1,0 +1,20 @@
+import ./samples { smooth_hill }
+
+test "snow covers the whole hill, and lies deeper in a drift" {
+  depths = Hill { ..smooth_hill(), drifts: [Patch(40.0, 40.0, 30.0, 8.0)] }.snowfall()
+  expect depths.all(depth => depth >= 5)
+  expect depths[grid.cell_at(Vector(40.0, 40.0))] >= 12
+  expect depths[grid.cell_at(Vector(120.0, 40.0))] <= 7
+}
+
+test "the sun shines only on its patches" {
+  sun = Hill { ..smooth_hill(), sun: [Patch(40.0, 40.0, 30.0, 2.0)] }.sun_map()
+  expect 18 <= sun[grid.cell_at(Vector(40.0, 40.0))] <= 20
+  expect sun[grid.cell_at(Vector(80.0, 40.0))] == 0
+}
+
+test "the ground rises away from the site, and toward the sides" {
+  hill = smooth_hill()
+  expect hill.rise(Vector(95.0, 143.0)).x > 0.0 and hill.rise(Vector(80.0, 160.0)).y > 0.0
+  expect hill.rise(Vector(5.0, 50.0)).x < 0.0 and hill.rise(Vector(155.0, 50.0)).x > 0.0
+}

@@ -1,0 +1,23 @@
+// Hills and finds that several tests share.
+import ./finds { Find, Kind }
+import ./hill { Hill }
+import ./vector { Vector }
+
+// A hill with no bumps, sun or trees. Its carrot lies straight above the site.
+pub fn smooth_hill() -> Hill {
+  Hill {
+    name: "Smooth",
+    advice: "",
+    seed: 1,
+    throws: 4,
+    site: Vector(80.0, 143.0),
+    bumpiness: 0.0,
+    carrot: Vector(80.0, 60.0),
+    scarf: Vector(10.0, 20.0),
+    hat: Vector(150.0, 20.0),
+  }
+}
+
+pub fn finds_of(kinds: [Kind]) -> List<Find> {
+  kinds.map(kind => Find { kind, position: Vector {} })
+}
