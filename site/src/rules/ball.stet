@@ -8,18 +8,18 @@ import ./vector { Vector }
 pub const ticks_per_second = 100
 pub const tick_seconds = 1.0 / F64(ticks_per_second)
 
-const downhill_pull = 17.0
+const downhill_pull = 14.0
 const pull_of_bumps = 55.0
-const drag = 0.22
+const drag = 0.2
 const bounciness = 0.25
 
 // A ball carries on as if it were this many units heavier. Without that, the first few steps of
 // snow would soak up the whole push.
-const extra_inertia = 7000.0
+const extra_inertia = 12000.0
 
 // A ball that creeps along for long enough settles where it is.
-const creeping_speed = 1.5
-const ticks_to_settle = 30
+const creeping_speed = 2.5
+const ticks_to_settle = 25
 
 // `width` is in centimeters, and `turned` is how far the ball has rotated, in radians.
 pub data Ball {
@@ -40,7 +40,7 @@ pub fn Ball.footprint(self) -> F64 { max(0.85 * @radius(), 0.9) }
 pub fn Ball.roll(edit self, hill: Hill) {
   claim @width == old @width
 
-  slope = Vector(0.0, downhill_pull * ramp(@position.y, 135.0, 85.0))
+  slope = Vector(0.0, downhill_pull * ramp(@position.y, 128.0, 76.0))
   @velocity += (slope - hill.rise(@position) * pull_of_bumps) * tick_seconds
   @brake()
   @position += @velocity * tick_seconds
@@ -54,7 +54,7 @@ pub fn Ball.roll(edit self, hill: Hill) {
 // A heavier ball sinks in further, so it's harder to keep rolling.
 fn Ball.brake(edit self) {
   speed = @velocity.length()
-  friction = 3.6 + 0.3 * @radius() + drag * speed
+  friction = 5.6 + 0.55 * @radius() + drag * speed
   @velocity = @velocity.with_length(max(0.0, speed - friction * tick_seconds))
 }
 

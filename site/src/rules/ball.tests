@@ -30,7 +30,7 @@ test "gathering snow slows a ball, and gathering none doesn't" {
   var ball = heading_down(80.0, 50.0, 50)
   ball.share_momentum(500, 500)
   expect ball.velocity.y == 20.0
-  ball.share_momentum(500, 3000)
+  ball.share_momentum(3000, 8000)
   expect ball.velocity.y == 15.0
 }
 

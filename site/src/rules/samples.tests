@@ -1,5 +1,7 @@
-// Hills and finds that several tests share.
+// Hills, finds and games that several tests share.
+import ./aim { Aim }
 import ./finds { Find, Kind }
+import ./game { Game }
 import ./hill { Hill }
 import ./vector { Vector }
 
@@ -20,4 +22,14 @@ pub fn smooth_hill() -> Hill {
 
 pub fn finds_of(kinds: [Kind]) -> List<Find> {
   kinds.map(kind => Find { kind, position: Vector {} })
+}
+
+pub fn played(hill: Hill, aims: [Aim]) -> Game {
+  var game = Game(hill)
+  for aim in aims {
+    game.throw(aim)
+    while game.is_rolling() { game.tick() }
+  }
+
+  game
 }

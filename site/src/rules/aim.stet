@@ -1,0 +1,33 @@
+// What the player chooses for a throw.
+import ./grid
+import ./vector { Vector }
+
+pub const widest_angle = 60
+
+// How far along the ridge the thrower stands, from left to right.
+pub type Place = Int where 0 <= it <= 100
+
+// Degrees to the right of straight down.
+pub type Angle = Int where -widest_angle <= it <= widest_angle
+pub type Push = Int where 0 <= it <= 100
+
+pub data Aim { place: Place = 50, angle: Angle = 0, push: Push = 50 }
+
+const ridge_margin = 15.0
+const cells_per_place = (grid.width - 2.0 * ridge_margin) / 100.0
+
+pub fn Aim.new(place: Place, angle: Angle, push: Push) -> Aim { Aim { place, angle, push } }
+
+pub fn Aim.start(self) -> Vector { Vector(ridge_margin + F64(@place) * cells_per_place, 4.0) }
+
+pub fn Aim.velocity(self) -> Vector {
+  angle = F64(@angle).to_radians()
+  Vector(angle.sin(), angle.cos()) * (16.0 + 0.6 * F64(@push))
+}
+
+pub fn place_nearest(x: F64) -> Place {
+  ((x - ridge_margin) / cells_per_place).round().to_int_clamped(0, 100)
+}
+
+expect Aim {}.start().x == 80.0 and Aim {}.velocity() == Vector(0.0, 46.0)
+expect place_nearest(28.0) == 10 and place_nearest(-50.0) == 0 and place_nearest(500.0) == 100

@@ -1,0 +1,141 @@
+// One attempt at a hill: the throws, the snow that they gather, and the thaws between them.
+import ./aim { Aim }
+import ./ball { Ball, collide, ticks_per_second }
+import ./builder { Offer }
+import ./finds { Find, strew }
+import ./grid
+import ./hill { Hill, reach }
+import ./snow { Snow, Units, fistful }
+import ./vector { Vector }
+import ./width { width_of }
+
+// How far the thrower will reach for a fistful of snow, in cells.
+const arms_length = 10.0
+
+// Balls stop by themselves long before this. It's here so that no throw can go on forever.
+const most_ticks = 30 * ticks_per_second
+
+// `ticks_left` is 0 between throws.
+pub type Game {
+  pub readonly hill: Hill,
+  pub readonly snow: Snow,
+  pub readonly balls: List<Ball>,
+  pub readonly finds: List<Find>,
+  sun: Frozen<List<Units>>,
+  ticks_left: Int,
+}
+  claim @snow.ground.size == grid.cell_count
+  // Each ball is as wide as the snow in it makes it.
+  claim @balls.size == @snow.balls.size
+  claim every i in 0..@balls.size { @balls[i].width == width_of(@snow.balls[i]) }
+
+pub fn Game.new(hill: Hill) -> Game {
+  Game {
+    hill,
+    snow: Snow(hill.snowfall()),
+    balls: [],
+    finds: strew(hill),
+    sun: Frozen.of(hill.sun_map()),
+    ticks_left: 0,
+  }
+}
+
+pub fn Game.is_rolling(self) -> Bool { @ticks_left > 0 }
+pub fn Game.throws_left(self) -> Int { @hill.throws - @balls.size }
+pub fn Game.can_throw(self) -> Bool { @throws_left() > 0 and not @is_rolling() }
+
+pub fn Game.offers(self) -> List<Offer> {
+  @balls.map(ball => Offer {
+    width: ball.width,
+    is_within_reach: ball.position.distance_to(@hill.site) <= reach,
+  })
+}
+
+pub fn Game.carried_by(self, ball: Int) -> List<Find> {
+  @finds.filter(find => find.carrier == ball)
+}
+
+// No snow has been made or lost, and no cell has got deeper. So a stripped path stays bare.
+spec fn follows(after: Snow, before: Snow) -> Bool {
+  after.fallen == before.fallen
+    and after.ground.size == before.ground.size
+    and every cell in 0..after.ground.size { after.ground[cell] <= before.ground[cell] }
+}
+
+// Packs a ball from the snow nearest the thrower, and sets it rolling.
+pub fn Game.throw(edit self, aim: Aim) {
+  claim follows(@snow, old @snow)
+  claim if not old @can_throw() { identical(self, old self) }
+
+  if not @can_throw() { return }
+  start = aim.start()
+  deep_cells = grid.cells_near(start, arms_length).filter(cell => @snow.ground[cell] >= fistful)
+  nearest = deep_cells.min_by(cell => grid.center_of(cell).distance_to(start)) else return
+  @snow.pack(nearest)
+  @balls.push(Ball { position: start, velocity: aim.velocity(), width: width_of(fistful) })
+  @ticks_left = most_ticks
+}
+
+// Moves a throw on by one tick. Once every ball has stopped, the sun gets its turn.
+pub fn Game.tick(edit self) {
+  claim follows(@snow, old @snow)
+
+  // Snow melts only between throws.
+  claim if @snow.melted != old @snow.melted { old @is_rolling() and @can_throw() }
+
+  if not @is_rolling() { return }
+  for i in 0..@balls.size {
+    if @balls[i].is_moving() { @roll(i) }
+  }
+
+  collide_all(edit @balls)
+  @ticks_left = if @balls.any(ball => ball.is_moving()) { @ticks_left - 1 } else { 0 }
+  if @can_throw() { @snow.thaw(@sun.map(tenths => heat_of(tenths, @balls.size))) }
+}
+
+fn Game.roll(edit self, index: Int) {
+  claim follows(@snow, old @snow) and @snow.melted == old @snow.melted
+
+  edit ball = @balls[index]
+  ball.roll(@hill)
+  before = @snow.balls[index]
+  for cell in grid.cells_near(ball.position, ball.footprint()) { @snow.strip(cell, index) }
+  ball.share_momentum(before, @snow.balls[index])
+  ball.width = width_of(@snow.balls[index])
+  pick_up(edit @finds, ball, index)
+}
+
+fn pick_up(edit finds: [Find], ball: Ball, index: Int) {
+  for edit find in finds {
+    is_touching = find.position.distance_to(ball.position) <= ball.footprint() + find.kind.size
+    if is_touching and find.carrier is none { find.carrier = index }
+  }
+}
+
+fn collide_all(edit balls: List<Ball>) {
+  claim balls.size == old balls.size
+  claim every i in 0..balls.size { balls[i].width == old balls[i].width }
+
+  for later in 0..balls.size {
+    for earlier in 0..later { balls.edit_two(earlier, later, collide) }
+  }
+}
+
+// The whole units that a thaw melts from a cell, counting thaws from 1. The sun's strength is in
+// tenths, which add up from one thaw to the next, so a patch spreads outward as the day goes on.
+fn heat_of(tenths: Units, thaw: Int) -> Units { tenths * thaw / 10 - tenths * (thaw - 1) / 10 }
+
+// Where a throw would take its ball at each tick, until it stops or has rolled `distance` cells.
+pub fn Game.foresee(self, aim: Aim, distance: F64) -> List<Vector> {
+  var trial = copy self, path = [aim.start()].list(), rolled = 0.0
+  trial.throw(aim)
+  thrown = @balls.size
+  while rolled < distance and trial.balls.get(thrown)?.is_moving() == true and trial.is_rolling() {
+    from = trial.balls[thrown].position
+    trial.tick()
+    path.push(trial.balls[thrown].position)
+    rolled += from.distance_to(trial.balls[thrown].position)
+  }
+
+  path
+}

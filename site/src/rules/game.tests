@@ -1,0 +1,70 @@
+import ./hill { Patch }
+import ./samples { played, smooth_hill }
+
+expect [1, 2, 3, 4].map(thaw => heat_of(15, thaw)) == [1, 2, 1, 2]
+expect [1, 2, 3, 4].map(thaw => heat_of(3, thaw)) == [0, 0, 0, 1]
+
+test "a ball starts fist-sized, and grows by what it strips" {
+  var game = Game(smooth_hill())
+  game.throw(Aim {})
+  expect game.balls[0].width == 10
+  while game.is_rolling() { game.tick() }
+  expect game.balls[0].width > 80
+  expect game.snow.balls == [game.snow.fallen - game.snow.ground.sum()]
+  for y in 5..120 {
+    expect game.snow.ground[grid.cell_at(Vector(80.0, F64(y)))] == 0
+  }
+}
+
+test "a track widens on its way down" {
+  ground = played(smooth_hill(), [Aim {}]).snow.ground
+  bare = ground.chunks(grid.columns).map(row => row.count(depth => depth == 0))
+  expect 0 < bare[10] < bare[50] < bare[120]
+}
+
+test "a ball that follows another's track stays tiny, and finds the carrot gone" {
+  game = played(smooth_hill(), [Aim {}, Aim {}])
+  expect game.snow.balls[1] == fistful
+  expect game.carried_by(0).any(find => find.kind == :carrot)
+  expect game.carried_by(1).is_empty()
+}
+
+test "a ball picks up only what lies in its way" {
+  game = played(smooth_hill(), [Aim {}])
+  expect game.carried_by(0).any(find => find.kind == :leaf)
+  expect game.carried_by(0).all(find => (find.position.x - 80.0).abs() < 7.0)
+}
+
+test "only sunny ground melts, and it melts again after each throw" {
+  hill = Hill { ..smooth_hill(), sun: [Patch(30.0, 60.0, 30.0, 2.4)] }
+  (sunny, shady) = (grid.cell_at(Vector(30.0, 60.0)), grid.cell_at(Vector(130.0, 60.0)))
+  first = Game(hill).snow.ground
+  for throws in 1..=2 {
+    ground = played(hill, List.filled(throws, Aim {})).snow.ground
+    expect ground[sunny] == first[sunny] - 2 * throws and ground[shady] == first[shady]
+  }
+}
+
+test "there's no throw while a ball is rolling, or after the last" {
+  var game = Game(smooth_hill())
+  game.throw(Aim {})
+  game.throw(Aim(10, 0, 50))
+  expect game.balls.size == 1
+  expect played(smooth_hill(), List.filled(5, Aim {})).balls.size == 4
+}
+
+test "a ball is within reach only if it stops near the site" {
+  game = played(smooth_hill(), [Aim {}, Aim(5, 0, 50)])
+  expect game.offers().map(offer => offer.is_within_reach) == [true, false]
+}
+
+test "the path that's foreseen is the one that the ball takes" {
+  var game = played(Hill { ..smooth_hill(), bumpiness: 1.5 }, [Aim {}])
+  path = game.foresee(Aim(30, 25, 60), 70.0)
+  expect path.size > 100
+  game.throw(Aim(30, 25, 60))
+  for position in path {
+    expect game.balls[1].position == position
+    game.tick()
+  }
+}
