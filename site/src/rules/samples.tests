@@ -1,8 +1,9 @@
-// Hills, finds and games that several tests share.
+// Hills, games and snowmen that several tests share.
 import ./aim { Aim }
 import ./finds { Find, Kind }
 import ./game { Game }
 import ./hill { Hill }
+import ./snowman { Snowman, Tier }
 import ./vector { Vector }
 
 // A hill with no bumps, sun or trees. Its carrot lies straight above the site.
@@ -32,4 +33,13 @@ pub fn played(hill: Hill, aims: [Aim]) -> Game {
   }
 
   game
+}
+
+// A snowman of perfect shape, whose balls picked up these things.
+pub fn snowman_with(base: [Kind], body: [Kind], head: [Kind]) -> Snowman {
+  Snowman(
+    Tier { ball: 0, width: 120, finds: finds_of(base) },
+    Tier { ball: 1, width: 90, finds: finds_of(body) },
+    Tier { ball: 2, width: 60, finds: finds_of(head) },
+  )
 }

@@ -1,0 +1,75 @@
+// The finished snowman, and the stars that it earns.
+import ./builder { Trio, best_trio, can_stand, shape_of }
+import ./finds { Find, Kind, keepsakes }
+import ./game { Game }
+import ./hill { reach }
+
+pub const fine_shape = 90
+
+// One of a snowman's balls. `ball` is its position in the order thrown.
+pub data Tier { ball: Int, width: Int, finds: List<Find> }
+
+pub type Snowman { pub readonly base: Tier, pub readonly body: Tier, pub readonly head: Tier }
+  // A larger ball is never on a smaller one.
+  claim @base.width >= @body.width >= @head.width
+
+pub fn Snowman.new(take base: Tier, take body: Tier, take head: Tier) -> Snowman {
+  proved require base.width >= body.width >= head.width
+
+  Snowman { base, body, head }
+}
+
+// The snowman that the builder would make from the balls as they lie.
+pub fn build(game: Game) -> Snowman? {
+  claim if result is some(made) {
+    is_from(game, made.base)
+      and is_from(game, made.body)
+      and is_from(game, made.head)
+      and made.base.ball != made.body.ball
+      and made.body.ball != made.head.ball
+      and made.base.ball != made.head.ball
+  }
+
+  // The player is never refused a snowman, or given a worse one, when a better one could stand.
+  claim every trio: Trio {
+    if can_stand(game.offers(), trio) {
+      result is some(made) and made.shape() >= trio.shape(game.offers())
+    }
+  }
+
+  trio = try best_trio(game.offers())
+  Snowman(tier_of(game, trio.base), tier_of(game, trio.body), tier_of(game, trio.head))
+}
+
+// The tier is a ball that lies within reach, with all that it picked up and nothing else.
+spec fn is_from(game: Game, tier: Tier) -> Bool {
+  0 <= tier.ball < game.balls.size
+    and game.balls[tier.ball].position.distance_to(game.hill.site) <= reach
+    and tier.width == game.balls[tier.ball].width
+    and identical(tier.finds, game.finds.filter(find => find.carrier == tier.ball))
+}
+
+fn tier_of(game: Game, ball: Int) -> Tier {
+  Tier { ball, width: game.balls[ball].width, finds: game.carried_by(ball) }
+}
+
+pub fn Snowman.shape(self) -> Int { shape_of(@base.width, @body.width, @head.width) }
+pub fn Snowman.height(self) -> Int { @base.width + @body.width + @head.width }
+pub fn Snowman.finds(self) -> List<Find> { @base.finds + @body.finds + @head.finds }
+pub fn Snowman.has(self, kind: Kind) -> Bool { @finds().any(find => find.kind == kind) }
+
+pub table Star | goal: Text {
+  standing     | "Build a snowman"
+  shapely      | "Get a shape of {fine_shape}% or better"
+  dressed      | "Bring the carrot, scarf and hat"
+}
+
+pub fn Snowman.earns(self, star: Star) -> Bool {
+  match star {
+    :standing => true
+    :shapely => @shape() >= fine_shape
+    :dressed => keepsakes.all(kind => @has(kind))
+  }
+}
+
+pub fn Snowman.stars(self) -> Int { Star.all.count(star => @earns(star)) }

@@ -1,0 +1,44 @@
+// Where each thing that the three balls collected ends up on the snowman.
+import ./finds { Find, Kind }
+import ./snowman { Snowman }
+
+pub type Part = base | body | head
+pub type Side = left | right
+
+// The builder moves a few things to where they belong. The rest stay stuck in their own ball.
+pub type Spot = crown | neck | nose | eye(Side) | arm(Side) | button(Int) | stuck(Part)
+
+pub data Trimming { find: Find, spot: Spot }
+
+pub fn trimmings_of(snowman: Snowman) -> List<Trimming> {
+  // Nothing is left out, used twice or made up.
+  claim identical(
+    result.map(trimming => trimming.find),
+    snowman.base.finds + snowman.body.finds + snowman.head.finds,
+  )
+
+  var trimmings = List<Trimming>()
+  add_all(edit trimmings, snowman.base.finds, :base)
+  add_all(edit trimmings, snowman.body.finds, :body)
+  add_all(edit trimmings, snowman.head.finds, :head)
+  trimmings
+}
+
+fn add_all(edit trimmings: List<Trimming>, finds: [Find], part: Part) {
+  for find in finds {
+    earlier = trimmings.count(trimming => trimming.find.kind == find.kind)
+    trimmings.push(Trimming { find, spot: special_spot(find.kind, earlier) else :stuck(part) })
+  }
+}
+
+table special_spot(kind: Kind, earlier: Int) -> Spot? {
+  :hat    | 0     => :crown
+  :scarf  | 0     => :neck
+  :carrot | 0     => :nose
+  :coal   | 0     => :eye(:left)
+  :coal   | 1     => :eye(:right)
+  :coal   | 2..=4 => :button(earlier - 2)
+  :twig   | 0     => :arm(:left)
+  :twig   | 1     => :arm(:right)
+  _       | _     => none
+}
