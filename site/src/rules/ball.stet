@@ -34,7 +34,7 @@ pub fn Ball.radius(self) -> F64 { F64(@width) / 2.0 / grid.centimeters_per_cell 
 pub fn Ball.is_moving(self) -> Bool { @creeping_ticks < ticks_to_settle }
 
 // The radius of the ground that it strips. Even the smallest ball covers the cell that it's on.
-pub fn Ball.footprint(self) -> F64 { max(0.85 * @radius(), 0.9) }
+pub fn Ball.footprint(self) -> F64 { max(0.95 * @radius(), 0.9) }
 
 // Moves the ball on by one tick.
 pub fn Ball.roll(edit self, hill: Hill) {

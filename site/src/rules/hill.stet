@@ -10,15 +10,22 @@ pub const reach = 17.0
 
 pub const trunk_radius = 2.0
 
-// A round feature that's strongest at its center, and fades to nothing at its edge.
-pub data Patch { center: Vector, radius: F64, strength: F64 }
+// A feature that's strongest at its center, and fades to nothing at its edge. It reaches `stretch`
+// times as far down the hill as across it.
+pub data Patch { center: Vector, radius: F64, strength: F64, stretch: F64 = 1.0 }
 
 pub fn Patch.new(x: F64, y: F64, radius: F64, strength: F64) -> Patch {
   Patch { center: Vector(x, y), radius, strength }
 }
 
+// A patch that's long enough for a ball to spend most of its run there.
+pub fn streak(x: F64, y: F64, radius: F64, strength: F64) -> Patch {
+  Patch { ..Patch(x, y, radius, strength), stretch: 2.0 }
+}
+
 fn Patch.strength_at(self, position: Vector) -> F64 {
-  @strength * ramp(position.distance_to(@center), @radius, 0.0)
+  offset = position - @center
+  @strength * ramp(Vector(offset.x, offset.y / @stretch).length(), @radius, 0.0)
 }
 
 pub data Hill {
@@ -70,11 +77,15 @@ pub fn Hill.snowfall(self) -> List<Units> {
 }
 
 fn Hill.first_depth(self, position: Vector) -> Units {
-  depth = 6.5 + @noise(position, 30.0) + total_strength(@drifts, @ragged(position))
+  depth = 5.5 + @noise(position, 30.0) + total_strength(@drifts, @ragged(position))
   depth.to_int_clamped(low: 0)
 }
 
-pub fn Hill.sunshine(self, position: Vector) -> F64 { total_strength(@sun, @ragged(position)) }
+// The woods shade the ridge, so that the thrower always has snow to pack.
+pub fn Hill.sunshine(self, position: Vector) -> F64 {
+  spot = @ragged(position)
+  total_strength(@sun, spot) * ramp(spot.y, 7.0, 22.0)
+}
 
 // The sun's strength on each cell, in tenths of a unit for each thaw.
 pub fn Hill.sun_map(self) -> List<Units> {

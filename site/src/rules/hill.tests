@@ -2,9 +2,9 @@ import ./samples { smooth_hill }
 
 test "snow covers the whole hill, and lies deeper in a drift" {
   depths = Hill { ..smooth_hill(), drifts: [Patch(40.0, 40.0, 30.0, 8.0)] }.snowfall()
-  expect depths.all(depth => depth >= 5)
+  expect depths.all(depth => depth >= 4)
   expect depths[grid.cell_at(Vector(40.0, 40.0))] >= 12
-  expect depths[grid.cell_at(Vector(120.0, 40.0))] <= 7
+  expect depths[grid.cell_at(Vector(120.0, 40.0))] <= 6
 }
 
 test "the sun shines only on its patches" {
