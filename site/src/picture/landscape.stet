@@ -1,0 +1,40 @@
+// The hill with nothing on it, kept in layers so that a frame only has to stack them.
+import browser
+import ../rules/game { Game }
+import ./camera
+import ./pen { Pen, new_layer }
+import ./scenery { draw_grass, draw_woods }
+import ./snow_cover { SnowCover }
+
+// The layers of line work have this many pixels to a unit, to stay sharp on a dense screen.
+const sharpness = 2.0
+
+pub type Landscape { pub readonly hill_name: Text, grass: Pen, snow: SnowCover, woods: Pen }
+
+pub fn Landscape.new(game: Game) -> Landscape {
+  (grass, woods) = (sharp_layer(), sharp_layer())
+  draw_grass(grass, camera.ridge_y - 4.0, 9000)
+  draw_woods(woods, game.hill)
+  Landscape {
+    hill_name: game.hill.name,
+    grass,
+    snow: SnowCover(game.hill, game.snow.ground),
+    woods,
+  }
+}
+
+fn sharp_layer() -> Pen {
+  layer = new_layer(camera.width * sharpness, camera.height * sharpness)
+  layer.scale(sharpness, sharpness)
+  layer
+}
+
+pub fn Landscape.update(edit self, game: Game, front: Int) {
+  @snow.update(game.hill, game.snow.ground, front)
+}
+
+pub fn Landscape.draw(self, pen: Pen) {
+  pen.draw_image(@grass.canvas, 0, 0, camera.width, camera.height)
+  @snow.draw(pen)
+  pen.draw_image(@woods.canvas, 0, 0, camera.width, camera.height)
+}
