@@ -1,5 +1,7 @@
 import browser
 import ./picture/camera
+import ./picture/hillside { draw_figures, draw_ground_things }
+import ./rules/aim { Aim }
 import ./picture/landscape { Landscape }
 import ./picture/sky { draw_sky }
 import ./rules/game { Game }
@@ -8,7 +10,10 @@ import ./rules/hills { hills }
 fn paint(canvas: HTMLCanvasElement) {
   pen = canvas.get_context("2d") else return
   draw_sky(pen, camera.ridge_y, 0.0, 0.0)
-  Landscape(Game(hills[0])).draw(pen)
+  game = Game(hills[0])
+  Landscape(game).draw(pen)
+  draw_ground_things(pen, game, 0.0)
+  draw_figures(pen, game, Aim {}, 0.0)
 }
 
 view Page() {

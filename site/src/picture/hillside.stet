@@ -1,0 +1,68 @@
+// Everything that lies or stands on the hill.
+import browser
+import math { tau }
+import ../rules/aim { Aim }
+import ../rules/finds { Find, keepsakes }
+import ../rules/game { Game }
+import ../rules/hill { Hill, reach }
+import ../rules/vector { Vector }
+import ./camera { scale_at, to_picture }
+import ./pen { Pen, follow, line, oval, placed }
+import ./people { Child, draw_child }
+import ./scenery { draw_fir }
+import ./snowball { draw_ball }
+import ./things { draw_loose }
+
+type Figure = tree | child(Child, cheer: F64) | ball(Int)
+
+// The builder's ring and the loose finds, which are all flat on the ground.
+pub fn draw_ground_things(pen: Pen, game: Game, seconds: F64) {
+  draw_ring(pen, game.hill)
+  for find in game.finds {
+    if find.carrier is none { draw_lying(pen, game.hill, find, seconds) }
+  }
+}
+
+fn draw_ring(pen: Pen, hill: Hill) {
+  points = List.filled_by(61, n => {
+    angle = F64(n) * tau / 60.0
+    point = to_picture(hill, hill.site + Vector(angle.cos(), angle.sin()) * reach)
+    (point.x, point.y)
+  })
+
+  pen.save()
+  pen.fill_style = "rgb(255 255 255 / 0.16)"
+  follow(pen, points)
+  pen.fill()
+  line(pen, "rgb(255 255 255 / 0.8)", 6.0, points)
+  pen.set_line_dash([9.0, 10.0])
+  line(pen, "#d8353f", 3.5, points)
+  pen.restore()
+}
+
+fn draw_lying(pen: Pen, hill: Hill, find: Find, seconds: F64) {
+  (point, scale) = (to_picture(hill, find.position), scale_at(find.position.y))
+  if not keepsakes.has(find.kind) { return draw_loose(pen, find, point, 1.15 * scale) }
+  halo = scale * (5.2 + 0.4 * (seconds * 2.5).sin())
+  oval(pen, "rgb(255 190 70 / 0.45)", point.x, point.y, halo + 3.0, halo * 0.8 + 3.0)
+  oval(pen, "rgb(255 255 255 / 0.75)", point.x, point.y, halo, halo * 0.8)
+  draw_loose(pen, find, point, 2.9 * scale)
+}
+
+// The trees, children and balls, from the furthest to the nearest.
+pub fn draw_figures(pen: Pen, game: Game, aim: Aim, builder_cheer: F64) {
+  var figures = game.hill.trees.map(tree => (tree, Figure.tree))
+  figures.push(
+    (aim.start() + Vector(0.0, -1.5), :child(:thrower, if game.is_rolling() { 0.9 } else { 0.1 }))
+  )
+  figures.push((game.hill.site + Vector(reach + 6.0, 6.0), :child(:builder, builder_cheer)))
+  for i, ball in game.balls { figures.push((ball.position, :ball(i))) }
+
+  for (position, figure) in figures.sorted_by(((position, _)) => position.y.ordered_bits()) {
+    placed(pen, to_picture(game.hill, position), scale_at(position.y), () => match figure {
+      :tree => draw_fir(pen)
+      :child(child, cheer) => draw_child(pen, child, cheer)
+      :ball(i) => draw_ball(pen, game.balls[i], game.carried_by(i))
+    })
+  }
+}
