@@ -1,27 +1,15 @@
-import browser
-import ./picture/camera
-import ./picture/hillside { draw_figures, draw_ground_things }
-import ./rules/aim { Aim }
-import ./picture/landscape { Landscape }
-import ./picture/sky { draw_sky }
-import ./rules/game { Game }
-import ./rules/hills { hills }
-
-fn paint(canvas: HTMLCanvasElement) {
-  pen = canvas.get_context("2d") else return
-  draw_sky(pen, camera.ridge_y, 0.0, 0.0)
-  game = Game(hills[0])
-  Landscape(game).draw(pen)
-  draw_ground_things(pen, game, 0.0)
-  draw_figures(pen, game, Aim {}, 0.0)
-}
+// The Last Snowman: roll three balls down a thawing hill before the warm wind comes.
+import ./controls { ThrowControls }
+import ./ledger { Ledger }
+import ./stage { Stage }
 
 view Page() {
-  <canvas
-    width="1000"
-    height="880"
-    role="img"
-    aria-label="A snowy hill"
-    on.mount={paint(element)}
-  ></canvas>
+  <main class="dark">
+    <header><h1>"The Last Snowman"</h1></header>
+    <div class="stage"><Stage/></div>
+    <div class="panel">
+      <ThrowControls/>
+      <Ledger/>
+    </div>
+  </main>
 }

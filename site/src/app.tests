@@ -1,14 +1,72 @@
-import test_tabs { TestColor, css, open_tab }
+import test_tabs { BrowserTab, TestColor, css, wait }
+import ./picture/camera { to_picture }
+import ./playing { carrot_orange, color_at, open_game, roll }
+import ./rules/aim { Aim }
+import ./rules/hills { hills }
+import ./rules/samples { played }
+import ./rules/vector { Vector }
 
-test "the hill is under snow, which is blue in the shade and warm in the sun" with test_tabs {
-  tab = open_tab("/")
-  shady = tab.color_at(css("canvas"), 450.0, 260.0)
-  sunny = tab.color_at(css("canvas"), 700.0, 420.0)
+with test_tabs
+
+fn is_grass(tab: BrowserTab, x: F64, y: F64) -> Bool {
+  point = to_picture(hills[0], Vector(x, y))
+  color = color_at(tab, point.x, point.y)
+  color.g > color.b + 20 and color.b < 150
+}
+
+fn ledger(tab: BrowserTab) -> List<Int> {
+  tab.texts(css(".ledger dd")).filter_map(text => text.replace(",", "").to_int())
+}
+
+test "the hill is under snow, which is blue in the shade and warm in the sun" {
+  tab = open_game()
+  (shady, sunny) = (color_at(tab, 450.0, 260.0), color_at(tab, 740.0, 440.0))
   expect shady.b > shady.r > 180 and sunny.r > sunny.b > 150
 }
 
-test "the carrot lies in the middle of the hill, below the thrower" with test_tabs {
-  tab = open_tab("/")
-  expect tab.color_at(css("canvas"), 500.0, 441.0) == TestColor { r: 245, g: 124, b: 28, a: 255 }
-  expect tab.color_at(css("canvas"), 504.0, 187.0) == TestColor { r: 224, g: 80, b: 60, a: 255 }
+test "the carrot lies in the middle of the hill, below the thrower" {
+  tab = open_game()
+  expect color_at(tab, 494.0, 441.0) == carrot_orange
+  expect color_at(tab, 504.0, 187.0) == TestColor { r: 224, g: 80, b: 60, a: 255 }
+}
+
+test "a ball leaves a green track, and takes the carrot with it" {
+  tab = open_game()
+  expect not is_grass(tab, 80.0, 100.0)
+  roll(tab, [Aim {}])
+  for y in [30.0, 62.0, 100.0] { expect is_grass(tab, 80.0, y) }
+  expect not is_grass(tab, 70.0, 100.0)
+}
+
+test "the sunny patch turns green after two throws" {
+  tab = open_game()
+  roll(tab, [Aim {}, Aim {}])
+  expect is_grass(tab, 122.0, 64.0) and not is_grass(tab, 40.0, 80.0)
+}
+
+test "the snow's three figures are the game's, and always add up to the same" {
+  tab = open_game()
+  snow = played(hills[0], [Aim {}]).snow
+  expect ledger(tab) == [snow.fallen, 0, 0]
+  expect tab.is_visible("{snow.fallen.with_commas()} units of snow")
+  tab.click("Roll")
+  for _ in 0..8 {
+    wait(1s)
+    expect ledger(tab).sum() == snow.fallen
+  }
+
+  expect ledger(tab) == [snow.ground.sum(), snow.balls[0], snow.melted]
+}
+
+test "a second ball has to wait for the first, which waits while the tab is hidden" {
+  tab = open_game()
+  expect tab.is_visible("8 throws before the wind")
+  tab.double_click("Roll")
+  tab.hide()
+  wait(1m)
+  tab.show()
+  wait(1s)
+  expect tab.is_visible("7 throws before the wind") and tab.is_disabled("Roll")
+  wait(6s)
+  expect tab.is_enabled("Roll")
 }

@@ -18,10 +18,14 @@ pub fn draw_sky(pen: Pen, horizon: F64, warmth: F64, seconds: F64) {
   pen.fill_style = air
   pen.fill_rect(0, 0, camera.width, horizon + 40.0)
 
-  draw_sun(pen, Vector(230.0 - 70.0 * warmth, horizon * (0.24 + 0.26 * warmth)))
+  draw_sun(pen, sun_at(horizon, warmth))
   for cloud in 0..5 { draw_cloud(pen, cloud, horizon, seconds) }
   draw_range(pen, horizon, 135.0, haze.toward(Color(120.0, 136.0, 196.0), 0.5), 3)
   draw_range(pen, horizon, 85.0, haze.toward(Color(88.0, 108.0, 166.0), 0.72), 40)
+}
+
+pub fn sun_at(horizon: F64, warmth: F64) -> Vector {
+  Vector(130.0 - 40.0 * warmth, horizon * (0.24 + 0.2 * warmth))
 }
 
 fn draw_sun(pen: Pen, center: Vector) {

@@ -1,0 +1,36 @@
+// Steps that the page tests share.
+import test_tabs { BrowserTab, TestColor, css, open_tab, wait }
+import ./picture/camera
+import ./rules/aim { Aim }
+
+pub fn open_game() -> BrowserTab {
+  tab = open_tab("/")
+  tab.set_frame_rate(4)
+  wait(500ms)
+  tab
+}
+
+pub fn set_aim(tab: BrowserTab, aim: Aim) {
+  tab.type("Stand", "{aim.place}")
+  tab.type("Aim", "{aim.angle}")
+  tab.type("Push", "{aim.push}")
+}
+
+// Throws each ball, and waits for it to stop and for the gust to pass.
+pub fn roll(tab: BrowserTab, aims: [Aim]) {
+  for aim in aims {
+    set_aim(tab, aim)
+    tab.click("Roll")
+    wait(9s)
+  }
+}
+
+// How many of the screen's pixels there are to one of the picture's units.
+pub fn zoom(tab: BrowserTab) -> F64 { tab.bounding_box(css("canvas")).width / camera.width }
+
+pub fn color_at(tab: BrowserTab, x: F64, y: F64) -> TestColor {
+  scale = zoom(tab)
+  tab.color_at(css("canvas"), x * scale, y * scale)
+}
+
+pub const carrot_orange = TestColor { r: 245, g: 124, b: 28, a: 255 }

@@ -1,0 +1,55 @@
+// The canvas, and the loop that paints it.
+import browser
+import ./picture/camera
+import ./picture/hillside { draw_figures, draw_ground_things }
+import ./picture/landscape { Landscape }
+import ./picture/pen { Pen }
+import ./picture/sky { draw_sky }
+import ./picture/weather { draw_gust, draw_sunbeams }
+import ./play
+import ./rules/grid
+
+// A hidden tab gets no frames, so a longer gap than this counts as this long.
+const longest_frame_seconds = 0.25
+
+pub view Stage() {
+  <canvas role="img" aria-label="A snowy hill" on.mount={await animate(element)}></canvas>
+}
+
+fn animate(canvas: HTMLCanvasElement) {
+  pen = canvas.get_context("2d") else return
+  var landscape = Landscape(play.game), warmth = 0.0
+  var last_frame = await Window.next_frame()
+  loop {
+    landscape.update(play.game, (grid.width * (play.gust else 1.0)).to_int_clamped())
+    fit(canvas, pen)
+    draw_hill(pen, landscape, warmth, last_frame / 1000.0)
+
+    now = await Window.next_frame()
+    seconds = min((now - last_frame) / 1000.0, longest_frame_seconds)
+    last_frame = now
+    play.advance(seconds)
+    warmth += (F64(play.game.balls.size) / F64(play.game.hill.throws) - warmth) * seconds
+  }
+}
+
+// Gives the canvas a pixel for each of the screen's, and scales the pen to the picture's units.
+fn fit(canvas: HTMLCanvasElement, pen: Pen) {
+  width = (F64(canvas.client_width) * window.device_pixel_ratio).to_int_clamped(1, 2000)
+  height = (F64(width) * camera.height / camera.width).to_int_clamped(low: 1)
+  if canvas.width != width or canvas.height != height {
+    canvas.width = width
+    canvas.height = height
+  }
+
+  pen.set_transform(F64(width) / camera.width, 0, 0, F64(height) / camera.height, 0, 0)
+}
+
+fn draw_hill(pen: Pen, landscape: Landscape, warmth: F64, seconds: F64) {
+  draw_sky(pen, camera.ridge_y, warmth, seconds)
+  landscape.draw(pen)
+  draw_sunbeams(pen, play.game.hill, warmth, seconds)
+  draw_ground_things(pen, play.game, seconds)
+  draw_figures(pen, play.game, play.aim, 0.0)
+  if play.gust is some(crossed) { draw_gust(pen, crossed) }
+}
