@@ -33,6 +33,9 @@ canvas {
   display: block;
   width: 100%;
   aspect-ratio: 1000 / 880;
+  cursor: crosshair;
+  touch-action: none;
+  user-select: none;
   border-radius: 14px;
 }
 

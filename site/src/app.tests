@@ -34,6 +34,10 @@ test "a ball leaves a green track, and takes the carrot with it" {
   tab = open_game()
   expect not is_grass(tab, 80.0, 100.0)
   roll(tab, [Aim {}])
+
+  // The thrower steps aside, so that the next throw's dots don't cover the track.
+  tab.type("Stand", "0")
+  wait(500ms)
   for y in [30.0, 62.0, 100.0] { expect is_grass(tab, 80.0, y) }
   expect not is_grass(tab, 70.0, 100.0)
 }

@@ -3,51 +3,37 @@ import ./play
 import ./rules/aim { Aim, Angle, widest_angle }
 
 pub view ThrowControls() {
-  live is_waiting = not play.game.can_throw()
   live left = play.game.throws_left()
 
   <section class="throw" aria-label="Throw">
-    <label>
-      "Stand"
-      <input
-        type="range"
-        aria-label="Stand"
-        min="0"
-        max="100"
-        disabled={@is_waiting}
-        value={play.aim.place}
-        on.input={play.set_aim(Aim { ..play.aim, place: value })}
-      />
-      <span>"{play.aim.place}"</span>
-    </label>
-    <label>
-      "Aim"
-      <input
-        type="range"
-        aria-label="Aim"
-        min={-widest_angle}
-        max={widest_angle}
-        disabled={@is_waiting}
-        value={play.aim.angle}
-        on.input={play.set_aim(Aim { ..play.aim, angle: value })}
-      />
-      <span>{bearing(play.aim.angle)}</span>
-    </label>
-    <label>
-      "Push"
-      <input
-        type="range"
-        aria-label="Push"
-        min="0"
-        max="100"
-        disabled={@is_waiting}
-        value={play.aim.push}
-        on.input={play.set_aim(Aim { ..play.aim, push: value })}
-      />
-      <span>"{play.aim.push}%"</span>
-    </label>
+    <Slider
+      label="Stand"
+      low={0}
+      high={100}
+      level={play.aim.place}
+      reading="{play.aim.place}"
+      on.slide={play.set_aim(Aim { ..play.aim, place: value })}
+    />
+    <Slider
+      label="Aim"
+      low={-widest_angle}
+      high={widest_angle}
+      level={play.aim.angle}
+      reading={bearing(play.aim.angle)}
+      on.slide={play.set_aim(Aim { ..play.aim, angle: value })}
+    />
+    <Slider
+      label="Push"
+      low={0}
+      high={100}
+      level={play.aim.push}
+      reading="{play.aim.push}%"
+      on.slide={play.set_aim(Aim { ..play.aim, push: value })}
+    />
     <div class="launch">
-      <button class="primary" disabled={@is_waiting} on.click={play.throw()}>"Roll"</button>
+      <button class="primary" disabled={not play.game.can_throw()} on.click={play.throw()}>
+        "Roll"
+      </button>
       <div>
         <div class="pips" aria-hidden="true">
           for n in 0..play.game.hill.throws { <span class.spent={n >= @left}></span> }
@@ -56,6 +42,24 @@ pub view ThrowControls() {
       </div>
     </div>
   </section>
+}
+
+view Slider(label: Str, low: Int, high: Int, level: Int, reading: Str, on.slide: Int) {
+  // A slider that has the focus keeps the arrow keys for itself.
+  <label on.keydown={if event.key.starts_with("Arrow") { event.stop_propagation() }}>
+    {label}
+    <input
+      type="range"
+      aria-label={label}
+      aria-valuetext={reading}
+      min={low}
+      max={high}
+      disabled={not play.game.can_throw()}
+      value={level}
+      on.input={on.slide(value)}
+    />
+    <span>{reading}</span>
+  </label>
 }
 
 fn bearing(angle: Angle) -> Text {

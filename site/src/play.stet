@@ -1,4 +1,6 @@
 // The attempt that's being played, and how it moves on in time.
+import ./drag { Drag }
+import ./rules/vector { Vector }
 import ./rules/aim { Aim }
 import ./rules/ball { tick_seconds }
 import ./rules/game { Game }
@@ -8,14 +10,20 @@ import ./rules/hills { hills }
 const pace = 1.25
 const gust_seconds = 1.4
 
+// The player is shown this many cells of a throw, and has to judge the rest.
+const foresight = 90.0
+
 pub var game = Game(hills[0])
 pub var aim = Aim {}
+pub var drag: Drag? = none
 
 // How far the gust after a throw has crossed the hill, from 0 to 1. The thaw shows in its wake.
 pub var gust: F64? = none
 
 // Time that has passed, but is less than a tick.
 var spare_seconds = 0.0
+
+pub live path: List<Vector> = if @game.can_throw() { @game.foresee(@aim, foresight) } else { [] }
 
 pub fn set_aim(chosen: Aim) {
   if @game.can_throw() { @aim = chosen }
@@ -24,7 +32,40 @@ pub fn set_aim(chosen: Aim) {
 pub fn throw() {
   if not @game.can_throw() { return }
   @game.throw(@aim)
+  @drag = none
   @gust = none
+}
+
+pub fn start_drag(pointer: Int, point: Vector) {
+  if not @game.can_throw() or @drag is not none { return }
+  @drag = Drag { pointer, from: point, to: point, earlier: @aim }
+  move_drag(pointer, point)
+}
+
+pub fn move_drag(pointer: Int, point: Vector) {
+  if edit @drag is some(drag) and drag.pointer == pointer {
+    drag.to = point
+    @aim = drag.aim()
+  }
+}
+
+pub fn end_drag(pointer: Int) {
+  if @drag is some(drag) and drag.pointer == pointer {
+    if drag.is_throw() { throw() }
+    @drag = none
+  }
+}
+
+pub fn cancel_drag() {
+  if @drag.take() is some(canceled) { @aim = canceled.earlier }
+}
+
+// A button that's let go in another window may never be reported.
+task cancel_drag_on_leaving {
+  loop {
+    await Window.wait_for(["blur"])
+    cancel_drag()
+  }
 }
 
 pub fn advance(seconds: F64) {

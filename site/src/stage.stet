@@ -8,17 +8,32 @@ import ./picture/sky { draw_sky }
 import ./picture/weather { draw_gust, draw_sunbeams }
 import ./play
 import ./rules/grid
+import ./rules/vector { Vector }
+import ./picture/guides { draw_drag, draw_path, draw_signs, draw_widths }
 
 // A hidden tab gets no frames, so a longer gap than this counts as this long.
 const longest_frame_seconds = 0.25
 
 pub view Stage() {
-  <canvas role="img" aria-label="A snowy hill" on.mount={await animate(element)}></canvas>
+  <canvas
+    role="img"
+    aria-label="A snowy hill"
+    on.mount={await animate(element)}
+    on.pointerdown={if event.button == 0 { play.start_drag(event.id, point_of(event)) }}
+    on.pointermove={play.move_drag(event.id, point_of(event))}
+    on.pointerup={play.end_drag(event.id)}
+    on.pointercancel={play.cancel_drag()}
+  ></canvas>
+}
+
+fn point_of(event: PointerEvent) -> Vector {
+  Vector(event.x, event.y) * (camera.width / event.width)
 }
 
 fn animate(canvas: HTMLCanvasElement) {
   pen = canvas.get_context("2d") else return
-  var landscape = Landscape(play.game), warmth = 0.0
+  fit(canvas, pen)
+  var landscape = Landscape(play.game, canvas.width), warmth = 0.0
   var last_frame = await Window.next_frame()
   loop {
     landscape.update(play.game, (grid.width * (play.gust else 1.0)).to_int_clamped())
@@ -49,7 +64,14 @@ fn draw_hill(pen: Pen, landscape: Landscape, warmth: F64, seconds: F64) {
   draw_sky(pen, camera.ridge_y, warmth, seconds)
   landscape.draw(pen)
   draw_sunbeams(pen, play.game.hill, warmth, seconds)
+  draw_path(pen, play.game.hill, play.path)
   draw_ground_things(pen, play.game, seconds)
   draw_figures(pen, play.game, play.aim, 0.0)
   if play.gust is some(crossed) { draw_gust(pen, crossed) }
+
+  // Words stay large enough to read when the picture is small.
+  text_size = max(15.0, 10.0 * camera.width / F64(max(1, pen.canvas.client_width)))
+  if play.game.balls.is_empty() { draw_signs(pen, play.game.hill, text_size) }
+  draw_widths(pen, play.game, text_size)
+  if play.drag is some(drag) { draw_drag(pen, drag, text_size) }
 }

@@ -6,13 +6,12 @@ import ./pen { Pen, new_layer }
 import ./scenery { draw_grass, draw_woods }
 import ./snow_cover { SnowCover }
 
-// The layers of line work have this many pixels to a unit, to stay sharp on a dense screen.
-const sharpness = 2.0
-
 pub type Landscape { pub readonly hill_name: Text, grass: Pen, snow: SnowCover, woods: Pen }
 
-pub fn Landscape.new(game: Game) -> Landscape {
-  (grass, woods) = (sharp_layer(), sharp_layer())
+// The layers of line work get more pixels on a wider canvas, so that they stay sharp.
+pub fn Landscape.new(game: Game, canvas_width: Int) -> Landscape {
+  sharpness = max(1.0, F64(canvas_width) / camera.width)
+  (grass, woods) = (sharp_layer(sharpness), sharp_layer(sharpness))
   draw_grass(grass, camera.ridge_y - 4.0, 9000)
   draw_woods(woods, game.hill)
   Landscape {
@@ -23,7 +22,7 @@ pub fn Landscape.new(game: Game) -> Landscape {
   }
 }
 
-fn sharp_layer() -> Pen {
+fn sharp_layer(sharpness: F64) -> Pen {
   layer = new_layer(camera.width * sharpness, camera.height * sharpness)
   layer.scale(sharpness, sharpness)
   layer

@@ -18,6 +18,14 @@ const cells_per_place = (grid.width - 2.0 * ridge_margin) / 100.0
 
 pub fn Aim.new(place: Place, angle: Angle, push: Push) -> Aim { Aim { place, angle, push } }
 
+pub fn Aim.nudged(self, place: Int = 0, angle: Int = 0, push: Int = 0) -> Aim {
+  Aim(
+    (@place + place).clamp(0, 100),
+    (@angle + angle).clamp(-widest_angle, widest_angle),
+    (@push + push).clamp(0, 100),
+  )
+}
+
 pub fn Aim.start(self) -> Vector { Vector(ridge_margin + F64(@place) * cells_per_place, 4.0) }
 
 pub fn Aim.velocity(self) -> Vector {
@@ -30,4 +38,5 @@ pub fn place_nearest(x: F64) -> Place {
 }
 
 expect Aim {}.start().x == 80.0 and Aim {}.velocity() == Vector(0.0, 46.0)
+expect Aim(99, -59, 10).nudged(place: 2, angle: -2, push: 2) == Aim(100, -60, 12)
 expect place_nearest(28.0) == 10 and place_nearest(-50.0) == 0 and place_nearest(500.0) == 100

@@ -1,0 +1,87 @@
+import test_tabs { BrowserTab, TestColor, css, wait }
+import ./playing { color_at, open_game, zoom }
+import ./rules/game { Game }
+import ./rules/hills { hills }
+
+with test_tabs
+
+fn point_at(tab: BrowserTab, x: F64, y: F64) {
+  tab.point_at(css("canvas"), x * zoom(tab), y * zoom(tab))
+}
+
+// Presses above the middle of the hill's left half, and pulls down and to the right.
+fn pull(tab: BrowserTab) {
+  point_at(tab, 352.0, 220.0)
+  tab.pointer_down()
+  point_at(tab, 442.0, 340.0)
+}
+
+fn readings(tab: BrowserTab) -> List<Text> { tab.texts(css(".throw label span")) }
+fn has_thrown(tab: BrowserTab) -> Bool { not tab.has_text(css("#throws-left"), "8 throws") }
+
+test "a drag sets the place, the aim and the push, and letting go throws" {
+  tab = open_game()
+  pull(tab)
+  expect readings(tab) == ["25", "33° right", "40%"] and not has_thrown(tab)
+  tab.pointer_up()
+  expect has_thrown(tab)
+}
+
+test "the dots show the path of the throw that's being aimed" {
+  tab = open_game()
+  dot = camera.to_picture(hills[0], Game(hills[0]).foresee(Aim(25, 33, 40), 60.0)[120])
+  ink = TestColor { r: 39, g: 56, b: 110, a: 255 }
+  expect color_at(tab, dot.x, dot.y) != ink
+  pull(tab)
+  wait(500ms)
+  expect color_at(tab, dot.x, dot.y) == ink
+}
+
+test "a drag that comes back, or goes uphill, only moves the thrower" {
+  tab = open_game()
+  pull(tab)
+  point_at(tab, 355.0, each(225.0, 120.0))
+  tab.pointer_up()
+  expect readings(tab) == ["25", "straight", "50%"] and not has_thrown(tab)
+}
+
+test "Escape calls off a drag, and brings back the earlier aim" {
+  tab = open_game()
+  pull(tab)
+  tab.press("escape")
+  point_at(tab, 500.0, 500.0)
+  tab.pointer_up()
+  expect readings(tab) == ["50", "straight", "50%"] and not has_thrown(tab)
+}
+
+test "a drag does nothing while a ball is rolling, even if it outlasts the ball" {
+  tab = open_game()
+  tab.click("Roll")
+  pull(tab)
+  wait(8s)
+  tab.pointer_up()
+  expect readings(tab) == ["50", "straight", "50%"] and tab.is_visible("7 throws before the wind")
+}
+
+test "a second finger is ignored, and an interrupted touch doesn't throw" {
+  tab = open_game()
+  tab.finger_down(css("canvas"), 300.0, 200.0)
+  tab.finger_move(css("canvas"), 300.0, 400.0)
+  aimed = readings(tab)
+  tab.finger_down(css("canvas"), 600.0, 200.0, finger: 2)
+  tab.finger_move(css("canvas"), 500.0, 500.0, finger: 2)
+  tab.finger_up(finger: 2)
+  expect readings(tab) == aimed and aimed[0] != "50"
+  tab.cancel_touch()
+  expect readings(tab) == ["50", "straight", "50%"] and not has_thrown(tab)
+}
+
+test "the keys aim and throw, but a slider with the focus keeps the arrows" {
+  tab = open_game()
+  for key in ["a", "a", "d", "left", "left", "right", "up", "up", "down"] { tab.press(key) }
+  expect readings(tab) == ["48", "2° left", "52%"]
+  tab.press_in("Stand", "right")
+  expect readings(tab) == ["49", "2° left", "52%"]
+  tab.press("r")
+  expect has_thrown(tab)
+}

@@ -1,0 +1,29 @@
+// Playing from the keyboard.
+import widgets/shortcuts { Command }
+import ./play
+
+pub type Move = walk(Int) | turn(Int) | push(Int) | roll | call_off
+
+pub const commands: List<Command<Move>> = [
+  Command { id: :walk(-2), label: "Walk left", keys: "a" },
+  Command { id: :walk(2), label: "Walk right", keys: "d" },
+  Command { id: :turn(-2), label: "Aim left", keys: "left" },
+  Command { id: :turn(2), label: "Aim right", keys: "right" },
+  Command { id: :push(2), label: "Push harder", keys: "up" },
+  Command { id: :push(-2), label: "Push softer", keys: "down" },
+  Command { id: :roll, label: "Roll", keys: "r" },
+  Command { id: :call_off, label: "Call off a drag", keys: "escape" },
+]
+
+var listener = shortcuts.Listener()
+
+pub fn press(event: KeyEvent) {
+  move = @listener.press(event, commands) else return
+  match move {
+    :walk(steps) => play.set_aim(play.aim.nudged(place: steps))
+    :turn(degrees) => play.set_aim(play.aim.nudged(angle: degrees))
+    :push(more) => play.set_aim(play.aim.nudged(push: more))
+    :roll => play.throw()
+    :call_off => play.cancel_drag()
+  }
+}

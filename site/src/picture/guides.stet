@@ -1,0 +1,86 @@
+// The marks that help the player to aim.
+import browser
+import ../drag { Drag }
+import ../rules/game { Game }
+import ../rules/hill { Hill }
+import ../rules/vector { Vector }
+import ./camera { scale_at, to_picture }
+import ./pen { Pen, disc, line, placed, polygon }
+
+const ink = "#27386e"
+
+// Dots mark the start of the ball's path. They're evenly spaced in time, so they spread with speed.
+pub fn draw_path(pen: Pen, hill: Hill, path: [Vector]) {
+  for tick in 0..path.size by 8 {
+    point = to_picture(hill, path[tick])
+    along = F64(tick) / F64(path.size)
+    pen.global_alpha = min(1.0, 3.0 * (1.0 - along))
+    disc(pen, "white", point.x, point.y, 4.6 + 2.0 * along)
+    if tick > 0 { disc(pen, ink, point.x, point.y, 2.8 + 2.0 * along) }
+  }
+
+  pen.global_alpha = 1
+}
+
+pub fn draw_drag(pen: Pen, drag: Drag, text_size: F64) {
+  if not drag.is_throw() { return }
+  draw_arrow(pen, drag.from, drag.to)
+  draw_tag(pen, "Push {drag.aim().push}%", drag.to + Vector(text_size * 4.5, -10.0), text_size, ink)
+}
+
+fn draw_arrow(pen: Pen, from: Vector, to: Vector) {
+  line(pen, "rgb(240 130 40 / 0.55)", 5.0, [(from.x, from.y), (to.x, to.y)])
+  placed(pen, to, 12.0, () => {
+    pen.rotate((to.y - from.y).atan2(to.x - from.x))
+    polygon(pen, "#f08228", [(0.8, 0.0), (-0.8, -0.9), (-0.4, 0.0), (-0.8, 0.9)])
+  })
+}
+
+// Names the parts of the hill, for someone who hasn't thrown yet.
+pub fn draw_signs(pen: Pen, hill: Hill, text_size: F64) {
+  var signs = [("stop three here", hill.site)].list()
+  if hill.drifts.first() is some(drift) {
+    signs.push(("deep drift", drift.center + Vector(0.0, 18.0)))
+  }
+
+  if hill.sun.first() is some(patch) {
+    signs.push(("melts in the sun", patch.center + Vector(0.0, 16.0)))
+  }
+
+  for (words, position) in signs {
+    draw_tag(pen, words, to_picture(hill, position), text_size, "rgb(39 56 110 / 0.68)")
+  }
+}
+
+// Each ball's width. It's green once the ball has stopped within reach.
+pub fn draw_widths(pen: Pen, game: Game, text_size: F64) {
+  for i, offer in game.offers() {
+    ball = game.balls[i]
+    rise = 1.7 * ball.radius() * scale_at(ball.position.y) + text_size * 0.8
+    color = if ball.is_moving() {
+      ink
+    } else if offer.is_within_reach {
+      "#17794f"
+    } else {
+      "#687088"
+    }
+
+    draw_tag(
+      pen,
+      "{ball.width}",
+      to_picture(game.hill, ball.position) - Vector(0.0, rise),
+      text_size * 0.9,
+      color,
+    )
+  }
+}
+
+fn draw_tag(pen: Pen, words: Str, center: Vector, size: F64, color: Str) {
+  pen.font = "600 {size}px system-ui, sans-serif"
+  pen.text_align = :center
+  pen.text_baseline = :middle
+  half = pen.measure_text(words).width / 2.0 - size * 0.2
+  line(pen, color, size * 1.5, [(center.x - half, center.y), (center.x + half, center.y)])
+  pen.fill_style = "white"
+  pen.fill_text(words, center.x, center.y + size * 0.05)
+}
