@@ -39,6 +39,23 @@ canvas {
   border-radius: 14px;
 }
 
+.news {
+  position: absolute;
+  inset: 0.8rem 17% auto;
+  width: fit-content;
+  margin: 0 auto;
+  padding: 0.45rem 1rem;
+  border-radius: 12px;
+  background: rgb(21 28 51 / 0.72);
+  color: white;
+  font-size: 0.9rem;
+  text-align: center;
+  text-wrap: balance;
+  pointer-events: none;
+}
+
+.news strong { display: block; color: var(--gold); font-size: 1rem }
+
 .panel { grid-area: panel; display: flex; flex-direction: column; gap: 0.6rem }
 
 .panel section {
@@ -50,8 +67,8 @@ canvas {
   font-variant-numeric: tabular-nums;
 }
 
-.panel h2 { margin: 0; font-size: 1.05rem }
-.panel :is(p, dl, dd, ul) { margin: 0; padding: 0 }
+.panel h2 { display: flex; justify-content: space-between; align-items: baseline; margin: 0; font-size: 1.05rem }
+.panel :is(p, dl, dd, ul, ol) { margin: 0; padding: 0 }
 .panel :is(small, dt) { color: var(--mist); font-size: 0.78rem; font-weight: normal }
 .panel dl { display: flex; justify-content: space-between }
 .panel dl > div { display: block }
@@ -66,6 +83,34 @@ canvas {
 .pips span { width: 13px; height: 13px; border-radius: 50%; background: white; transition: 0.5s }
 .pips .spent { background: var(--dim); scale: 0.6 }
 
+.balls { display: grid; grid-template-columns: repeat(8, 1fr); height: 4.1rem; list-style: none }
+
+.balls li {
+  display: flex;
+  flex-direction: column;
+  align-items: center;
+  justify-content: end;
+  margin: 0;
+  color: var(--mist);
+  font-size: 0.7rem;
+  line-height: 1.25;
+}
+
+.balls b { margin-top: 2px; font-size: 0.82rem }
+.balls i { aspect-ratio: 1; border-radius: 50%; background: var(--dim) }
+.balls .usable { color: white }
+.balls .usable i { background: radial-gradient(circle at 35% 30%, white 30%, #a9b9e2) }
+.balls .unthrown { justify-content: center }
+.balls .unthrown i { width: 22px; border: 1.5px dashed var(--dim); background: none }
+
+#plan { color: var(--gold); font-size: 0.85rem }
+#wish { min-height: 2lh; font-size: 0.85rem; line-height: 1.35 }
+
+.goals { color: var(--mist); font-size: 0.85rem; list-style: none }
+.goals li { margin: 0 }
+.goals span { color: var(--dim) }
+.goals .earned, .goals .earned span { color: var(--gold) }
+
 .share-ground { --share: #dbe5fb }
 .share-balls { --share: #58b9e8 }
 .share-melted { --share: #ffa05c }
@@ -76,4 +121,9 @@ canvas {
 @media (max-width: 620px), (max-aspect-ratio: 1) {
   main { grid-template: "header" "stage" "panel" / minmax(0, 46rem); padding: 0.5rem }
   .stage { position: static }
+}
+
+/* A small picture has too little sky to hold the news. */
+@media (max-width: 1050px), (max-height: 620px) {
+  .news { position: static; min-height: 4.6rem; padding-bottom: 0; background: none }
 }

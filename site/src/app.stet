@@ -1,4 +1,7 @@
 // The Last Snowman: roll three balls down a thawing hill before the warm wind comes.
+import ./commentary { news }
+import ./play
+import ./workshop { Workshop }
 import ./controls { ThrowControls }
 import ./keys
 import ./ledger { Ledger }
@@ -7,9 +10,18 @@ import ./stage { Stage }
 view Page() {
   <main class="dark" on.keydown={keys.press(event)}>
     <header><h1>"The Last Snowman"</h1></header>
-    <div class="stage"><Stage/></div>
+    <div class="stage">
+      <Stage/>
+      <p class="news" role="status">
+        if play.game.balls.is_empty() {
+          <strong>"Drag down from the top of the hill, and let go to roll. "</strong>
+        }
+        {news(play.game)}
+      </p>
+    </div>
     <div class="panel">
       <ThrowControls/>
+      <Workshop/>
       <Ledger/>
     </div>
   </main>

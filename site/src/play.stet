@@ -1,4 +1,6 @@
 // The attempt that's being played, and how it moves on in time.
+import ./commentary { wish }
+import ./rules/snowman { Snowman, build }
 import ./drag { Drag }
 import ./rules/vector { Vector }
 import ./rules/aim { Aim }
@@ -16,6 +18,10 @@ const foresight = 90.0
 pub var game = Game(hills[0])
 pub var aim = Aim {}
 pub var drag: Drag? = none
+
+// The builder thinks again only when the balls have stopped, so these hold still during a throw.
+pub var planned: Snowman? = none
+pub var builders_wish = wish(@game, none)
 
 // How far the gust after a throw has crossed the hill, from 0 to 1. The thaw shows in its wake.
 pub var gust: F64? = none
@@ -84,5 +90,12 @@ fn roll(seconds: F64) {
     @game.tick()
   }
 
-  if not @game.is_rolling() { @gust = 0.0 }
+  if @game.is_rolling() { return }
+  consult_builder()
+  @gust = 0.0
+}
+
+fn consult_builder() {
+  @planned = build(@game)
+  @builders_wish = wish(@game, @planned)
 }

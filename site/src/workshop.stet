@@ -1,0 +1,41 @@
+// What the builder has to work with, and the stars that it would earn.
+import ./commentary { role_of }
+import ./play
+import ./rules/snowman { Snowman, Star }
+
+pub view Workshop() {
+  <section class="workshop" aria-label="The builder">
+    <h2>
+      "The builder"
+      if play.planned is some(planned) {
+        <small id="plan">"Shape {planned.shape()}%, {planned.height()} cm tall"</small>
+      }
+    </h2>
+    <ol class="balls" aria-label="Balls, by their widths in centimeters">
+      for i, offer in play.game.offers() key i {
+        <li class.usable={offer.is_usable()}>
+          <i style.width="{4 + offer.width / 5}px"></i>
+          <b>"{offer.width} "</b>
+          {role_of(play.game, play.planned, i)}
+        </li>
+      }
+      for _ in 0..play.game.throws_left() { <li class="unthrown" aria-hidden="true"><i></i></li> }
+    </ol>
+    <p id="wish">{play.builders_wish}</p>
+    <Goals snowman={play.planned}/>
+  </section>
+}
+
+pub view Goals(snowman: Snowman?) {
+  <ul class="goals">
+    for star in Star.all {
+      is_earned = snowman?.earns(star) else false
+      <li class.earned={is_earned}>
+        <span role="img" aria-label={if is_earned { "Met:" } else { "Not met:" }}>
+          "★ "
+        </span>
+        {star.goal}
+      </li>
+    }
+  </ul>
+}
