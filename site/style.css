@@ -39,6 +39,9 @@ canvas {
   border-radius: 14px;
 }
 
+canvas.portrait { cursor: auto; touch-action: auto; animation: sunset 0.7s ease-out }
+@keyframes sunset { from { opacity: 0 } }
+
 .news {
   position: absolute;
   inset: 0.8rem 17% auto;
@@ -74,6 +77,14 @@ canvas {
 .panel dl > div { display: block }
 .panel dd { font-weight: 600 }
 
+.panel .row { --gap: 0.5rem }
+.panel .row button { flex: 1; white-space: nowrap }
+button:not(.primary, .ghost) { background: #34416b }
+button:not(.primary, :disabled):hover { background: var(--dim) }
+
+.outcome h2 { color: var(--gold); font: bold 1.25rem var(--font-heading) }
+.outcome p { font-size: 0.9rem }
+
 .throw label { grid-template-columns: 2.8rem 1fr 3.9rem; align-items: center }
 .throw label > * { grid-column: auto; grid-row: auto }
 .throw label span { color: var(--mist); font-size: 0.82rem; text-align: end }
@@ -104,7 +115,7 @@ canvas {
 .balls .unthrown i { width: 22px; border: 1.5px dashed var(--dim); background: none }
 
 #plan { color: var(--gold); font-size: 0.85rem }
-#wish { min-height: 2lh; font-size: 0.85rem; line-height: 1.35 }
+#wish { text-wrap: balance; min-height: 2lh; font-size: 0.85rem; line-height: 1.35 }
 
 .goals { color: var(--mist); font-size: 0.85rem; list-style: none }
 .goals li { margin: 0 }

@@ -1,5 +1,6 @@
 // The Last Snowman: roll three balls down a thawing hill before the warm wind comes.
-import ./commentary { news }
+import ./commentary { last_word, news }
+import ./outcome { Outcome }
 import ./play
 import ./workshop { Workshop }
 import ./controls { ThrowControls }
@@ -16,11 +17,11 @@ view Page() {
         if play.game.balls.is_empty() {
           <strong>"Drag down from the top of the hill, and let go to roll. "</strong>
         }
-        {news(play.game)}
+        {if play.is_over { last_word(play.planned) } else { news(play.game) }}
       </p>
     </div>
     <div class="panel">
-      <ThrowControls/>
+      if play.is_over { <Outcome/> } else { <ThrowControls/> }
       <Workshop/>
       <Ledger/>
     </div>

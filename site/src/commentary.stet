@@ -25,6 +25,11 @@ table whereabouts(is_within_reach: Bool, is_to_one_side: Bool, is_uphill: Bool) 
   _    | _    | _    => "past the ring"
 }
 
+pub fn last_word(built: Snowman?) -> Text {
+  snowman = built else return "The warm wind has come, and there's no snowman this year."
+  "The last snowman of the winter stands {snowman.height()} cm tall."
+}
+
 // What the builder would like next.
 pub fn wish(game: Game, planned: Snowman?) -> Text {
   usable = game.offers().filter(offer => offer.is_usable()).map(offer => offer.width)

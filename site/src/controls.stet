@@ -31,9 +31,7 @@ pub view ThrowControls() {
       on.slide={play.set_aim(Aim { ..play.aim, push: value })}
     />
     <div class="launch">
-      <button class="primary" disabled={not play.game.can_throw()} on.click={play.throw()}>
-        "Roll"
-      </button>
+      <button class="primary" disabled={not play.can_throw} on.click={play.throw()}>"Roll"</button>
       <div>
         <div class="pips" aria-hidden="true">
           for n in 0..play.game.hill.throws { <span class.spent={n >= @left}></span> }
@@ -54,7 +52,7 @@ view Slider(label: Str, low: Int, high: Int, level: Int, reading: Str, on.slide:
       aria-valuetext={reading}
       min={low}
       max={high}
-      disabled={not play.game.can_throw()}
+      disabled={not play.can_throw}
       value={level}
       on.input={on.slide(value)}
     />

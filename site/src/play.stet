@@ -26,24 +26,48 @@ pub var builders_wish = wish(@game, none)
 // How far the gust after a throw has crossed the hill, from 0 to 1. The thaw shows in its wake.
 pub var gust: F64? = none
 
+// The seconds since the snowman was built, or the wind put an end to trying.
+pub var seconds_since_end: F64? = none
+
 // Time that has passed, but is less than a tick.
 var spare_seconds = 0.0
 
-pub live path: List<Vector> = if @game.can_throw() { @game.foresee(@aim, foresight) } else { [] }
+pub live is_over = @seconds_since_end is not none
+pub live can_throw = @game.can_throw() and not @is_over
+pub live can_build = @planned is not none and not @game.is_rolling() and not @is_over
+pub live path: List<Vector> = if @can_throw { @game.foresee(@aim, foresight) } else { [] }
+
+pub fn start() {
+  @game = Game(hills[0])
+  @aim = Aim {}
+  @drag = none
+  @gust = none
+  @seconds_since_end = none
+  consult_builder()
+}
+
+pub fn build_now() {
+  if @can_build { end() }
+}
+
+fn end() {
+  @drag = none
+  @seconds_since_end = 0.0
+}
 
 pub fn set_aim(chosen: Aim) {
-  if @game.can_throw() { @aim = chosen }
+  if @can_throw { @aim = chosen }
 }
 
 pub fn throw() {
-  if not @game.can_throw() { return }
+  if not @can_throw { return }
   @game.throw(@aim)
   @drag = none
   @gust = none
 }
 
 pub fn start_drag(pointer: Int, point: Vector) {
-  if not @game.can_throw() or @drag is not none { return }
+  if not @can_throw or @drag is not none { return }
   @drag = Drag { pointer, from: point, to: point, earlier: @aim }
   move_drag(pointer, point)
 }
@@ -75,11 +99,14 @@ task cancel_drag_on_leaving {
 }
 
 pub fn advance(seconds: F64) {
-  if @game.is_rolling() {
+  if @seconds_since_end is some(so_far) {
+    @seconds_since_end = so_far + seconds
+  } else if @game.is_rolling() {
     roll(seconds)
   } else if @gust is some(crossed) {
     further = crossed + seconds / gust_seconds
     @gust = if further < 1.0 { further } else { none }
+    if @gust is none and @game.throws_left() == 0 { end() }
   }
 }
 

@@ -4,6 +4,7 @@ import ./picture/camera
 import ./picture/hillside { draw_figures, draw_ground_things }
 import ./picture/landscape { Landscape }
 import ./picture/pen { Pen }
+import ./picture/portrait { draw_portrait }
 import ./picture/sky { draw_sky }
 import ./picture/weather { draw_gust, draw_sunbeams }
 import ./play
@@ -17,13 +18,20 @@ const longest_frame_seconds = 0.25
 pub view Stage() {
   <canvas
     role="img"
-    aria-label="A snowy hill"
+    aria-label={subject(play.is_over, play.planned is not none)}
+    class.portrait={play.is_over}
     on.mount={await animate(element)}
     on.pointerdown={if event.button == 0 { play.start_drag(event.id, point_of(event)) }}
     on.pointermove={play.move_drag(event.id, point_of(event))}
     on.pointerup={play.end_drag(event.id)}
     on.pointercancel={play.cancel_drag()}
   ></canvas>
+}
+
+table subject(is_over: Bool, has_snowman: Bool) -> Str {
+  false | _     => "A snowy hill"
+  true  | true  => "The snowman, in a green meadow at sunset"
+  true  | false => "A puddle, in a green meadow at sunset"
 }
 
 fn point_of(event: PointerEvent) -> Vector {
@@ -38,7 +46,11 @@ fn animate(canvas: HTMLCanvasElement) {
   loop {
     landscape.update(play.game, (grid.width * (play.gust else 1.0)).to_int_clamped())
     fit(canvas, pen)
-    draw_hill(pen, landscape, warmth, last_frame / 1000.0)
+    if play.seconds_since_end is some(age) {
+      draw_portrait(pen, play.planned, age)
+    } else {
+      draw_hill(pen, landscape, warmth, last_frame / 1000.0)
+    }
 
     now = await Window.next_frame()
     seconds = min((now - last_frame) / 1000.0, longest_frame_seconds)
@@ -66,7 +78,12 @@ fn draw_hill(pen: Pen, landscape: Landscape, warmth: F64, seconds: F64) {
   draw_sunbeams(pen, play.game.hill, warmth, seconds)
   draw_path(pen, play.game.hill, play.path)
   draw_ground_things(pen, play.game, seconds)
-  draw_figures(pen, play.game, play.aim, 0.0)
+  draw_figures(
+    pen,
+    play.game,
+    play.aim,
+    if play.can_build { 0.8 + 0.2 * (seconds * 6.0).sin() } else { 0.0 },
+  )
   if play.gust is some(crossed) { draw_gust(pen, crossed) }
 
   // Words stay large enough to read when the picture is small.

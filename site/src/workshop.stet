@@ -21,12 +21,24 @@ pub view Workshop() {
       }
       for _ in 0..play.game.throws_left() { <li class="unthrown" aria-hidden="true"><i></i></li> }
     </ol>
-    <p id="wish">{play.builders_wish}</p>
+    if not play.is_over { <p id="wish">{play.builders_wish}</p> }
     <Goals snowman={play.planned}/>
+    if not play.is_over {
+      <div class="row">
+        <button
+          class.primary={play.can_build}
+          disabled={not play.can_build}
+          on.click={play.build_now()}
+        >
+          "Build it now"
+        </button>
+        <button disabled={play.game.balls.is_empty()} on.click={play.start()}>"Start over"</button>
+      </div>
+    }
   </section>
 }
 
-pub view Goals(snowman: Snowman?) {
+view Goals(snowman: Snowman?) {
   <ul class="goals">
     for star in Star.all {
       is_earned = snowman?.earns(star) else false

@@ -11,7 +11,7 @@ const ink = "#27386e"
 
 // Dots mark the start of the ball's path. They're evenly spaced in time, so they spread with speed.
 pub fn draw_path(pen: Pen, hill: Hill, path: [Vector]) {
-  for tick in 0..path.size by 8 {
+  for tick in 0..path.size by 15 {
     point = to_picture(hill, path[tick])
     along = F64(tick) / F64(path.size)
     pen.global_alpha = min(1.0, 3.0 * (1.0 - along))

@@ -58,7 +58,7 @@ pub fn draw_figures(pen: Pen, game: Game, aim: Aim, builder_cheer: F64) {
   figures.push((game.hill.site + Vector(reach + 6.0, 6.0), :child(:builder, builder_cheer)))
   for i, ball in game.balls { figures.push((ball.position, :ball(i))) }
 
-  for (position, figure) in figures.sorted_by(((position, _)) => position.y.ordered_bits()) {
+  for (position, figure) in figures.sorted_by(((position, _)) => position.y) {
     placed(pen, to_picture(game.hill, position), scale_at(position.y), () => match figure {
       :tree => draw_fir(pen)
       :child(child, cheer) => draw_child(pen, child, cheer)

@@ -7,7 +7,7 @@ pub table Child | coat: Str | knit: Str | skin: Str {
 }
 
 // `cheer` raises the arms, from 0 at the sides to 1 overhead.
-pub fn draw_child(pen: Pen, child: Child, cheer: F64) {
+pub fn draw_child(pen: Pen, child: Child, cheer: F64, is_glum: Bool = false) {
   oval(pen, "rgb(40 55 120 / 0.22)", 1.0, 0.2, 3.4, 0.8)
   for side in [-1.0, 1.0] {
     line(pen, "#36395a", 1.2, [(side * 0.9, -0.7), (side * 0.8, -3.5)])
@@ -22,10 +22,10 @@ pub fn draw_child(pen: Pen, child: Child, cheer: F64) {
   line(pen, "#fff6e8", 0.6, [(-2.1, -3.0), (2.1, -3.0)])
   for y in [-6.2, -4.8] { disc(pen, "#fff6e8", 0.0, y, 0.22) }
   line(pen, child.knit, 0.9, [(-1.2, -7.7), (1.2, -7.7)])
-  draw_head(pen, child)
+  draw_head(pen, child, is_glum)
 }
 
-fn draw_head(pen: Pen, child: Child) {
+fn draw_head(pen: Pen, child: Child, is_glum: Bool) {
   disc(pen, child.knit, 0.0, -10.5, 1.8)
   oval(pen, child.skin, 0.0, -9.4, 1.75, 1.55)
   line(pen, "#fff6e8", 0.75, [(-1.6, -10.6), (1.6, -10.6)])
@@ -35,5 +35,9 @@ fn draw_head(pen: Pen, child: Child) {
     disc(pen, "rgb(235 90 90 / 0.4)", side * 1.1, -8.95, 0.35)
   }
 
-  line(pen, "#5a2a2a", 0.13, [(-0.35, -8.75), (0.0, -8.58), (0.35, -8.75)])
+  line(pen, "#5a2a2a", 0.13, [
+    (-0.35, -8.75),
+    (0.0, if is_glum { -8.9 } else { -8.58 }),
+    (0.35, -8.75),
+  ])
 }

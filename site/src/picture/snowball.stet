@@ -8,7 +8,7 @@ import ./pen { Pen, follow, oval, placed, scatter }
 import ./things { draw_loose }
 
 // A slightly lumpy sphere with a radius of 1, lit from the upper left.
-pub fn draw_sphere(pen: Pen, turned: F64) {
+pub fn draw_sphere(pen: Pen, turned: F64, edge: F64 = 0.03) {
   light = pen.create_radial_gradient(-0.35, -0.42, 0.1, -0.15, -0.2, 1.3)
   light.add_color_stop(0, "#ffffff")
   light.add_color_stop(0.5, "#f2f5fd")
@@ -18,7 +18,7 @@ pub fn draw_sphere(pen: Pen, turned: F64) {
   pen.close_path()
   pen.fill()
   pen.stroke_style = "rgb(96 116 176 / 0.45)"
-  pen.line_width = 0.02
+  pen.line_width = edge
   pen.stroke()
 }
 

@@ -1,0 +1,74 @@
+import test_tabs { TestColor, css, wait }
+import ./picture/pose { Pose, arrange }
+import ./playing { carrot_orange, color_at, open_game, roll, three_star_throws }
+import ./rules/aim { Aim }
+import ./rules/hills { hills }
+import ./rules/samples { played }
+import ./rules/snowman { build }
+
+with test_tabs
+
+fn is_snow(color: TestColor) -> Bool { color.b > 215 and color.r > 150 }
+
+test "the snowman is drawn with everything that its balls collected" {
+  set_time_limit(120s)
+  tab = open_game()
+  roll(tab, three_star_throws)
+  tab.click("Build it now")
+  wait(3s)
+  expect tab.is_visible("The last snowman of the winter stands 316 cm tall.")
+  expect tab.is_visible("One to remember all summer")
+
+  game = played(hills[0], three_star_throws)
+  picked_up = game.finds.filter(find => find.carrier is not none)
+  expect tab.texts(css("#collected")) == ["Stuck in it: {describe(picked_up)}."]
+
+  snowman = build(game) else panic("these throws make a snowman")
+  expect arrange(snowman).size == picked_up.size
+  for (trimming, point) in arrange(snowman) {
+    color = color_at(tab, point.x, point.y)
+    expect not is_snow(color) and (color == carrot_orange) == (trimming.spot == :nose)
+  }
+
+  head = Pose(snowman).head
+  expect is_snow(color_at(tab, head.center.x, head.center.y - 0.4 * head.radius))
+
+  // Five throws were left, but the snowman is final.
+  tab.press("r")
+  expect tab.count(css(".balls b")) == 3
+}
+
+test "nothing is built without three balls, or while one is rolling" {
+  set_time_limit(120s)
+  tab = open_game()
+  tab.press("b")
+  expect tab.is_disabled("Build it now")
+  roll(tab, three_star_throws)
+  tab.click("Roll")
+  tab.press("b")
+  expect tab.is_disabled("Build it now")
+  wait(9s)
+  tab.press("b")
+  expect tab.is_visible("Try again")
+}
+
+test "when the throws run out with no trio, there's only a puddle" {
+  set_time_limit(120s)
+  tab = open_game()
+  roll(tab, List.filled(8, Aim(100, 0, 100)))
+  expect tab.is_visible("Only a puddle")
+  expect tab.name_of(css("canvas")) == "A puddle, in a green meadow at sunset"
+  tab.click("Try again")
+  expect tab.is_visible("8 throws before the wind")
+}
+
+test "starting over in the middle of a throw brings back all the snow" {
+  tab = open_game()
+  tab.click("Roll")
+  wait(3s)
+  expect not is_snow(color_at(tab, 500.0, 600.0))
+  tab.click("Start over")
+  wait(3s)
+  expect is_snow(color_at(tab, 500.0, 600.0))
+  expect tab.texts(css(".ledger dd"))[1..] == ["0", "0"] and tab.is_enabled("Roll")
+}
