@@ -129,6 +129,17 @@ button:not(.primary, :disabled):hover { background: var(--dim) }
 .bar span { background: var(--share) }
 .ledger dt::before { content: "● " / ""; color: var(--share) }
 
+.hills { display: grid }
+.hills button { height: auto; min-height: 1.85rem; padding: 0 0.9rem }
+.hills button[aria-pressed="true"] { background: #34416b; color: white }
+.hills b { margin-right: auto; font-weight: 500 }
+.hills span { color: var(--mist); letter-spacing: 2px }
+.hills em { color: var(--gold); font-style: normal }
+
+@media (pointer: coarse) {
+  .hills button { min-height: 2.6rem }
+}
+
 @media (max-width: 620px), (max-aspect-ratio: 1) {
   main { grid-template: "header" "stage" "panel" / minmax(0, 46rem); padding: 0.5rem }
   .stage { position: static }

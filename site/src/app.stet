@@ -4,6 +4,7 @@ import ./outcome { Outcome }
 import ./play
 import ./workshop { Workshop }
 import ./controls { ThrowControls }
+import ./hill_list { HillList }
 import ./keys
 import ./ledger { Ledger }
 import ./stage { Stage }
@@ -24,6 +25,7 @@ view Page() {
       if play.is_over { <Outcome/> } else { <ThrowControls/> }
       <Workshop/>
       <Ledger/>
+      <HillList/>
     </div>
   </main>
 }

@@ -1,6 +1,7 @@
 // How an attempt ended, and what to do next.
 import ./play
 import ./rules/finds { describe }
+import ./rules/hills { hills }
 
 table praise(stars: Int) -> Str {
   3    => "One to remember all summer"
@@ -9,6 +10,8 @@ table praise(stars: Int) -> Str {
 }
 
 pub view Outcome() {
+  live can_go_on = play.planned is not none and play.hill_number + 1 < hills.size
+
   <section class="outcome" aria-label="Result">
     if play.planned is some(snowman) {
       <h2>{praise(snowman.stars())}</h2>
@@ -20,7 +23,14 @@ pub view Outcome() {
       </p>
     }
     <div class="row">
-      <button autofocus on.click={play.start()}>"Try again"</button>
+      if @can_go_on {
+        <button class="primary" autofocus on.click={play.go_to(play.hill_number + 1)}>
+          "Next hill"
+        </button>
+      }
+      <button class.primary={not @can_go_on} autofocus={not @can_go_on} on.click={play.start()}>
+        "Try again"
+      </button>
     </div>
   </section>
 }

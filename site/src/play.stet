@@ -1,4 +1,6 @@
 // The attempt that's being played, and how it moves on in time.
+import storage
+import ./rules/records { Records, Score }
 import ./commentary { wish }
 import ./rules/snowman { Snowman, build }
 import ./drag { Drag }
@@ -15,7 +17,11 @@ const gust_seconds = 1.4
 // The player is shown this many cells of a throw, and has to judge the rest.
 const foresight = 90.0
 
-pub var game = Game(hills[0])
+live saved = storage.slot("records", Records {})
+pub live records = @saved.value
+
+pub var hill_number = 0
+pub var game = Game(hills[@hill_number])
 pub var aim = Aim {}
 pub var drag: Drag? = none
 
@@ -37,8 +43,15 @@ pub live can_throw = @game.can_throw() and not @is_over
 pub live can_build = @planned is not none and not @game.is_rolling() and not @is_over
 pub live path: List<Vector> = if @can_throw { @game.foresee(@aim, foresight) } else { [] }
 
+// Choosing the hill that's being played doesn't throw the attempt away.
+pub fn go_to(number: Int) {
+  if number == @hill_number and not @is_over { return }
+  @hill_number = number
+  start()
+}
+
 pub fn start() {
-  @game = Game(hills[0])
+  @game = Game(hills[@hill_number])
   @aim = Aim {}
   @drag = none
   @gust = none
@@ -53,6 +66,9 @@ pub fn build_now() {
 fn end() {
   @drag = none
   @seconds_since_end = 0.0
+  built = @planned else return
+  (name, score) = (@game.hill.name, Score { stars: built.stars(), shape: built.shape() })
+  @saved.change(it => it.add(name, score))
 }
 
 pub fn set_aim(chosen: Aim) {

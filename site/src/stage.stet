@@ -44,6 +44,7 @@ fn animate(canvas: HTMLCanvasElement) {
   var landscape = Landscape(play.game, canvas.width), warmth = 0.0
   var last_frame = await Window.next_frame()
   loop {
+    if landscape.hill_name != play.game.hill.name { landscape = Landscape(play.game, canvas.width) }
     landscape.update(play.game, (grid.width * (play.gust else 1.0)).to_int_clamped())
     fit(canvas, pen)
     if play.seconds_since_end is some(age) {

@@ -1,0 +1,53 @@
+import test_tabs { BrowserTab, css, wait }
+import ./playing { color_at, open_game, roll, three_star_throws }
+import ./rules/aim { Aim }
+
+with test_tabs
+
+fn choose(tab: BrowserTab, name: Str) { tab.click(css(".hills button", showing: name)) }
+fn rows(tab: BrowserTab) -> List<Text> { tab.texts(css(".hills button")) }
+
+test "a snowman leads on to the next hill, and its stars outlast a reload" {
+  set_time_limit(120s)
+  tab = open_game()
+  roll(tab, three_star_throws)
+  tab.click("Build it now")
+  tab.click("Next hill")
+  expect tab.texts(css(".hills [aria-pressed=true]")) == ["Molehills ☆☆☆"]
+  expect tab.is_visible("7 throws before the wind") and tab.is_disabled("Build it now")
+  tab.reload()
+  expect rows(tab)[..2] == ["Home Slope 94% ★★★", "Molehills ☆☆☆"]
+}
+
+test "the builder builds without being asked once the throws run out" {
+  set_time_limit(120s)
+  tab = open_game()
+  choose(tab, "South Face")
+  roll(tab, [Aim(90, -26, 77), Aim(27, 37, 22), Aim(46, -6, 61), Aim(11, 23, 28), Aim(0, 0, 0)])
+  wait(3s)
+  expect rows(tab)[4].ends_with("★★★") and rows(tab)[0] == "Home Slope ☆☆☆"
+  expect tab.is_focused("Try again") and not tab.is_visible("Next hill")
+}
+
+test "choosing the same hill keeps the attempt, and choosing another paints that one" {
+  tab = open_game()
+  tab.click("Roll")
+  choose(tab, "Home Slope")
+  expect tab.is_disabled("Roll")
+  choose(tab, "The Knoll")
+  wait(500ms)
+  expect tab.is_enabled("Roll") and tab.is_visible("6 throws before the wind")
+
+  // This hill has its sun on the left.
+  (left, right) = (color_at(tab, 300.0, 440.0), color_at(tab, 780.0, 440.0))
+  expect left.r > left.b and right.b > right.r
+}
+
+test "saved records that make no sense are ignored" {
+  tab = open_game()
+  tab.store(:local, "records", `{"best":{"Home Slope":{"stars":2,"shape":91}}}`)
+  expect rows(tab)[0] == "Home Slope 91% ★★☆"
+  tab.store(:local, "records", `{"best":{"Home Slope":{"stars":9,"shape":91}}}`)
+  tab.reload()
+  expect rows(tab)[0] == "Home Slope ☆☆☆"
+}

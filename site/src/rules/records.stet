@@ -1,0 +1,36 @@
+// The player's best snowman on each hill.
+import json { Json }
+
+pub type Stars = Int where 0 <= it <= 3
+
+// More stars win, and then a better shape.
+pub data Score { stars: Stars, shape: Int }
+pub Score is Json
+
+// `best` goes by the hill's name.
+pub data Records { best: Map<Text, Score> = Map() }
+pub Records is Json
+
+pub fn Records.add(edit self, hill: Str, score: Score) {
+  // No hill ever loses a star.
+  claim every name, before in old @best {
+    @best.get(name) is some(now) and now.stars >= before.stars
+  }
+
+  claim @best.get(hill) is some(now) and now.stars >= score.stars
+
+  if @best.get(hill) is some(best) and (best.stars, best.shape) >= (score.stars, score.shape) {
+    return
+  }
+
+  @best[hill] = score
+}
+
+test "a record is replaced only by a better one" {
+  var records = Records {}
+  for (stars, shape) in [(2, 80), (2, 85), (1, 89), (2, 70)] {
+    records.add("Knoll", Score { stars, shape })
+  }
+
+  expect records.best.get("Knoll") == Score { stars: 2, shape: 85 }
+}
