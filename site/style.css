@@ -136,6 +136,9 @@ button:not(.primary, :disabled):hover { background: var(--dim) }
 .hills span { color: var(--mist); letter-spacing: 2px }
 .hills em { color: var(--gold); font-style: normal }
 
+.help { width: 38rem; background: var(--slate) }
+.help h2 { outline: none; font: bold 1.4rem var(--font-heading) }
+
 @media (pointer: coarse) {
   .hills button { min-height: 2.6rem }
 }

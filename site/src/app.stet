@@ -4,6 +4,7 @@ import ./outcome { Outcome }
 import ./play
 import ./workshop { Workshop }
 import ./controls { ThrowControls }
+import ./help { Help }
 import ./hill_list { HillList }
 import ./keys
 import ./ledger { Ledger }
@@ -11,7 +12,10 @@ import ./stage { Stage }
 
 view Page() {
   <main class="dark" on.keydown={keys.press(event)}>
-    <header><h1>"The Last Snowman"</h1></header>
+    <header>
+      <h1>"The Last Snowman"</h1>
+      <Help/>
+    </header>
     <div class="stage">
       <Stage/>
       <p class="news" role="status">

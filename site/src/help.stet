@@ -1,0 +1,36 @@
+import icons { Icon }
+import widgets/dialog
+import widgets/shortcuts
+import ./keys
+import ./rules/builder { poorest_shape, smallest_head }
+
+pub view Help() {
+  var is_open = false
+
+  <button class="ghost icon" aria-label="How to play" on.click={@is_open = true}>
+    <Icon name={icons.info}/>
+  </button>
+  if @is_open {
+    <dialog.Dialog class="help" aria-label="Rules" on.close={@is_open = false}>
+      <h2 tabindex="-1" autofocus>"A warm wind is coming"</h2>
+      <p>"There's snow for one more snowman. Stop three balls with their middles in the ring."</p>
+      <ul>
+        <li>
+          "Press where you want to stand, drag downhill and let go. A longer drag pushes harder."
+        </li>
+        <li>
+          "A ball takes all the snow in its path. Drifts make it huge, and bare ground adds nothing."
+        </li>
+        <li>"Sunny patches melt between throws."</li>
+        <li>"A ball can knock another into the ring, or out of it."</li>
+        <li>
+          "The builder picks the three nearest to widths of 4 : 3 : 2. "
+          "Each has to be at least {smallest_head} cm wide, and their shape at least {poorest_shape}%."
+        </li>
+        <li>"Coal makes eyes and buttons, and twigs make arms."</li>
+      </ul>
+      <shortcuts.Sheet commands={keys.commands}/>
+      <button class="primary" on.click={@is_open = false}>"Back to the hill"</button>
+    </dialog.Dialog>
+  }
+}

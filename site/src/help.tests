@@ -1,0 +1,11 @@
+import test_tabs { role }
+import ./playing { open_game }
+
+test "the help lists the keys, which do nothing while it's open" with test_tabs {
+  tab = open_game()
+  tab.click("How to play")
+  expect tab.has_text(role(:dialog), "Walk left")
+  tab.press("r")
+  tab.click("Back to the hill")
+  expect tab.count(role(:dialog)) == 0 and tab.is_visible("8 throws before the wind")
+}
