@@ -1,4 +1,6 @@
 // How an attempt ended, and what to do next.
+import browser
+import ./picture/postcard { postcard }
 import ./play
 import ./rules/finds { describe }
 import ./rules/hills { hills }
@@ -7,6 +9,14 @@ table praise(stars: Int) -> Str {
   3    => "One to remember all summer"
   2    => "A fine last snowman"
   else => "Well, it stands"
+}
+
+action save_picture() {
+  skip if running
+
+  snowman = play.planned else return
+  file = await postcard(snowman, play.game.hill.name) else panic("the browser made no PNG")
+  Files.download(file)
 }
 
 pub view Outcome() {
@@ -31,6 +41,7 @@ pub view Outcome() {
       <button class.primary={not @can_go_on} autofocus={not @can_go_on} on.click={play.start()}>
         "Try again"
       </button>
+      if play.planned is not none { <button on.click={save_picture()}>"Save picture"</button> }
     </div>
   </section>
 }

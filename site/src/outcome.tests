@@ -1,4 +1,4 @@
-import test_tabs { TestColor, css, wait }
+import test_tabs { TestColor, becomes_true, css, wait }
 import ./picture/pose { Pose, arrange }
 import ./playing { carrot_orange, color_at, open_game, roll, three_star_throws }
 import ./rules/aim { Aim }
@@ -32,6 +32,11 @@ test "the snowman is drawn with everything that its balls collected" {
 
   head = Pose(snowman).head
   expect is_snow(color_at(tab, head.center.x, head.center.y - 0.4 * head.radius))
+
+  tab.click("Save picture")
+  expect becomes_true(5s, () => tab.downloads().size == 1)
+  expect tab.downloads()[0].name == "the-last-snowman.png"
+    and tab.downloads()[0].body[1..4] == "PNG".bytes
 
   // Five throws were left, but the snowman is final.
   tab.press("r")
