@@ -1,4 +1,6 @@
 // The Last Snowman: roll three balls down a thawing hill before the warm wind comes.
+import icons { Icon }
+import ./sounds
 import ./commentary { last_word, news }
 import ./outcome { Outcome }
 import ./play
@@ -14,6 +16,14 @@ view Page() {
   <main class="dark" on.keydown={keys.press(event)}>
     <header>
       <h1>"The Last Snowman"</h1>
+      <button
+        class="ghost icon"
+        aria-label="Mute"
+        aria-pressed={sounds.is_muted}
+        on.click={sounds.toggle_mute()}
+      >
+        <Icon name={if sounds.is_muted { icons.volume_x } else { icons.volume_2 }}/>
+      </button>
       <Help/>
     </header>
     <div class="stage">

@@ -3,6 +3,8 @@ import storage
 import ./rules/records { Records, Score }
 import ./commentary { wish }
 import ./rules/snowman { Snowman, build }
+import ./sounds
+import ./rules/finds { keepsakes }
 import ./drag { Drag }
 import ./rules/vector { Vector }
 import ./rules/aim { Aim }
@@ -66,7 +68,8 @@ pub fn build_now() {
 fn end() {
   @drag = none
   @seconds_since_end = 0.0
-  built = @planned else return
+  built = @planned else return sounds.melted()
+  sounds.built()
   (name, score) = (@game.hill.name, Score { stars: built.stars(), shape: built.shape() })
   @saved.change(it => it.add(name, score))
 }
@@ -77,6 +80,7 @@ pub fn set_aim(chosen: Aim) {
 
 pub fn throw() {
   if not @can_throw { return }
+  sounds.wake()
   @game.throw(@aim)
   @drag = none
   @gust = none
@@ -130,12 +134,32 @@ fn roll(seconds: F64) {
   @spare_seconds += seconds * pace
   while @spare_seconds >= tick_seconds {
     @spare_seconds -= tick_seconds
-    @game.tick()
+    tick_aloud()
   }
 
   if @game.is_rolling() { return }
   consult_builder()
   @gust = 0.0
+  sounds.stopped(@game.offers()[@game.balls.size - 1].is_within_reach)
+  sounds.gust()
+}
+
+// The ball crunches at each radian that it turns, if it's gathering snow just then.
+fn tick_aloud() {
+  thrown = @game.balls.size - 1
+  (turned, snow, keepsakes_before) =
+    (@game.balls[thrown].turned, @game.snow.balls[thrown], keepsakes_found())
+  @game.tick()
+  ball = @game.balls[thrown]
+  if ball.turned.floor() > turned.floor() and @game.snow.balls[thrown] > snow {
+    sounds.crunch(ball.width)
+  }
+
+  if keepsakes_found() > keepsakes_before { sounds.found_keepsake() }
+}
+
+fn keepsakes_found() -> Int {
+  @game.finds.count(find => find.carrier is not none and keepsakes.has(find.kind))
 }
 
 fn consult_builder() {
