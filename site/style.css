@@ -137,6 +137,9 @@ button:not(.primary, :disabled):hover { background: var(--dim) }
 .hills em { color: var(--gold); font-style: normal }
 
 .help { width: 38rem; background: var(--slate) }
+.help dl { display: grid; grid-template-columns: repeat(auto-fit, minmax(9rem, 1fr)); gap: 0 1.5rem }
+.help dl > div { border: none }
+.help kbd { color: var(--gold); font-size: 0.9rem }
 .help h2 { outline: none; font: bold 1.4rem var(--font-heading) }
 
 @media (pointer: coarse) {

@@ -26,11 +26,11 @@ view Page() {
       </button>
       <Help/>
     </header>
-    <div class="stage">
+    <div id="stage" class="stage">
       <Stage/>
       <p class="news" role="status">
         if play.game.balls.is_empty() {
-          <strong>"Drag down from the top of the hill, and let go to roll. "</strong>
+          <strong>"Drag downhill, and let go to roll. "</strong>
         }
         {if play.is_over { last_word(play.planned) } else { news(play.game) }}
       </p>

@@ -74,3 +74,16 @@ test "a second ball has to wait for the first, which waits while the tab is hidd
   wait(6s)
   expect tab.is_enabled("Roll")
 }
+
+test "the page fits a phone, with the picture and Roll both in sight" {
+  tab = open_game()
+  tab.resize(360, 680)
+  expect not tab.overflows_horizontally(css("html"))
+  button = tab.bounding_box("Roll")
+  expect button.y + button.height < 680.0
+}
+
+test "nothing breaks under random clicks and keys" {
+  set_time_limit(120s)
+  open_game().run_random_steps(40)
+}

@@ -39,7 +39,7 @@ pub fn wish(game: Game, planned: Snowman?) -> Text {
     return "Stop three balls in the ring. Widths of 4 : 3 : 2 look best."
   }
 
-  ideal = "A {base} cm base wants a {(3 * base + 2) / 4} cm body and a {(base + 1) / 2} cm head."
+  ideal = "A {base} cm base wants a body of {(3 * base + 2) / 4} and a head of {(base + 1) / 2}."
   if usable.size >= 3 and planned is none { "These don't suit each other. {ideal}" } else { ideal }
 }
 

@@ -30,7 +30,7 @@ test "a drag sets the place, the aim and the push, and letting go throws" {
 test "the dots show the path of the throw that's being aimed" {
   tab = open_game()
   dot = camera.to_picture(hills[0], Game(hills[0]).foresee(Aim(25, 33, 40), 60.0)[120])
-  ink = TestColor { r: 39, g: 56, b: 110, a: 255 }
+  ink = TestColor { r: 24, g: 119, b: 230, a: 255 }
   expect color_at(tab, dot.x, dot.y) != ink
   pull(tab)
   wait(500ms)

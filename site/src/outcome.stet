@@ -22,6 +22,9 @@ action save_picture() {
 pub view Outcome() {
   live can_go_on = play.planned is not none and play.hill_number + 1 < hills.size
 
+  // On a phone, the picture may have been scrolled away to reach the builder's button.
+  task show_portrait { Window.scroll_into_view("stage") }
+
   <section class="outcome" aria-label="Result">
     if play.planned is some(snowman) {
       <h2>{praise(snowman.stars())}</h2>

@@ -8,7 +8,7 @@ test "the builder sizes up each ball, and plans a snowman from the best three" w
   expect tab.has_text(css("#wish"), "4 : 3 : 2")
   roll(tab, three_star_throws[..2])
   expect tab.texts(css(".balls .usable")) == ["137 in", "109 in"]
-  expect tab.texts(css("#wish")) == ["A 137 cm base wants a 103 cm body and a 69 cm head."]
+  expect tab.texts(css("#wish")) == ["A 137 cm base wants a body of 103 and a head of 69."]
   expect tab.has_text(css(".news"), "Ball 2 stopped in the ring, 109 cm wide, with 1 carrot")
   expect tab.count(css(".goals .earned")) == 0 and tab.count(css("#plan")) == 0
 

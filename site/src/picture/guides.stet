@@ -8,15 +8,18 @@ import ./camera { scale_at, to_picture }
 import ./pen { Pen, disc, line, placed, polygon }
 
 const ink = "#27386e"
+const path_blue = "#1877e6"
 
 // Dots mark the start of the ball's path. They're evenly spaced in time, so they spread with speed.
 pub fn draw_path(pen: Pen, hill: Hill, path: [Vector]) {
+  points = path.map(position => to_picture(hill, position))
+  line(pen, "rgb(24 119 230 / 0.16)", 14.0, points.map(point => (point.x, point.y)))
   for tick in 0..path.size by 15 {
-    point = to_picture(hill, path[tick])
+    point = points[tick]
     along = F64(tick) / F64(path.size)
     pen.global_alpha = min(1.0, 3.0 * (1.0 - along))
     disc(pen, "white", point.x, point.y, 4.6 + 2.0 * along)
-    if tick > 0 { disc(pen, ink, point.x, point.y, 2.8 + 2.0 * along) }
+    if tick > 0 { disc(pen, path_blue, point.x, point.y, 2.8 + 2.0 * along) }
   }
 
   pen.global_alpha = 1
@@ -25,7 +28,13 @@ pub fn draw_path(pen: Pen, hill: Hill, path: [Vector]) {
 pub fn draw_drag(pen: Pen, drag: Drag, text_size: F64) {
   if not drag.is_throw() { return }
   draw_arrow(pen, drag.from, drag.to)
-  draw_tag(pen, "Push {drag.aim().push}%", drag.to + Vector(text_size * 4.5, -10.0), text_size, ink)
+  draw_tag(
+    pen,
+    "Push {drag.aim().push}%",
+    drag.to + Vector((text_size * 4.5).copysign(camera.width / 2.0 - drag.to.x), -10.0),
+    text_size,
+    ink,
+  )
 }
 
 fn draw_arrow(pen: Pen, from: Vector, to: Vector) {
@@ -38,7 +47,7 @@ fn draw_arrow(pen: Pen, from: Vector, to: Vector) {
 
 // Names the parts of the hill, for someone who hasn't thrown yet.
 pub fn draw_signs(pen: Pen, hill: Hill, text_size: F64) {
-  var signs = [("stop three here", hill.site)].list()
+  var signs = [("stop here", hill.site)].list()
   if hill.drifts.first() is some(drift) {
     signs.push(("deep drift", drift.center + Vector(0.0, 18.0)))
   }

@@ -5,7 +5,7 @@ import ./vector { Vector }
 pub const hills: List<Hill> = [
   Hill {
     name: "Home Slope",
-    advice: "The drift on the left makes a big base. The sunny side will soon be thin enough for a head.",
+    advice: "The drift makes a big base. Save the sunny side for a small head.",
     seed: 11,
     throws: 8,
     site: Vector(80.0, 143.0),
