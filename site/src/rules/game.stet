@@ -45,6 +45,12 @@ pub fn Game.throws_left(self) -> Int { @hill.throws - @balls.size }
 pub fn Game.can_throw(self) -> Bool { @throws_left() > 0 and not @is_rolling() }
 
 pub fn Game.offers(self) -> List<Offer> {
+  claim result.size == @balls.size
+  claim every i, ball in @balls {
+    result[i].width == ball.width
+      and result[i].is_within_reach == (ball.position.distance_to(@hill.site) <= reach)
+  }
+
   @balls.map(ball => Offer {
     width: ball.width,
     is_within_reach: ball.position.distance_to(@hill.site) <= reach,
@@ -55,16 +61,19 @@ pub fn Game.carried_by(self, ball: Int) -> List<Find> {
   @finds.filter(find => find.carrier == ball)
 }
 
-// No snow has been made or lost, and no cell has got deeper. So a stripped path stays bare.
+// No snow has been made or lost, and no ball has shrunk. No cell has got deeper, so a stripped path
+// stays bare.
 spec fn follows(after: Snow, before: Snow) -> Bool {
   after.fallen == before.fallen
     and after.ground.size == before.ground.size
     and every cell in 0..after.ground.size { after.ground[cell] <= before.ground[cell] }
+    and after.balls.size >= before.balls.size
+    and every i in 0..before.balls.size { after.balls[i] >= before.balls[i] }
 }
 
 // Packs a ball from the snow nearest the thrower, and sets it rolling.
 pub fn Game.throw(edit self, aim: Aim) {
-  claim follows(@snow, old @snow)
+  claim follows(@snow, old @snow) and @snow.melted == old @snow.melted
   claim if not old @can_throw() { identical(self, old self) }
 
   if not @can_throw() { return }
@@ -95,6 +104,9 @@ pub fn Game.tick(edit self) {
 
 fn Game.roll(edit self, index: Int) {
   claim follows(@snow, old @snow) and @snow.melted == old @snow.melted
+
+  // The ball gains exactly what the ground loses.
+  claim @snow.balls[index] - old @snow.balls[index] == old @snow.ground.sum() - @snow.ground.sum()
 
   edit ball = @balls[index]
   ball.roll(@hill)
