@@ -14,7 +14,7 @@ import ./sky { draw_sky }
 const horizon = 560.0
 
 // `age` is the seconds since the scene began.
-pub fn draw_portrait(pen: Pen, built: Snowman?, age: F64) {
+pub fn draw_portrait(pen: Pen, built: read Snowman?, age: F64) {
   draw_sky(pen, horizon, 1.0, age)
   draw_meadow(pen)
   snowman = built else return draw_puddle(pen, age)
