@@ -1,5 +1,5 @@
 import test_tabs { BrowserTab, TestColor, css, wait }
-import ./picture/camera { to_picture }
+import ./picture/camera { scale_at, to_picture }
 import ./playing { carrot_orange, color_at, open_game, roll }
 import ./rules/aim { Aim }
 import ./rules/hills { hills }
@@ -8,10 +8,14 @@ import ./rules/vector { Vector }
 
 with test_tabs
 
-fn is_grass(tab: BrowserTab, x: F64, y: F64) -> Bool {
+fn ground_color(tab: BrowserTab, x: F64, y: F64) -> TestColor {
   point = to_picture(hills[0], Vector(x, y))
-  color = color_at(tab, point.x, point.y)
-  color.g > color.b + 20 and color.b < 150
+  color_at(tab, point.x, point.y)
+}
+
+fn is_grass(tab: BrowserTab, x: F64, y: F64) -> Bool {
+  color = ground_color(tab, x, y)
+  color.g > color.r and color.g > color.b + 20 and color.b < 150
 }
 
 fn ledger(tab: BrowserTab) -> List<Int> {
@@ -40,6 +44,25 @@ test "a ball leaves a green track, and takes the carrot with it" {
   wait(500ms)
   for y in [30.0, 62.0, 100.0] { expect is_grass(tab, 80.0, y) }
   expect not is_grass(tab, 70.0, 100.0)
+}
+
+test "the ring's red dashes are drawn at the builder's reach" {
+  tab = open_game()
+  along_ring =
+    [0.0, 0.05, 0.1, 0.15, 0.2, 0.25].map(angle => Vector(angle.cos(), angle.sin()) * 17.0)
+  expect along_ring.any(offset => ground_color(tab, 80.0 - offset.x, 143.0 + offset.y).g < 80)
+}
+
+test "a ball is drawn at its size, and its tag is green in the ring" {
+  tab = open_game()
+  roll(tab, [Aim {}])
+  ball = played(hills[0], [Aim {}]).balls[0]
+  foot = to_picture(hills[0], ball.position)
+  top = foot.y - 1.7 * F64(ball.width) / 20.0 * scale_at(ball.position.y)
+
+  // Behind the ball is its own green track, and a sprig of holly covers part of its top.
+  expect [-12.0, 12.0].any(aside => color_at(tab, foot.x + aside, top + 6.0).b > 230)
+  expect color_at(tab, foot.x + 18.0, top - 12.0) == TestColor { r: 23, g: 121, b: 79, a: 255 }
 }
 
 test "the sunny patch turns green after two throws" {

@@ -8,7 +8,9 @@ import ./rules/snowman { build }
 
 with test_tabs
 
-fn is_snow(color: TestColor) -> Bool { color.b > 215 and color.r > 150 }
+const empty_eye = TestColor { r: 131, g: 147, b: 194, a: 255 }
+
+fn is_snow(color: TestColor) -> Bool { (color.b > 215 and color.r > 150) or color == empty_eye }
 
 test "the snowman is drawn with everything that its balls collected" {
   set_time_limit(120s)
