@@ -90,7 +90,8 @@ fn draw_trimming(pen: Pen, pose: Pose, trimming: Trimming, point: Vector, age: F
       pen.rotate(-0.5)
       draw_twig(pen, 0.17)
     })
-    :stuck(_) => draw_loose(pen, find, point, 8.0 * pose.scale)
+    :stuck(part) =>
+      draw_loose(pen, find, point, min(8.0 * pose.scale, 0.16 * pose.circle(part).radius))
   }
 }
 

@@ -65,7 +65,7 @@ pub fn Pose.point_of(self, spot: Spot, taken: [Vector] = []) -> Vector {
 // Places that are spread evenly over a ball, as a sunflower's seeds are.
 const places: List<Vector> = List.filled_by(360, n => {
   angle = F64(n) * 2.39996
-  Vector(angle.cos(), angle.sin()) * (0.8 * (F64(n) / 360.0).sqrt())
+  Vector(angle.cos(), angle.sin()) * (0.9 * (F64(n) / 360.0).sqrt())
 })
 
 fn emptiest_point(part: Part, ball: Circle, taken: [Vector]) -> Vector {
@@ -75,7 +75,7 @@ fn emptiest_point(part: Part, ball: Circle, taken: [Vector]) -> Vector {
 
 // The rim counts as a neighbor too, or everything would end up there.
 fn room_at(point: Vector, ball: Circle, taken: [Vector]) -> F64 {
-  var room = 1.5 * (ball.radius - point.distance_to(ball.center))
+  var room = 2.0 * (ball.radius - point.distance_to(ball.center))
   for other in taken { room = min(room, point.distance_to(other)) }
   room
 }
