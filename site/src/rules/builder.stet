@@ -63,11 +63,7 @@ pub fn best_trio(offers: [Offer]) -> Trio? {
 
   var best: Trio? = none
   for base in 0..offers.size {
-    invariant is_best_before(offers, best, base, 0, 0)
-
     for body in 0..offers.size {
-      invariant is_best_before(offers, best, base, body, 0)
-
       for head in 0..offers.size {
         invariant is_best_before(offers, best, base, body, head)
 
