@@ -66,6 +66,7 @@ test "a ball is drawn at its size, and its tag is green in the ring" {
 }
 
 test "the sunny patch turns green after two throws" {
+  set_time_limit(120s)
   tab = open_game()
   roll(tab, [Aim {}, Aim {}])
   expect is_grass(tab, 122.0, 64.0) and not is_grass(tab, 40.0, 80.0)

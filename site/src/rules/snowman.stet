@@ -28,6 +28,8 @@ pub fn build(game: Game) -> Snowman? {
       and made.base.ball != made.body.ball
       and made.body.ball != made.head.ball
       and made.base.ball != made.head.ball
+      and made.head.width >= builder.smallest_head
+      and made.shape() >= builder.poorest_shape
   }
 
   // The player is never refused a snowman, or given a worse one, when a better one could stand.
