@@ -1,8 +1,10 @@
-import test_tabs { css }
+import test_tabs { css, wait }
 import ./playing { open_game, roll, three_star_throws }
 import ./rules/aim { Aim }
 
-test "the builder sizes up each ball, and plans a snowman from the best three" with test_tabs {
+with test_tabs
+
+test "the builder sizes up each ball, and plans a snowman from the best three" {
   set_time_limit(120s)
   tab = open_game()
   expect tab.has_text(css("#wish"), "4 : 3 : 2")
@@ -18,4 +20,36 @@ test "the builder sizes up each ball, and plans a snowman from the best three" w
   expect tab.has_text(css(".balls li:nth-child(4)"), "out")
   expect tab.texts(css("#plan")) == ["Shape 94%, 316 cm tall"]
   expect tab.count(css(".goals .earned")) == 3
+}
+
+test "a better head takes the first one's place, and that's the snowman that is built" {
+  set_time_limit(120s)
+  tab = open_game()
+  roll(tab, three_star_throws + [Aim(50, 0, 100)])
+
+  // A 137 cm base wants a head of 68.5, so 67 is nearer than 72.
+  expect tab.texts(css(".balls .usable")) == ["137 base", "110 body", "72 spare", "67 head"]
+  expect tab.texts(css("#plan")) == ["Shape 93%, 314 cm tall"]
+
+  roll(tab, List.filled(4, Aim(50, 0, 100)))
+  wait(3s)
+  expect tab.is_visible("The last snowman of the winter stands 314 cm tall.")
+
+  // The hat is in the spare ball, so it costs a star.
+  expect tab.has_text(css("#collected"), "Stuck in it: 1 scarf, 1 carrot")
+  expect tab.is_visible("A fine last snowman")
+  expect tab.texts(css(".hills [aria-pressed=true]")) == ["Home Slope 93% ★★☆"]
+}
+
+test "the plan is given up when one of its balls is knocked out of the ring" {
+  set_time_limit(120s)
+  tab = open_game()
+  roll(tab, three_star_throws)
+  expect tab.count(css("#plan")) == 1 and tab.is_enabled("Build it now")
+
+  roll(tab, [Aim(70, -10, 80)])
+  expect tab.texts(css(".balls li:not(.unthrown)")) == ["137 in", "109 in", "80 out", "82 out"]
+  expect tab.count(css("#plan")) == 0 and tab.count(css(".goals .earned")) == 0
+  tab.press("b")
+  expect tab.is_disabled("Build it now")
 }
