@@ -18,9 +18,34 @@ pub fn shape_of(base: Int, body: Int, head: Int) -> Int {
   claim 0 <= result <= 100
   claim (result == 100) == (base > 0 and 4 * body == 3 * base and 2 * head == base)
 
+  // Each score is reached just when the widths are off by no more than it allows.
+  claim every score in 1..=100 {
+    (result >= score) == (base > 0 and misfit(base, body, head) <= (100 - score) * base)
+  }
+
   if base <= 0 { return 0 }
   quarters_off = (4 * body - 3 * base).abs() + (4 * head - 2 * base).abs()
   max(0, 100 - (25 * quarters_off).ceil_div(base))
+}
+
+// How far the body is from 75% of the base and the head from 50%, in hundredths of a centimeter.
+pub spec fn misfit(base: Int, body: Int, head: Int) -> Int {
+  (100 * body - 75 * base).abs() + (100 * head - 50 * base).abs()
+}
+
+// Widths that are nearer to 4 : 3 : 2, for the size of their base, never get a lower score. So size
+// alone neither wins nor loses a point.
+pub proof fn nearer_never_scores_less(near: (Int, Int, Int), far: (Int, Int, Int)) {
+  require near.0 > 0 and far.0 > 0
+  require misfit(near.0, near.1, near.2) * far.0 <= misfit(far.0, far.1, far.2) * near.0
+  claim shape_of(near.0, near.1, near.2) >= shape_of(far.0, far.1, far.2)
+
+  lost = 100 - shape_of(far.0, far.1, far.2)
+  if lost < 100 {
+    prove misfit(far.0, far.1, far.2) <= lost * far.0
+    prove misfit(near.0, near.1, near.2) * far.0 <= lost * far.0 * near.0
+    prove misfit(near.0, near.1, near.2) <= lost * near.0
+  }
 }
 
 pub fn Trio.shape(self, offers: [Offer]) -> Int {

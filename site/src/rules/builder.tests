@@ -6,6 +6,8 @@ expect shape_of(100, 75, 50) == 100
 expect shape_of(100, 80, 43) == 88
 expect shape_of(120, 91, 60) == 99
 expect shape_of(60, 60, 60) == 25
+expect shape_of(100, 65, 50) == 90 and shape_of(100, 75, 40) == 90
+expect shape_of(200, 20, 20) == 0 and shape_of(0, 0, 0) == 0
 
 test "the balls are stacked by size, whatever order they came in" {
   expect best_trio(within_reach([50, 100, 75])) == Trio { base: 1, body: 2, head: 0 }
