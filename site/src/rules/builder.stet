@@ -56,7 +56,8 @@ pub fn Trio.height(self, offers: [Offer]) -> Int {
   offers[@base].width + offers[@body].width + offers[@head].width
 }
 
-// The rule for a snowman, which `best_trio` is proved against.
+// The rule for a snowman, which `best_trio` is proved against. It spells out README.md's limits, so
+// that a slip in a constant can't change the rule along with the code.
 pub spec fn can_stand(offers: [Offer], trio: Trio) -> Bool {
   0 <= trio.base < offers.size
     and 0 <= trio.body < offers.size
@@ -67,11 +68,8 @@ pub spec fn can_stand(offers: [Offer], trio: Trio) -> Bool {
     and offers[trio.base].is_within_reach
     and offers[trio.body].is_within_reach
     and offers[trio.head].is_within_reach
-    and offers[trio.base].width
-      >= offers[trio.body].width
-      >= offers[trio.head].width
-      >= smallest_head
-    and trio.shape(offers) >= poorest_shape
+    and offers[trio.base].width >= offers[trio.body].width >= offers[trio.head].width >= 20
+    and trio.shape(offers) >= 50
 }
 
 pub spec fn is_as_good(offers: [Offer], trio: Trio, other: Trio) -> Bool {

@@ -19,6 +19,11 @@ test "a better shape wins over the biggest balls" {
 
 test "of two perfect trios, the taller is built" {
   expect best_trio(within_reach([40, 30, 20, 100, 75, 50])) == Trio { base: 3, body: 4, head: 5 }
+  expect best_trio(within_reach([100, 75, 50, 40, 30, 20])) == Trio { base: 0, body: 1, head: 2 }
+}
+
+test "trios that score the same whole percentage tie, though one is a hair nearer" {
+  expect best_trio(within_reach([200, 150, 99, 102])) == Trio { base: 0, body: 1, head: 3 }
 }
 
 test "a perfect ball that's out of reach is passed over" {
@@ -35,6 +40,7 @@ test "there's no snowman without three suitable balls" {
   expect best_trio([]) is none
   expect best_trio(within_reach([100, 75])) is none
   expect best_trio(within_reach([40, 30, 19])) is none
+  expect best_trio(within_reach([40, 30, 20])) is not none
   expect best_trio(within_reach([100, 100, 76])) is none
   expect best_trio(within_reach([100, 100, 75])) is not none
 }

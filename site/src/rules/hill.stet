@@ -8,6 +8,8 @@ import ./vector { Vector }
 // The builder can lift a ball whose center stops within this many cells of the site.
 pub const reach = 17.0
 
+expect 2.0 * reach * grid.centimeters_per_cell == 340.0
+
 pub const trunk_radius = 2.0
 
 // A feature that's strongest at its center, and fades to nothing at its edge. It reaches `stretch`

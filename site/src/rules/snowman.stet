@@ -39,6 +39,16 @@ pub fn build(game: Game) -> Snowman? {
     }
   }
 
+  // A tie goes to the taller trio.
+  claim every trio: Trio {
+    if can_stand(game.offers(), trio) and result is some(made) {
+      (base, body, head) = (game.balls[trio.base], game.balls[trio.body], game.balls[trio.head])
+      if made.shape() == shape_of(base.width, body.width, head.width) {
+        made.base.width + made.body.width + made.head.width >= base.width + body.width + head.width
+      }
+    }
+  }
+
   trio = try best_trio(game.offers())
   Snowman(tier_of(game, trio.base), tier_of(game, trio.body), tier_of(game, trio.head))
 }

@@ -12,3 +12,7 @@ pub fn Vector.distance_to(self, other: Vector) -> F64 { (other - self).length() 
 pub fn Vector.with_length(self, length: F64) -> Vector {
   if @length() == 0.0 { self } else { self * (length / @length()) }
 }
+
+expect Vector(1.0, 2.0).distance_to(Vector(-2.0, 6.0)) == 5.0
+expect Vector(3.0, -4.0).with_length(10.0) == Vector(6.0, -8.0)
+expect Vector {}.with_length(1.0) == Vector {}
