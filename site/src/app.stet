@@ -29,10 +29,10 @@ view Page() {
     <div id="stage" class="stage">
       <Stage/>
       <p class="news" role="status">
-        if play.game.balls.is_empty() {
+        if play.attempt.game.balls.is_empty() {
           <strong>"Drag downhill, and let go to roll. "</strong>
         }
-        {if play.is_over { last_word(play.planned) } else { news(play.game) }}
+        {if play.is_over { last_word(play.planned) } else { news(play.attempt.game) }}
       </p>
     </div>
     <div class="panel">

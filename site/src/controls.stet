@@ -3,7 +3,7 @@ import ./play
 import ./rules/aim { Aim, Angle, widest_angle }
 
 pub view ThrowControls() {
-  live left = play.game.throws_left()
+  live left = play.attempt.game.throws_left()
 
   <section class="throw" aria-label="Throw">
     <Slider
@@ -34,7 +34,7 @@ pub view ThrowControls() {
       <button class="primary" disabled={not play.can_throw} on.click={play.throw()}>"Roll"</button>
       <div>
         <div class="pips" aria-hidden="true">
-          for n in 0..play.game.hill.throws { <span class.spent={n >= @left}></span> }
+          for n in 0..play.attempt.game.hill.throws { <span class.spent={n >= @left}></span> }
         </div>
         <small id="throws-left">"{@left.with_noun("throw", "throws")} before the wind"</small>
       </div>

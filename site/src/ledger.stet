@@ -9,9 +9,9 @@ table Place | label: Str {
 
 fn units_at(place: Place) -> Int {
   match place {
-    :ground => play.game.snow.ground.sum()
-    :balls => play.game.snow.balls.sum()
-    :melted => play.game.snow.melted
+    :ground => play.attempt.game.snow.ground.sum()
+    :balls => play.attempt.game.snow.balls.sum()
+    :melted => play.attempt.game.snow.melted
   }
 }
 
@@ -19,7 +19,7 @@ pub view Ledger() {
   live shares = Place.all.map(place => (place, units_at(place)))
 
   <section class="ledger" aria-label="Snow">
-    <h2>"{play.game.snow.fallen.with_commas()} units of snow"</h2>
+    <h2>"{play.attempt.game.snow.fallen.with_commas()} units of snow"</h2>
     <div class="bar" aria-hidden="true">
       for (place, units) in @shares key place {
         <span class="share-{place.name}" style.flex-grow={units}></span>

@@ -15,7 +15,7 @@ action save_picture() {
   skip if running
 
   snowman = play.planned else return
-  file = await postcard(snowman, play.game.hill.name) else panic("the browser made no PNG")
+  file = await postcard(snowman, play.attempt.game.hill.name) else panic("the browser made no PNG")
   Files.download(file)
 }
 

@@ -1,9 +1,9 @@
 import test_tabs { TestColor, becomes_true, css, wait }
 import ./picture/pose { Pose, arrange }
-import ./playing { carrot_orange, color_at, open_game, roll, three_star_throws }
+import ./playing { carrot_orange, color_at, open_game, roll }
 import ./rules/aim { Aim }
 import ./rules/hills { hills }
-import ./rules/samples { played }
+import ./rules/samples { played, three_star_throws }
 import ./rules/snowman { build }
 
 with test_tabs

@@ -2,14 +2,13 @@
 import storage
 import ./rules/records { Records, Score }
 import ./commentary { wish }
-import ./rules/snowman { Snowman, build }
 import ./sounds
 import ./rules/finds { keepsakes }
 import ./drag { Drag }
 import ./rules/vector { Vector }
 import ./rules/aim { Aim }
+import ./rules/attempt { Attempt }
 import ./rules/ball { tick_seconds }
-import ./rules/game { Game }
 import ./rules/hills { hills }
 
 // Throws are shown a little faster than life.
@@ -23,27 +22,30 @@ live saved = storage.slot("records", Records {})
 pub live records = @saved.value
 
 pub var hill_number = 0
-pub var game = Game(hills[@hill_number])
+
+// Read `attempt.game` directly. A live value for it nearly doubles the work of a throw.
+pub var attempt = Attempt(hills[@hill_number])
 pub var aim = Aim {}
 pub var drag: Drag? = none
 
-// The builder thinks again only when the balls have stopped, so these hold still during a throw.
-pub var planned: Snowman? = none
-pub var builders_wish = wish(@game, none)
+pub live planned = @attempt.planned
+pub live is_over = @attempt.is_over
+
+// Like the plan, this holds still during a throw.
+pub var builders_wish = wish(@attempt.game, none)
 
 // How far the gust after a throw has crossed the hill, from 0 to 1. The thaw shows in its wake.
 pub var gust: F64? = none
 
 // The seconds since the snowman was built, or the wind put an end to trying.
-pub var seconds_since_end: F64? = none
+pub var seconds_since_end = 0.0
 
 // Time that has passed, but is less than a tick.
 var spare_seconds = 0.0
 
-pub live is_over = @seconds_since_end is not none
-pub live can_throw = @game.can_throw() and not @is_over
-pub live can_build = @planned is not none and not @game.is_rolling() and not @is_over
-pub live path: List<Vector> = if @can_throw { @game.foresee(@aim, foresight) } else { [] }
+pub live can_throw = @attempt.game.can_throw() and not @is_over
+pub live can_build = @planned is not none and not @attempt.game.is_rolling() and not @is_over
+pub live path: List<Vector> = if @can_throw { @attempt.game.foresee(@aim, foresight) } else { [] }
 
 // Choosing the hill that's being played doesn't throw the attempt away.
 pub fn go_to(number: Int) {
@@ -53,11 +55,10 @@ pub fn go_to(number: Int) {
 }
 
 pub fn start() {
-  @game = Game(hills[@hill_number])
+  @attempt = Attempt(hills[@hill_number])
   @aim = Aim {}
   @drag = none
   @gust = none
-  @seconds_since_end = none
   consult_builder()
 }
 
@@ -66,11 +67,12 @@ pub fn build_now() {
 }
 
 fn end() {
+  @attempt.finish()
   @drag = none
   @seconds_since_end = 0.0
   built = @planned else return sounds.melted()
   sounds.built()
-  (name, score) = (@game.hill.name, Score { stars: built.stars(), shape: built.shape() })
+  (name, score) = (@attempt.game.hill.name, Score { stars: built.stars(), shape: built.shape() })
   @saved.change(it => it.add(name, score))
 }
 
@@ -81,7 +83,7 @@ pub fn set_aim(chosen: Aim) {
 pub fn throw() {
   if not @can_throw { return }
   sounds.wake()
-  @game.throw(@aim)
+  @attempt.throw(@aim)
   @drag = none
   @gust = none
 }
@@ -119,14 +121,14 @@ task cancel_drag_on_leaving {
 }
 
 pub fn advance(seconds: F64) {
-  if @seconds_since_end is some(so_far) {
-    @seconds_since_end = so_far + seconds
-  } else if @game.is_rolling() {
+  if @is_over {
+    @seconds_since_end += seconds
+  } else if @attempt.game.is_rolling() {
     roll(seconds)
   } else if @gust is some(crossed) {
     further = crossed + seconds / gust_seconds
     @gust = if further < 1.0 { further } else { none }
-    if @gust is none and @game.throws_left() == 0 { end() }
+    if @gust is none and @attempt.game.throws_left() == 0 { end() }
   }
 }
 
@@ -137,21 +139,21 @@ fn roll(seconds: F64) {
     tick_aloud()
   }
 
-  if @game.is_rolling() { return }
+  if @attempt.game.is_rolling() { return }
   consult_builder()
   @gust = 0.0
-  sounds.stopped(@game.offers()[@game.balls.size - 1].is_within_reach)
+  sounds.stopped(@attempt.game.offers()[@attempt.game.balls.size - 1].is_within_reach)
   sounds.gust()
 }
 
 // The ball crunches at each radian that it turns, if it's gathering snow just then.
 fn tick_aloud() {
-  thrown = @game.balls.size - 1
+  thrown = @attempt.game.balls.size - 1
   (turned, snow, keepsakes_before) =
-    (@game.balls[thrown].turned, @game.snow.balls[thrown], keepsakes_found())
-  @game.tick()
-  ball = @game.balls[thrown]
-  if ball.turned.floor() > turned.floor() and @game.snow.balls[thrown] > snow {
+    (@attempt.game.balls[thrown].turned, @attempt.game.snow.balls[thrown], keepsakes_found())
+  @attempt.tick()
+  ball = @attempt.game.balls[thrown]
+  if ball.turned.floor() > turned.floor() and @attempt.game.snow.balls[thrown] > snow {
     sounds.crunch(ball.width)
   }
 
@@ -159,10 +161,7 @@ fn tick_aloud() {
 }
 
 fn keepsakes_found() -> Int {
-  @game.finds.count(find => find.carrier is not none and keepsakes.has(find.kind))
+  @attempt.game.finds.count(find => find.carrier is not none and keepsakes.has(find.kind))
 }
 
-fn consult_builder() {
-  @planned = build(@game)
-  @builders_wish = wish(@game, @planned)
-}
+fn consult_builder() { @builders_wish = wish(@attempt.game, @planned) }

@@ -34,6 +34,3 @@ pub fn color_at(tab: BrowserTab, x: F64, y: F64) -> TestColor {
 }
 
 pub const carrot_orange = TestColor { r: 245, g: 124, b: 28, a: 255 }
-
-// On the first hill, these make balls of 137, 109 and 70 cm, which bring a keepsake each.
-pub const three_star_throws: List<Aim> = [Aim(10, 13, 93), Aim(61, -21, 12), Aim(91, -33, 11)]

@@ -41,14 +41,17 @@ fn point_of(event: PointerEvent) -> Vector {
 fn animate(canvas: HTMLCanvasElement) {
   pen = canvas.get_context("2d") else return
   fit(canvas, pen)
-  var landscape = Landscape(play.game, canvas.width), warmth = 0.0
+  var landscape = Landscape(play.attempt.game, canvas.width), warmth = 0.0
   var last_frame = await Window.next_frame()
   loop {
-    if landscape.hill_name != play.game.hill.name { landscape = Landscape(play.game, canvas.width) }
-    landscape.update(play.game, (grid.width * (play.gust else 1.0)).to_int_clamped())
+    if landscape.hill_name != play.attempt.game.hill.name {
+      landscape = Landscape(play.attempt.game, canvas.width)
+    }
+
+    landscape.update(play.attempt.game, (grid.width * (play.gust else 1.0)).to_int_clamped())
     fit(canvas, pen)
-    if play.seconds_since_end is some(age) {
-      draw_portrait(pen, play.planned, age)
+    if play.is_over {
+      draw_portrait(pen, play.planned, play.seconds_since_end)
     } else {
       draw_hill(pen, landscape, warmth, last_frame / 1000.0)
     }
@@ -57,7 +60,8 @@ fn animate(canvas: HTMLCanvasElement) {
     seconds = min((now - last_frame) / 1000.0, longest_frame_seconds)
     last_frame = now
     play.advance(seconds)
-    warmth += (F64(play.game.balls.size) / F64(play.game.hill.throws) - warmth) * seconds
+    thrown = F64(play.attempt.game.balls.size) / F64(play.attempt.game.hill.throws)
+    warmth += (thrown - warmth) * seconds
   }
 }
 
@@ -76,12 +80,12 @@ fn fit(canvas: HTMLCanvasElement, pen: Pen) {
 fn draw_hill(pen: Pen, landscape: Landscape, warmth: F64, seconds: F64) {
   draw_sky(pen, camera.ridge_y, warmth, seconds)
   landscape.draw(pen)
-  draw_sunbeams(pen, play.game.hill, warmth, seconds)
-  draw_path(pen, play.game.hill, play.path)
-  draw_ground_things(pen, play.game, seconds)
+  draw_sunbeams(pen, play.attempt.game.hill, warmth, seconds)
+  draw_path(pen, play.attempt.game.hill, play.path)
+  draw_ground_things(pen, play.attempt.game, seconds)
   draw_figures(
     pen,
-    play.game,
+    play.attempt.game,
     play.aim,
     if play.can_build { 0.8 + 0.2 * (seconds * 6.0).sin() } else { 0.0 },
   )
@@ -89,7 +93,7 @@ fn draw_hill(pen: Pen, landscape: Landscape, warmth: F64, seconds: F64) {
 
   // Words stay large enough to read when the picture is small.
   text_size = max(15.0, 10.0 * camera.width / F64(max(1, pen.canvas.client_width)))
-  if play.game.balls.is_empty() { draw_signs(pen, play.game.hill, text_size) }
-  draw_widths(pen, play.game, text_size)
+  if play.attempt.game.balls.is_empty() { draw_signs(pen, play.attempt.game.hill, text_size) }
+  draw_widths(pen, play.attempt.game, text_size)
   if play.drag is some(drag) { draw_drag(pen, drag, text_size) }
 }

@@ -12,14 +12,16 @@ pub view Workshop() {
       }
     </h2>
     <ol class="balls" aria-label="Balls, by their widths in centimeters">
-      for i, offer in play.game.offers() key i {
+      for i, offer in play.attempt.game.offers() key i {
         <li class.usable={offer.is_usable()}>
           <i style.width="{4 + offer.width / 5}px"></i>
           <b>"{offer.width} "</b>
-          {role_of(play.game, play.planned, i)}
+          {role_of(play.attempt.game, play.planned, i)}
         </li>
       }
-      for _ in 0..play.game.throws_left() { <li class="unthrown" aria-hidden="true"><i></i></li> }
+      for _ in 0..play.attempt.game.throws_left() {
+        <li class="unthrown" aria-hidden="true"><i></i></li>
+      }
     </ol>
     if not play.is_over { <p id="wish">{play.builders_wish}</p> }
     <Goals snowman={play.planned}/>
@@ -32,7 +34,9 @@ pub view Workshop() {
         >
           "Build it now"
         </button>
-        <button disabled={play.game.balls.is_empty()} on.click={play.start()}>"Start over"</button>
+        <button disabled={play.attempt.game.balls.is_empty()} on.click={play.start()}>
+          "Start over"
+        </button>
       </div>
     }
   </section>

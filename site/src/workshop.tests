@@ -1,6 +1,7 @@
 import test_tabs { css, wait }
-import ./playing { open_game, roll, three_star_throws }
+import ./playing { open_game, roll }
 import ./rules/aim { Aim }
+import ./rules/samples { three_star_throws }
 
 with test_tabs
 

@@ -43,3 +43,6 @@ pub fn snowman_with(base: [Kind], body: [Kind], head: [Kind]) -> Snowman {
     Tier { ball: 2, width: 60, finds: finds_of(head) },
   )
 }
+
+// On the first hill, these make balls of 137, 109 and 70 cm, which bring a keepsake each.
+pub const three_star_throws: List<Aim> = [Aim(10, 13, 93), Aim(61, -21, 12), Aim(91, -33, 11)]

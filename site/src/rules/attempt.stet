@@ -1,0 +1,46 @@
+// A game, with the snowman that the builder plans to make of it. They're kept in one value so that
+// no code on the page can let the plan fall behind the balls.
+import ./aim { Aim }
+import ./game { Game }
+import ./hill { Hill }
+import ./snowman { Snowman, build }
+
+// Once the attempt is over, `planned` is the snowman that was built.
+pub type Attempt {
+  pub readonly game: Game,
+  pub readonly planned: Snowman?,
+  pub readonly is_over: Bool,
+}
+  // Between throws, the plan is the builder's choice from the balls as they now lie.
+  claim @game.is_rolling() or identical(@planned, build(@game))
+  // Nothing is built in the middle of a throw, when the plan may be out of date.
+  claim not (@is_over and @game.is_rolling())
+
+pub fn Attempt.new(hill: Hill) -> Attempt {
+  game = Game(hill)
+  planned = build(game)
+  Attempt { game, planned, is_over: false }
+}
+
+pub fn Attempt.throw(edit self, aim: Aim) {
+  claim if old @is_over { identical(self, old self) }
+
+  if @is_over or not @game.can_throw() { return }
+  @game.throw(aim)
+}
+
+// The builder thinks again only once the balls stop, so the plan holds still during a throw.
+pub fn Attempt.tick(edit self) {
+  claim if old @is_over { identical(self, old self) }
+
+  if not @game.is_rolling() { return }
+  @game.tick()
+  if not @game.is_rolling() { @planned = build(@game) }
+}
+
+pub fn Attempt.finish(edit self) {
+  require not @game.is_rolling()
+  claim identical(self, Attempt { ..old self, is_over: true })
+
+  @is_over = true
+}

@@ -1,0 +1,28 @@
+import ./hills { hills }
+import ./samples { three_star_throws }
+
+fn attempted(aims: [Aim]) -> Attempt {
+  var attempt = Attempt(hills[0])
+  for aim in aims {
+    attempt.throw(aim)
+    while attempt.game.is_rolling() { attempt.tick() }
+  }
+
+  attempt
+}
+
+test "the plan takes a better ball when one arrives" {
+  expect attempted(three_star_throws).planned?.head.ball == 2
+  expect attempted(three_star_throws + [Aim(50, 0, 100)]).planned?.head.ball == 3
+}
+
+test "the plan holds still during a throw, and goes if its base or head was knocked out" {
+  var attempt = attempted(three_star_throws)
+  attempt.throw(each(Aim(20, 10, 100), Aim(70, -10, 80)))
+  while attempt.game.is_rolling() {
+    expect attempt.planned?.height() == 316
+    attempt.tick()
+  }
+
+  expect attempt.planned is none
+}
