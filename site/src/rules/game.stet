@@ -25,6 +25,8 @@ pub type Game {
   ticks_left: Int,
 }
   claim @snow.ground.size == grid.cell_count
+  claim @sun.value == @hill.sun_map() and @sun.size == grid.cell_count
+  claim if @ticks_left > 0 { @balls.size > 0 }
   // Each ball is as wide as the snow in it makes it.
   claim @balls.size == @snow.balls.size
   claim every i in 0..@balls.size { @balls[i].width == width_of(@snow.balls[i]) }
@@ -71,6 +73,31 @@ spec fn follows(after: Snow, before: Snow) -> Bool {
     and every i in 0..before.balls.size { after.balls[i] >= before.balls[i] }
 }
 
+// A ball as it will be after its next tick, before it grows or meets another.
+fn moved_on(ball: Ball, hill: Hill) -> Ball {
+  var moved = copy ball
+  moved.roll(hill)
+  moved
+}
+
+spec fn path_of(ball: Ball, hill: Hill) -> [Int] {
+  opaque
+  grid.cells_near(moved_on(ball, hill).position, moved_on(ball, hill).footprint())
+}
+
+spec fn passes_over(game: Game, ball: Int, cell: Int) -> Bool {
+  game.is_rolling()
+    and 0 <= ball < game.balls.size
+    and game.balls[ball].is_moving()
+    and path_of(game.balls[ball], game.hill).has(cell)
+}
+
+// By any thaw, the sun has melted its strength for each thaw so far, rounded down to whole units.
+spec fn melt_due(tenths: Int, thaw: Int) -> Int {
+  opaque
+  (tenths * thaw).floor_div(10) - (tenths * (thaw - 1)).floor_div(10)
+}
+
 // Packs a ball from the snow nearest the thrower, and sets it rolling.
 pub fn Game.throw(edit self, aim: Aim) {
   claim follows(@snow, old @snow) and @snow.melted == old @snow.melted
@@ -92,8 +119,39 @@ pub fn Game.tick(edit self) {
   // Snow melts only between throws.
   claim if @snow.melted != old @snow.melted { old @is_rolling() and @can_throw() }
 
+  // A cell that a ball passes over is left bare. Any other loses just what the sun melts there,
+  // which it does after every throw but the last.
+  claim every cell in 0..grid.cell_count {
+    if any i in 0..old @balls.size { passes_over(old self, i, cell) } {
+      @snow.ground[cell] == 0
+    } else if old @is_rolling() and not @is_rolling() and @balls.size < @hill.throws {
+      @snow.ground[cell] == max(0, old @snow.ground[cell] - melt_due(@sun[cell], @balls.size))
+    } else {
+      @snow.ground[cell] == old @snow.ground[cell]
+    }
+  }
+
+  // Snow in the shade is safe until a ball comes for it.
+  claim every cell in 0..grid.cell_count {
+    if @sun[cell] == 0 and @snow.ground[cell] != old @snow.ground[cell] {
+      any i in 0..old @balls.size { passes_over(old self, i, cell) }
+    }
+  }
+
+  claim @balls.size == old @balls.size and identical(@hill, old @hill)
+
   if not @is_rolling() { return }
   for i in 0..@balls.size {
+    invariant @balls.size == old @balls.size
+    invariant every later in i..@balls.size { identical(@balls[later], old @balls[later]) }
+    invariant every cell in 0..grid.cell_count {
+      if any done in 0..i { passes_over(old self, done, cell) } {
+        @snow.ground[cell] == 0
+      } else {
+        @snow.ground[cell] == old @snow.ground[cell]
+      }
+    }
+
     if @balls[i].is_moving() { @roll(i) }
   }
 
@@ -108,10 +166,21 @@ fn Game.roll(edit self, index: Int) {
   // The ball gains exactly what the ground loses.
   claim @snow.balls[index] - old @snow.balls[index] == old @snow.ground.sum() - @snow.ground.sum()
 
+  claim every cell in 0..grid.cell_count {
+    @snow.ground[cell]
+      == if path_of(old @balls[index], @hill).has(cell) { 0 } else { old @snow.ground[cell] }
+  }
+
+  claim @balls.size == old @balls.size
+  claim every i in 0..@balls.size { i == index or identical(@balls[i], old @balls[i]) }
+
   edit ball = @balls[index]
   ball.roll(@hill)
   before = @snow.balls[index]
-  for cell in grid.cells_near(ball.position, ball.footprint()) { @snow.strip(cell, index) }
+  prove identical(ball, moved_on(old @balls[index], @hill))
+  cells = grid.cells_near(ball.position, ball.footprint())
+  prove cells == path_of(old @balls[index], @hill)
+  @snow.strip_all(cells, index)
   ball.share_momentum(before, @snow.balls[index])
   ball.width = width_of(@snow.balls[index])
   pick_up(edit @finds, ball, index)
@@ -135,7 +204,11 @@ fn collide_all(edit balls: List<Ball>) {
 
 // The whole units that a thaw melts from a cell, counting thaws from 1. The sun's strength is in
 // tenths, which add up from one thaw to the next, so a patch spreads outward as the day goes on.
-fn heat_of(tenths: Units, thaw: Int) -> Units { tenths * thaw / 10 - tenths * (thaw - 1) / 10 }
+fn heat_of(tenths: Units, thaw: Int) -> Units {
+  claim if thaw >= 1 { result == melt_due(tenths, thaw) }
+
+  tenths * thaw / 10 - tenths * (thaw - 1) / 10
+}
 
 // Where a throw would take its ball at each tick, until it stops or has rolled `distance` cells.
 pub fn Game.foresee(self, aim: Aim, distance: F64) -> List<Vector> {

@@ -45,6 +45,29 @@ test "only sunny ground melts, and it melts again after each throw" {
   }
 }
 
+// Every throw goes down the middle, far from both the sunny cell and the shady side.
+test "there's a thaw after each throw but the last, and none of them touches the shade" {
+  hill = Hill {
+    ..smooth_hill(),
+    throws: 8,
+    drifts: [Patch(30.0, 60.0, 30.0, 12.0)],
+    sun: [Patch(30.0, 60.0, 30.0, 1.57)],
+  }
+
+  sunny = grid.cell_at(Vector(30.0, 60.0))
+  expect hill.sun_map()[sunny] == 15
+  first = hill.snowfall()
+  var game = Game(hill)
+  for melted_so_far in [1, 3, 4, 6, 7, 9, 10, 10] {
+    game.throw(Aim {})
+    while game.is_rolling() { game.tick() }
+    expect game.snow.ground[sunny] == first[sunny] - melted_so_far
+    for cell, depth in game.snow.ground {
+      if cell % grid.columns >= 100 { expect depth == first[cell] }
+    }
+  }
+}
+
 test "there's no throw while a ball is rolling, or after the last" {
   var game = Game(smooth_hill())
   game.throw(Aim {})

@@ -40,3 +40,17 @@ fn row_at(y: F64) -> Int { y.to_int_clamped(0, rows - 1) }
 expect cell_at(Vector(3.9, 1.2)) == 163 and center_of(163) == Vector(3.5, 1.5)
 expect cells_near(Vector(3.5, 1.5), 1.0) == [3, 162, 163, 164, 323]
 expect cells_near(Vector(0.5, 1.5), 1.0) == [0, 160, 161, 320]
+
+// This is in quarters of a cell, and goes a little beyond the grid.
+type Quarters = Int where -20 <= it <= 700
+
+test "cells_near finds the same cells as a search of the whole grid" (
+  x: Quarters,
+  y: Quarters,
+  size: u8,
+) {
+  (position, radius) = (Vector(F64(x), F64(y)) / 4.0, F64(size) / 16.0)
+  all_cells = List.filled_by(cell_count, cell => cell)
+  expect cells_near(position, radius)
+    == all_cells.filter(cell => center_of(cell).distance_to(position) <= radius)
+}

@@ -11,6 +11,13 @@ test "the sun shines only on its patches" {
   sun = Hill { ..smooth_hill(), sun: [Patch(40.0, 40.0, 30.0, 2.0)] }.sun_map()
   expect 18 <= sun[grid.cell_at(Vector(40.0, 40.0))] <= 20
   expect sun[grid.cell_at(Vector(80.0, 40.0))] == 0
+
+  // A patch's edge is ragged by a few cells.
+  for cell, strength in sun {
+    distance = grid.center_of(cell).distance_to(Vector(40.0, 40.0))
+    if distance < 20.0 { expect strength > 0 }
+    if distance > 34.0 { expect strength == 0 }
+  }
 }
 
 test "the ground rises away from the site, and toward the sides" {

@@ -48,6 +48,20 @@ pub fn Snow.strip(edit self, cell: Int, ball: Int) {
   @ground[cell] = 0
 }
 
+// Moves all the snow on a path into a ball.
+pub fn Snow.strip_all(edit self, path: [Int], ball: Int) {
+  require 0 <= ball < @balls.size
+  claim @ground.size == old @ground.size
+  claim every cell in 0..@ground.size {
+    @ground[cell] == if path.has(cell) { 0 } else { old @ground[cell] }
+  }
+
+  claim is_same_but_for(ball, @balls, old @balls) and @balls[ball] >= old @balls[ball]
+  claim @melted == old @melted and @fallen == old @fallen
+
+  for cell in path { @strip(cell, ball) }
+}
+
 // Melts as many units from each cell as `heat` has for it, or all that's there if that's less.
 pub fn Snow.thaw(edit self, heat: [Units]) {
   require heat.size == @ground.size
