@@ -85,11 +85,30 @@ spec fn path_of(ball: Ball, hill: Hill) -> [Int] {
   grid.cells_near(moved_on(ball, hill).position, moved_on(ball, hill).footprint())
 }
 
+spec fn is_under_way(game: Game, ball: Int) -> Bool {
+  game.is_rolling() and 0 <= ball < game.balls.size and game.balls[ball].is_moving()
+}
+
 spec fn passes_over(game: Game, ball: Int, cell: Int) -> Bool {
-  game.is_rolling()
-    and 0 <= ball < game.balls.size
-    and game.balls[ball].is_moving()
-    and path_of(game.balls[ball], game.hill).has(cell)
+  is_under_way(game, ball) and path_of(game.balls[ball], game.hill).has(cell)
+}
+
+// A ball picks things up once it has moved, and grown to `width`.
+spec fn touches(ball: Ball, hill: Hill, width: Int, find: Find) -> Bool {
+  opaque
+  grown = Ball { ..moved_on(ball, hill), width }
+  find.position.distance_to(grown.position) <= grown.footprint() + find.kind.size
+}
+
+spec fn runs_into(game: Game, ball: Int, width: Int, find: Find) -> Bool {
+  is_under_way(game, ball) and touches(game.balls[ball], game.hill, width, find)
+}
+
+spec fn are_kept(after: [Find], before: [Find]) -> Bool {
+  after.size == before.size and every n, find in before {
+    identical(after[n], Find { ..find, carrier: after[n].carrier })
+      and (find.carrier is none or after[n].carrier == find.carrier)
+  }
 }
 
 // By any thaw, the sun has melted its strength for each thaw so far, rounded down to whole units.
@@ -138,6 +157,19 @@ pub fn Game.tick(edit self) {
     }
   }
 
+  // Nothing appears or vanishes, and a ball keeps what it carries.
+  claim are_kept(@finds, old @finds)
+
+  // A loose thing goes to a moving ball that touches it, and is left lying only if there's none.
+  claim every n, find in old @finds {
+    if find.carrier is none {
+      match @finds[n].carrier {
+        some(i) => 0 <= i < @balls.size and runs_into(old self, i, @balls[i].width, find)
+        none => every i in 0..@balls.size { not runs_into(old self, i, @balls[i].width, find) }
+      }
+    }
+  }
+
   claim @balls.size == old @balls.size and identical(@hill, old @hill)
 
   if not @is_rolling() { return }
@@ -149,6 +181,16 @@ pub fn Game.tick(edit self) {
         @snow.ground[cell] == 0
       } else {
         @snow.ground[cell] == old @snow.ground[cell]
+      }
+    }
+
+    invariant are_kept(@finds, old @finds)
+    invariant every n, find in old @finds {
+      if find.carrier is none {
+        match @finds[n].carrier {
+          some(done) => 0 <= done < i and runs_into(old self, done, @balls[done].width, find)
+          none => every done in 0..i { not runs_into(old self, done, @balls[done].width, find) }
+        }
       }
     }
 
@@ -169,6 +211,18 @@ fn Game.roll(edit self, index: Int) {
   claim every cell in 0..grid.cell_count {
     @snow.ground[cell]
       == if path_of(old @balls[index], @hill).has(cell) { 0 } else { old @snow.ground[cell] }
+  }
+
+  claim are_kept(@finds, old @finds)
+  claim every n, find in old @finds {
+    if find.carrier is none {
+      @finds[n].carrier
+        == if touches(old @balls[index], @hill, @balls[index].width, find) {
+          some(index)
+        } else {
+          none
+        }
+    }
   }
 
   claim @balls.size == old @balls.size

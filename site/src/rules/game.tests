@@ -1,5 +1,6 @@
 import ./hill { Patch }
-import ./samples { played, smooth_hill }
+import ./hills { hills }
+import ./samples { played, smooth_hill, three_star_throws }
 
 expect [1, 2, 3, 4].map(thaw => heat_of(15, thaw)) == [1, 2, 1, 2]
 expect [1, 2, 3, 4].map(thaw => heat_of(3, thaw)) == [0, 0, 0, 1]
@@ -33,6 +34,18 @@ test "a ball picks up only what lies in its way" {
   game = played(smooth_hill(), [Aim {}])
   expect game.carried_by(0).any(find => find.kind == :leaf)
   expect game.carried_by(0).all(find => (find.position.x - 80.0).abs() < 7.0)
+}
+
+test "a ball that's knocked on strips snow and picks things up, just as a thrown one does" {
+  hill = Hill { ..hills[0], hat: Vector(76.0, 163.0) }
+  before = played(hill, three_star_throws)
+  after = played(hill, three_star_throws + [Aim(70, -10, 80)])
+  expect before.finds.any(find => find.kind == :hat and find.carrier is none)
+  expect after.carried_by(2).any(find => find.kind == :hat)
+
+  cell = grid.cell_at(hill.hat)
+  expect before.snow.ground[cell] > 0 and after.snow.ground[cell] == 0
+  expect before.balls[2].width == 70 and after.balls[2].width == 80
 }
 
 test "only sunny ground melts, and it melts again after each throw" {
