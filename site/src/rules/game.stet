@@ -32,6 +32,9 @@ pub type Game {
   claim every i in 0..@balls.size { @balls[i].width == width_of(@snow.balls[i]) }
 
 pub fn Game.new(hill: Hill) -> Game {
+  claim identical(result.hill, hill) and result.balls.is_empty()
+  claim result.snow.ground == hill.snowfall() and result.snow.melted == 0
+
   Game {
     hill,
     snow: Snow(hill.snowfall()),
@@ -93,6 +96,10 @@ spec fn passes_over(game: Game, ball: Int, cell: Int) -> Bool {
   is_under_way(game, ball) and path_of(game.balls[ball], game.hill).has(cell)
 }
 
+spec fn meets_snow(game: Game, ball: Int) -> Bool {
+  any cell in 0..grid.cell_count { passes_over(game, ball, cell) and game.snow.ground[cell] > 0 }
+}
+
 // A ball picks things up once it has moved, and grown to `width`.
 spec fn touches(ball: Ball, hill: Hill, width: Int, find: Find) -> Bool {
   opaque
@@ -121,6 +128,20 @@ spec fn melt_due(tenths: Int, thaw: Int) -> Int {
 pub fn Game.throw(edit self, aim: Aim) {
   claim follows(@snow, old @snow) and @snow.melted == old @snow.melted
   claim if not old @can_throw() { identical(self, old self) }
+  claim identical(@hill, old @hill) and identical(@finds, old @finds)
+
+  // A throw is made just when one is left, no other is under way, and there's snow to hand.
+  spec is_made = old @balls.size < old @hill.throws
+    and not old @is_rolling()
+    and any cell in grid.cells_near(aim.start(), arms_length) {
+      0 <= cell < grid.cell_count and old @snow.ground[cell] >= fistful
+    }
+
+  claim if is_made {
+    @is_rolling() and @snow.balls == old @snow.balls + [fistful]
+  } else {
+    identical(self, old self)
+  }
 
   if not @can_throw() { return }
   start = aim.start()
@@ -157,6 +178,11 @@ pub fn Game.tick(edit self) {
     }
   }
 
+  // A ball grows only by passing over snow. Bare ground adds nothing, and nor does lying still.
+  claim every i in 0..old @balls.size {
+    if @snow.balls[i] != old @snow.balls[i] { meets_snow(old self, i) }
+  }
+
   // Nothing appears or vanishes, and a ball keeps what it carries.
   claim are_kept(@finds, old @finds)
 
@@ -168,6 +194,15 @@ pub fn Game.tick(edit self) {
         none => every i in 0..@balls.size { not runs_into(old self, i, @balls[i].width, find) }
       }
     }
+  }
+
+  // A throw lasts until every ball has stopped or its time is up. Then nothing stirs until the
+  // next.
+  claim if old @is_rolling() {
+    @ticks_left < old @ticks_left
+      and @is_rolling() == (old @ticks_left > 1 and any ball in @balls { ball.is_moving() })
+  } else {
+    identical(self, old self)
   }
 
   claim @balls.size == old @balls.size and identical(@hill, old @hill)
@@ -182,6 +217,10 @@ pub fn Game.tick(edit self) {
       } else {
         @snow.ground[cell] == old @snow.ground[cell]
       }
+    }
+
+    invariant every ball in 0..@balls.size {
+      if @snow.balls[ball] != old @snow.balls[ball] { meets_snow(old self, ball) }
     }
 
     invariant are_kept(@finds, old @finds)
@@ -226,6 +265,12 @@ fn Game.roll(edit self, index: Int) {
   }
 
   claim @balls.size == old @balls.size
+  claim every i in 0..@balls.size {
+    if @snow.balls[i] != old @snow.balls[i] {
+      i == index and any cell in 0..grid.cell_count { @snow.ground[cell] != old @snow.ground[cell] }
+    }
+  }
+
   claim every i in 0..@balls.size { i == index or identical(@balls[i], old @balls[i]) }
 
   edit ball = @balls[index]

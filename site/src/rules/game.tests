@@ -89,6 +89,12 @@ test "there's no throw while a ball is rolling, or after the last" {
   expect played(smooth_hill(), List.filled(5, Aim {})).balls.size == 4
 }
 
+test "no ball is packed from bare ground, and trying costs no throw" {
+  hill = Hill { ..smooth_hill(), drifts: [Patch(80.0, 4.0, 40.0, -20.0)] }
+  expect played(hill, [Aim {}]).throws_left() == 4
+  expect played(hill, [Aim {}, Aim(0, 0, 50)]).throws_left() == 3
+}
+
 test "a ball is within reach only if it stops near the site" {
   game = played(smooth_hill(), [Aim {}, Aim(5, 0, 50)])
   expect game.offers().map(offer => offer.is_within_reach) == [true, false]

@@ -59,6 +59,8 @@ pub fn Snow.strip_all(edit self, path: [Int], ball: Int) {
   claim is_same_but_for(ball, @balls, old @balls) and @balls[ball] >= old @balls[ball]
   claim @melted == old @melted and @fallen == old @fallen
 
+  claim if @ground == old @ground { @balls == old @balls }
+
   for cell in path { @strip(cell, ball) }
 }
 
