@@ -15,6 +15,11 @@ const solutions: List<List<Aim>> = [
   [Aim(90, -26, 77), Aim(27, 37, 22), Aim(46, -6, 61), Aim(11, 23, 28)],
 ]
 
+expect hills.size == 5 and hills.all(hill => 5 <= hill.throws <= 8)
+
+// Records and the painted landscape both go by a hill's name.
+expect Set.of(hills.map(hill => hill.name)).size == hills.size
+
 test "three stars can be won on every hill" {
   number = each(0..hills.size)
   expect build(played(hills[number], solutions[number]))?.stars() == 3

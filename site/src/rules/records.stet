@@ -19,11 +19,24 @@ pub fn Records.add(edit self, hill: Str, score: Score) {
 
   claim @best.get(hill) is some(now) and now.stars >= score.stars
 
+  // The hill keeps the better of its record and the new score, and no other hill is touched.
+  claim if old @best.get(hill) is some(before) and not is_better(score, before) {
+    @best.get(hill) == before
+  } else {
+    @best.get(hill) == score
+  }
+
+  claim every name: Text { name == hill or @best.get(name) == old @best.get(name) }
+
   if @best.get(hill) is some(best) and (best.stars, best.shape) >= (score.stars, score.shape) {
     return
   }
 
   @best[hill] = score
+}
+
+spec fn is_better(score: Score, other: Score) -> Bool {
+  if score.stars == other.stars { score.shape > other.shape } else { score.stars > other.stars }
 }
 
 test "a record is replaced only by a better one" {

@@ -84,4 +84,13 @@ pub fn Snowman.earns(self, star: Star) -> Bool {
   }
 }
 
-pub fn Snowman.stars(self) -> Int { Star.all.count(star => @earns(star)) }
+pub fn Snowman.stars(self) -> Int {
+  spec is_dressed = brought(self, :carrot) and brought(self, :scarf) and brought(self, :hat)
+  claim result == 1 + (if @shape() >= 90 { 1 } else { 0 }) + (if is_dressed { 1 } else { 0 })
+
+  Star.all.count(star => @earns(star))
+}
+
+spec fn brought(snowman: Snowman, kind: Kind) -> Bool {
+  any find in snowman.base.finds + snowman.body.finds + snowman.head.finds { find.kind == kind }
+}

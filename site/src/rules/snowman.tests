@@ -7,6 +7,8 @@ test "three throws down one track don't make a snowman" {
 
 test "the star for dress takes all three keepsakes" {
   expect snowman_with([:hat], [:carrot], [:leaf]).stars() == 2
+  expect snowman_with([:hat], [:leaf], [:scarf]).stars() == 2
+  expect snowman_with([:leaf], [:carrot], [:scarf]).stars() == 2
   expect snowman_with([:hat], [:carrot], [:scarf]).stars() == 3
 }
 
