@@ -40,6 +40,8 @@ pub fn sign_of(side: Side) -> F64 {
 
 // Every trimming, with the point that it's drawn around.
 pub fn arrange(snowman: Snowman) -> List<(Trimming, Vector)> {
+  claim identical(result.map(pair => pair.0), trimmings_of(snowman))
+
   pose = Pose(snowman)
   var placed = List<(Trimming, Vector)>()
   for trimming in trimmings_of(snowman) {
