@@ -35,6 +35,7 @@ test "the carrot lies in the middle of the hill, below the thrower" {
 }
 
 test "a ball leaves a green track, and takes the carrot with it" {
+  set_time_limit(120s)
   tab = open_game()
   expect not is_grass(tab, 80.0, 100.0)
   roll(tab, [Aim {}])

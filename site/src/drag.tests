@@ -54,6 +54,15 @@ test "Escape calls off a drag, and brings back the earlier aim" {
   expect readings(tab) == ["50", "straight", "50%"] and not has_thrown(tab)
 }
 
+test "leaving the window calls off a drag" {
+  tab = open_game()
+  pull(tab)
+  tab.hide()
+  tab.show()
+  tab.pointer_up()
+  expect readings(tab) == ["50", "straight", "50%"] and not has_thrown(tab)
+}
+
 test "a drag does nothing while a ball is rolling, even if it outlasts the ball" {
   tab = open_game()
   tab.click("Roll")

@@ -20,6 +20,23 @@ test "a snowman leads on to the next hill, and its stars outlast a reload" {
   expect rows(tab)[..2] == ["Home Slope 94% ★★★", "Molehills ☆☆☆"]
 }
 
+test "a worse snowman leaves every record alone, and trying again clears the plan" {
+  set_time_limit(120s)
+  tab = open_game()
+  tab.store(
+    :local,
+    "records",
+    `{"best":{"Home Slope":{"stars":3,"shape":95},"Molehills":{"stars":1,"shape":60}}}`,
+  )
+  roll(tab, three_star_throws)
+  tab.click("Build it now")
+  expect tab.texts(css("#plan")) == ["Shape 94%, 316 cm tall"]
+  expect rows(tab)[..2] == ["Home Slope 95% ★★★", "Molehills 60% ★☆☆"]
+
+  tab.click("Try again")
+  expect tab.count(css("#plan")) == 0 and tab.has_text(css("#wish"), "Stop three balls")
+}
+
 test "the builder builds without being asked once the throws run out" {
   set_time_limit(120s)
   tab = open_game()
