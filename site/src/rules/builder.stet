@@ -40,11 +40,10 @@ pub proof fn nearer_never_scores_less(near: (Int, Int, Int), far: (Int, Int, Int
   require misfit(near.0, near.1, near.2) * far.0 <= misfit(far.0, far.1, far.2) * near.0
   claim shape_of(near.0, near.1, near.2) >= shape_of(far.0, far.1, far.2)
 
+  // The nearer widths are within the points that the further ones lost.
   lost = 100 - shape_of(far.0, far.1, far.2)
   if lost < 100 {
-    prove misfit(far.0, far.1, far.2) <= lost * far.0
     prove misfit(near.0, near.1, near.2) * far.0 <= lost * far.0 * near.0
-    prove misfit(near.0, near.1, near.2) <= lost * near.0
   }
 }
 

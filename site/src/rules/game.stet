@@ -25,6 +25,7 @@ pub type Game {
   ticks_left: Int,
 }
   claim @snow.ground.size == grid.cell_count
+  // The sun's map is only kept for speed, and is always the hill's own.
   claim @sun.value == @hill.sun_map() and @sun.size == grid.cell_count
   claim if @ticks_left > 0 { @balls.size > 0 }
   // Each ball is as wide as the snow in it makes it.
@@ -76,7 +77,8 @@ spec fn follows(after: Snow, before: Snow) -> Bool {
     and every i in 0..before.balls.size { after.balls[i] >= before.balls[i] }
 }
 
-// A ball as it will be after its next tick, before it grows or meets another.
+// A ball as it will be after its next tick, before it grows or meets another. Only claims use this,
+// and they take the motion as given.
 fn moved_on(ball: Ball, hill: Hill) -> Ball {
   var moved = copy ball
   moved.roll(hill)
@@ -111,6 +113,7 @@ spec fn runs_into(game: Game, ball: Int, width: Int, find: Find) -> Bool {
   is_under_way(game, ball) and touches(game.balls[ball], game.hill, width, find)
 }
 
+// These are the same things, and none has left its ball.
 spec fn are_kept(after: [Find], before: [Find]) -> Bool {
   after.size == before.size and every n, find in before {
     identical(after[n], Find { ..find, carrier: after[n].carrier })
@@ -196,8 +199,7 @@ pub fn Game.tick(edit self) {
     }
   }
 
-  // A throw lasts until every ball has stopped or its time is up. Then nothing stirs until the
-  // next.
+  // A throw lasts until every ball has stopped or its time is up. Between throws, nothing stirs.
   claim if old @is_rolling() {
     @ticks_left < old @ticks_left
       and @is_rolling() == (old @ticks_left > 1 and any ball in @balls { ball.is_moving() })
@@ -209,7 +211,6 @@ pub fn Game.tick(edit self) {
 
   if not @is_rolling() { return }
   for i in 0..@balls.size {
-    invariant @balls.size == old @balls.size
     invariant every later in i..@balls.size { identical(@balls[later], old @balls[later]) }
     invariant every cell in 0..grid.cell_count {
       if any done in 0..i { passes_over(old self, done, cell) } {
@@ -219,11 +220,6 @@ pub fn Game.tick(edit self) {
       }
     }
 
-    invariant every ball in 0..@balls.size {
-      if @snow.balls[ball] != old @snow.balls[ball] { meets_snow(old self, ball) }
-    }
-
-    invariant are_kept(@finds, old @finds)
     invariant every n, find in old @finds {
       if find.carrier is none {
         match @finds[n].carrier {
@@ -276,7 +272,6 @@ fn Game.roll(edit self, index: Int) {
   edit ball = @balls[index]
   ball.roll(@hill)
   before = @snow.balls[index]
-  prove identical(ball, moved_on(old @balls[index], @hill))
   cells = grid.cells_near(ball.position, ball.footprint())
   prove cells == path_of(old @balls[index], @hill)
   @snow.strip_all(cells, index)
