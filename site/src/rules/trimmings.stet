@@ -17,11 +17,30 @@ pub fn trimmings_of(snowman: Snowman) -> List<Trimming> {
     snowman.base.finds + snowman.body.finds + snowman.head.finds,
   )
 
+  // Each thing is either somewhere that its kind belongs, or still in the ball that picked it up.
+  claim every n, trimming in result { belongs(trimming, part_that_brought(snowman, n)) }
+
   var trimmings = List<Trimming>()
   add_all(edit trimmings, snowman.base.finds, :base)
   add_all(edit trimmings, snowman.body.finds, :body)
   add_all(edit trimmings, snowman.head.finds, :head)
   trimmings
+}
+
+spec fn part_that_brought(snowman: Snowman, n: Int) -> Part {
+  if n < snowman.base.finds.size { return :base }
+  if n < snowman.base.finds.size + snowman.body.finds.size { :body } else { :head }
+}
+
+spec fn belongs(trimming: Trimming, brought_by: Part) -> Bool {
+  match trimming.spot {
+    :crown => trimming.find.kind == :hat
+    :neck => trimming.find.kind == :scarf
+    :nose => trimming.find.kind == :carrot
+    :eye(_) | :button(_) => trimming.find.kind == :coal
+    :arm(_) => trimming.find.kind == :twig
+    :stuck(part) => part == brought_by
+  }
 }
 
 fn add_all(edit trimmings: List<Trimming>, finds: [Find], part: Part) {
