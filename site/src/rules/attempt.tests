@@ -1,5 +1,5 @@
 import ./hills { hills }
-import ./samples { three_star_throws }
+import ./samples { played, three_star_throws }
 
 fn attempted(aims: [Aim]) -> Attempt {
   var attempt = Attempt(hills[0])
@@ -25,4 +25,10 @@ test "the plan holds still during a throw, and goes if its base or head was knoc
   }
 
   expect attempt.planned is none
+}
+
+test "an attempt plays out just as its game would, to the last throw" {
+  aims = three_star_throws + List.filled(5, Aim(50, 0, 100))
+  game = attempted(aims).game
+  expect game.balls.size == 8 and game == played(hills[0], aims)
 }

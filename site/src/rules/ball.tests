@@ -1,3 +1,4 @@
+import ./hills { hills }
 import ./samples { smooth_hill }
 
 fn rolled_to_rest(take ball: Ball, hill: Hill) -> Ball {
@@ -40,6 +41,21 @@ test "a mound and a tree each turn a ball aside" {
   expect x_above_meadow(smooth_hill()) == 80.0
   expect x_above_meadow(mound) > 85.0
   expect x_above_meadow(tree) < 75.0
+}
+
+test "every tree on every hill stops a ball that rolls straight at it" {
+  wooded = hills[each(0..hills.size)]
+  for tree in wooded.trees {
+    var ball = heading_down(tree.x, tree.y - 4.1, 40)
+    ball.roll(wooded)
+    expect ball.velocity.y < 0.0 and ball.position.distance_to(tree).is_near(4.0, 1e-9)
+  }
+}
+
+test "a ball of any size that's fit to build with strips 95% of its own width" {
+  for width in 20..=400 {
+    expect (20.0 * resting(80.0, 80.0, width).footprint()).is_near(0.95 * F64(width), 1e-9)
+  }
 }
 
 test "a ball can't leave the hill" {
