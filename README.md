@@ -25,8 +25,9 @@ that's under way. You can save a picture of any snowman that you build.
 ## What the brief left open
 
 - "The same spot" is a fixed ring, 3.4 m across. A ball is within reach if its middle is in the ring.
-- The best proportions are widths of 4 : 3 : 2. Shape is a whole percentage, and a tie goes to the
-  taller trio.
+- The best proportions are widths of 4 : 3 : 2. Shape is a whole percentage, down to 0. Add up how
+  far the body and the head are from their ideal widths: each hundredth of the base's width, or part
+  of one, costs a point. A tie goes to the taller trio.
 - Sizes are suitable if each ball is at least 20 cm wide, and the shape is at least 50%.
 - The wind comes after five to eight throws. The builder then builds if there's a trio, and you can
   ask sooner.
@@ -36,42 +37,47 @@ that's under way. You can save a picture of any snowman that you build.
 
 ## The rules that it keeps
 
-These are proved:
+These are proved, for any hill and any throws. The proofs are about calls that return, and don't rule
+out a panic.
 
-- Snow is in whole units, and those on the ground, in balls and melted always add up to what fell.
-  Even a new ball's fistful comes off the ground.
-- A rolling ball gains exactly what the ground loses, and a bare cell adds nothing. No cell ever gets
-  deeper, so a stripped path stays bare.
-- A ball's width follows from the snow in it, and no ball loses snow.
-- Snow melts only between throws.
-- A larger ball is never on a smaller one.
-- The snowman is three different balls, all within reach and of suitable sizes. If there's any such
-  trio, the builder finds one, and no other has a better shape. Only exactly 4 : 3 : 2 scores 100%.
-  The scores below that are only tested.
-- The snowman's list of trimmings is exactly what its three balls picked up. Picking things up and
-  drawing them are only tested.
-- Adding a result to the records never takes a star from a hill. Saving them is only tested.
+| What's proved | Where the proof stops, and tests take over |
+|-|-|
+| Snow is in whole units, and those on the ground, in balls and melted always add up to what fell. Even a new ball's fistful comes off the ground. | How deep the snow first lies. |
+| A throw makes one new ball, just when a throw is left, no other is under way and there's a fistful of snow to hand. It lasts until every ball has stopped, or its time is up. | That the controls pass the throw on to the game. That the five hills always have snow to hand, and that balls stop in time. |
+| Every moving ball, thrown or knocked, leaves the cells that it passes over bare, and gains exactly what they lose. Bare ground adds nothing. No cell ever gets deeper, so a stripped path stays bare. | How balls roll, slow, bounce and stop, and which cells are under one. The claims share that code with the game. |
+| A ball's width follows from the snow in it, and no ball loses snow. | |
+| Snow melts only between throws. After every throw but the last, each cell loses just what the sun's strength there calls for, and a cell with no sun loses nothing. | Where the sun falls, and how strongly. |
+| A loose thing goes to a moving ball that touches it, and is left lying only if there's none. A ball keeps what it carries, and nothing appears or vanishes. | Where things are strewn, and how near counts as touching. |
+| A larger ball is never on a smaller one. | That they're drawn in that order. |
+| Every shape score is the one described above. Only exactly 4 : 3 : 2 scores 100%, and widths that are nearer to it never score less. | |
+| The snowman is three different balls, all within reach and of suitable sizes. If there's any such trio, the builder finds one. No other has a better shape, or the same shape and more height. | The ring's size, and measuring a distance. |
+| Between throws and at the end, the page's plan is that choice, made from the balls as they then lie. Nothing is built during a throw, and no throw or tick changes a finished attempt. | Showing the plan, and when the page ends the attempt. |
+| The portrait's list of trimmings is exactly what the three balls picked up. Each is somewhere that its kind belongs, or in the ball that brought it. | That the builder does move the hat and the rest, where each lands in the picture, and drawing them. |
+| A snowman gets one star, another for a shape of 90% or better, and another for all three keepsakes. | Showing them. |
+| Adding a result keeps the better of it and the hill's record, by stars and then by shape, and leaves the other hills alone. | That the page adds the right result, and saves it. |
 
-The proofs are about calls that return, and don't rule out a panic.
+`Attempt.finish` requires that no ball is rolling. The page's calls to it are checked at run time.
 
-These are only tested:
+These are only tested, too:
 
-- How balls roll, slow, bounce and stop, which cells they pass over, and that only sunny ground melts.
 - That three stars can be won on every hill.
 - The page: dragging and its interruptions, the keys, the figures in the panel, and pixels of the
   tracks, the thaw, the dots and each thing on the snowman.
 
-The sounds run in the tests, but nothing checks how they sound.
+The sounds run in the tests, but nothing checks how they sound. Of the saved picture, only its name
+and that it's a PNG are checked.
 
 ## The code
 
 - site/src/rules/ has the rules and their claims, with no vars or views. Begin with snow.stet,
-  builder.stet and game.stet. hills.stet has the five hills.
+  builder.stet and game.stet. attempt.stet ties the builder's plan to the game, and hills.stet has
+  the five hills.
 - site/src/picture/ draws on the canvas.
-- site/src/play.stet has the state of an attempt, and the files beside it have the views and input.
+- site/src/play.stet holds the attempt and times it, and the files beside it have the views and input.
 
 The page uses Stet's look, icons, dialog and shortcuts. It has no tables, tabs or menus, so it needs
 none of the other parts.
 
 Many tests replay known throws. A change to a hill or to the way that balls move will need new ones,
-in rules/hills.tests and playing.tests.
+in rules/hills.tests and rules/samples.tests, and in each test that adds a throw to
+`three_star_throws`.
