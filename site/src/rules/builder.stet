@@ -33,11 +33,16 @@ pub spec fn misfit(base: Int, body: Int, head: Int) -> Int {
   (100 * body - 75 * base).abs() + (100 * head - 50 * base).abs()
 }
 
-// Widths that are nearer to 4 : 3 : 2, for the size of their base, never get a lower score. So size
-// alone neither wins nor loses a point.
+// The first widths are at least as near to 4 : 3 : 2, for the size of their base. Nothing is
+// rounded.
+pub spec fn is_as_near(near: (Int, Int, Int), far: (Int, Int, Int)) -> Bool {
+  misfit(near.0, near.1, near.2) * far.0 <= misfit(far.0, far.1, far.2) * near.0
+}
+
+// Nearer widths never get a lower score. So size alone neither wins nor loses a point.
 pub proof fn nearer_never_scores_less(near: (Int, Int, Int), far: (Int, Int, Int)) {
   require near.0 > 0 and far.0 > 0
-  require misfit(near.0, near.1, near.2) * far.0 <= misfit(far.0, far.1, far.2) * near.0
+  require is_as_near(near, far)
   claim shape_of(near.0, near.1, near.2) >= shape_of(far.0, far.1, far.2)
 
   // The nearer widths are within the points that the further ones lost.
@@ -45,6 +50,10 @@ pub proof fn nearer_never_scores_less(near: (Int, Int, Int), far: (Int, Int, Int
   if lost < 100 {
     prove misfit(near.0, near.1, near.2) * far.0 <= lost * far.0 * near.0
   }
+}
+
+pub spec fn widths_of(offers: [Offer], trio: Trio) -> (Int, Int, Int) {
+  (offers[trio.base].width, offers[trio.body].width, offers[trio.head].width)
 }
 
 pub fn Trio.shape(self, offers: [Offer]) -> Int {

@@ -1,5 +1,5 @@
 // The finished snowman, and the stars that it earns.
-import ./builder { Trio, best_trio, can_stand, shape_of }
+import ./builder { Trio, best_trio, can_stand, is_as_near, shape_of, widths_of }
 import ./finds { Find, Kind, keepsakes }
 import ./game { Game }
 import ./hill { reach }
@@ -36,6 +36,14 @@ pub fn build(game: Game) -> Snowman? {
   claim every trio: Trio {
     if can_stand(game.offers(), trio) {
       result is some(made) and made.shape() >= trio.shape(game.offers())
+    }
+  }
+
+  // No other trio is nearer to 4 : 3 : 2, even by too little to show in its score.
+  claim every trio: Trio {
+    if can_stand(game.offers(), trio) and result is some(made) {
+      widths = (made.base.width, made.body.width, made.head.width)
+      is_as_near(widths, widths_of(game.offers(), trio))
     }
   }
 
