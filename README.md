@@ -27,7 +27,8 @@ that's under way. You can save a picture of any snowman that you build.
 - "The same spot" is a fixed ring, 3.4 m across. A ball is within reach if its middle is in the ring.
 - The best proportions are widths of 4 : 3 : 2. Shape is a whole percentage, down to 0. Add up how
   far the body and the head are from their ideal widths: each hundredth of the base's width, or part
-  of one, costs a point. A tie goes to the taller trio.
+  of one, costs a point. The builder compares trios before that rounding, and an exact tie goes to the
+  taller.
 - Sizes are suitable if each ball is at least 20 cm wide, and the shape is at least 50%.
 - The wind comes after five to eight throws. The builder then builds if there's a trio, and you can
   ask sooner.
@@ -50,7 +51,7 @@ out a panic.
 | A loose thing goes to a moving ball that touches it, and is left lying only if there's none. A ball keeps what it carries, and nothing appears or vanishes. | Where things are strewn, and how near counts as touching. |
 | A larger ball is never on a smaller one. | That they're drawn in that order. |
 | Every shape score is the one described above. Only exactly 4 : 3 : 2 scores 100%, and widths that are nearer to it never score less. | |
-| The snowman is three different balls, all within reach and of suitable sizes. If there's any such trio, the builder finds one. No other has a better shape, or the same shape and more height. | The ring's size, and measuring a distance. |
+| The snowman is three different balls, all within reach and of suitable sizes. If there's any such trio, the builder finds one. No other is nearer to 4 : 3 : 2, by however little, or just as near and taller. | The ring's size, and measuring a distance. |
 | Between throws and at the end, the page's plan is that choice, made from the balls as they then lie. Nothing is built during a throw, and no throw or tick changes a finished attempt. | Showing the plan, and when the page ends the attempt. |
 | The portrait's list of trimmings is exactly what the three balls picked up. Each is somewhere that its kind belongs, or in the ball that brought it. | That the builder does move the hat and the rest, where each lands in the picture, and drawing them. |
 | A snowman gets one star, another for a shape of 90% or better, and another for all three keepsakes. | Showing them. |

@@ -12,6 +12,9 @@ pub data Offer { width: Int, is_within_reach: Bool }
 // Three balls from the bottom up, each given by its position in the order thrown.
 pub data Trio { base: Int, body: Int, head: Int }
 
+// The widths of three balls, from the bottom up.
+pub type Widths = (Int, Int, Int)
+
 // How near three widths are to 4 : 3 : 2, as a percentage. A point is lost for each hundredth of
 // the base's width by which the body or the head is off, so only the exact ratio gets 100.
 pub fn shape_of(base: Int, body: Int, head: Int) -> Int {
@@ -24,8 +27,11 @@ pub fn shape_of(base: Int, body: Int, head: Int) -> Int {
   }
 
   if base <= 0 { return 0 }
-  quarters_off = (4 * body - 3 * base).abs() + (4 * head - 2 * base).abs()
-  max(0, 100 - (25 * quarters_off).ceil_div(base))
+  max(0, 100 - (25 * quarters_off(base, body, head)).ceil_div(base))
+}
+
+fn quarters_off(base: Int, body: Int, head: Int) -> Int {
+  (4 * body - 3 * base).abs() + (4 * head - 2 * base).abs()
 }
 
 // How far the body is from 75% of the base and the head from 50%, in hundredths of a centimeter.
@@ -35,12 +41,12 @@ pub spec fn misfit(base: Int, body: Int, head: Int) -> Int {
 
 // The first widths are at least as near to 4 : 3 : 2, for the size of their base. Nothing is
 // rounded.
-pub spec fn is_as_near(near: (Int, Int, Int), far: (Int, Int, Int)) -> Bool {
+pub spec fn is_as_near(near: Widths, far: Widths) -> Bool {
   misfit(near.0, near.1, near.2) * far.0 <= misfit(far.0, far.1, far.2) * near.0
 }
 
 // Nearer widths never get a lower score. So size alone neither wins nor loses a point.
-pub proof fn nearer_never_scores_less(near: (Int, Int, Int), far: (Int, Int, Int)) {
+pub proof fn nearer_never_scores_less(near: Widths, far: Widths) {
   require near.0 > 0 and far.0 > 0
   require is_as_near(near, far)
   claim shape_of(near.0, near.1, near.2) >= shape_of(far.0, far.1, far.2)
@@ -52,7 +58,7 @@ pub proof fn nearer_never_scores_less(near: (Int, Int, Int), far: (Int, Int, Int
   }
 }
 
-pub spec fn widths_of(offers: [Offer], trio: Trio) -> (Int, Int, Int) {
+pub spec fn widths_of(offers: [Offer], trio: Trio) -> Widths {
   (offers[trio.base].width, offers[trio.body].width, offers[trio.head].width)
 }
 
@@ -81,11 +87,12 @@ pub spec fn can_stand(offers: [Offer], trio: Trio) -> Bool {
 }
 
 pub spec fn is_as_good(offers: [Offer], trio: Trio, other: Trio) -> Bool {
-  trio.shape(offers) > other.shape(offers)
-    or (trio.shape(offers) == other.shape(offers) and trio.height(offers) >= other.height(offers))
+  (ours, theirs) = (widths_of(offers, trio), widths_of(offers, other))
+  is_as_tall = ours.0 + ours.1 + ours.2 >= theirs.0 + theirs.1 + theirs.2
+  is_as_near(ours, theirs) and (is_as_tall or not is_as_near(theirs, ours))
 }
 
-// Returns the best-shaped trio that can stand, and the tallest of those that tie.
+// Returns the best-proportioned trio that can stand, and the tallest of those that tie exactly.
 pub fn best_trio(offers: [Offer]) -> Trio? {
   claim if result is some(best) { can_stand(offers, best) }
   claim every other: Trio {
@@ -99,7 +106,10 @@ pub fn best_trio(offers: [Offer]) -> Trio? {
         invariant is_best_before(offers, best, base, body, head)
 
         trio = Trio { base, body, head }
-        if trio.is_suitable(offers) and trio.beats(best, offers) { best = trio }
+        if trio.is_suitable(offers) and trio.beats(best, offers) {
+          proof beats_all_that_its_rival_did(offers, trio, best)
+          best = trio
+        }
       }
     }
   }
@@ -116,6 +126,33 @@ spec fn is_best_before(offers: [Offer], best: Trio?, base: Int, body: Int, head:
   }
 }
 
+proof fn beats_all_that_its_rival_did(offers: [Offer], trio: Trio, rival: Trio?) {
+  require can_stand(offers, trio)
+  require if rival is some(best) { can_stand(offers, best) and is_as_good(offers, trio, best) }
+  claim every other: Trio {
+    if can_stand(offers, other) and rival is some(best) and is_as_good(offers, best, other) {
+      is_as_good(offers, trio, other)
+    }
+  }
+
+  best = rival else return
+  (first, second) = (widths_of(offers, trio), widths_of(offers, best))
+  prove every other: Trio {
+    if can_stand(offers, other) and is_as_good(offers, best, other) {
+      is_as_good(offers, trio, other)
+    }
+  } by {
+    nearness_is_an_order(first, second, widths_of(offers, other))
+  }
+}
+
+proof fn nearness_is_an_order(first: Widths, second: Widths, third: Widths) {
+  require first.0 > 0 and second.0 > 0 and third.0 > 0
+  require is_as_near(first, second) and is_as_near(second, third)
+  claim is_as_near(first, third)
+  claim if is_as_near(third, first) { is_as_near(second, first) and is_as_near(third, second) }
+}
+
 fn Trio.is_suitable(self, offers: [Offer]) -> Bool {
   if @base == @body or @body == @head or @base == @head { return false }
   (base, body, head) = (offers[@base], offers[@body], offers[@head])
@@ -126,6 +163,16 @@ fn Trio.is_suitable(self, offers: [Offer]) -> Bool {
 pub fn Offer.is_usable(self) -> Bool { @is_within_reach and @width >= smallest_head }
 
 fn Trio.beats(self, rival: Trio?, offers: [Offer]) -> Bool {
+  claim if rival is some(best) { result == not is_as_good(offers, best, self) }
+
   other = rival else return true
-  (@shape(offers), @height(offers)) > (other.shape(offers), other.height(offers))
+
+  // Scores are rounded, and so can hide a difference. This compares the two fractions exactly.
+  ours = @quarters_off(offers) * offers[other.base].width
+  theirs = other.quarters_off(offers) * offers[@base].width
+  ours < theirs or (ours == theirs and @height(offers) > other.height(offers))
+}
+
+fn Trio.quarters_off(self, offers: [Offer]) -> Int {
+  quarters_off(offers[@base].width, offers[@body].width, offers[@head].width)
 }

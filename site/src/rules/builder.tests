@@ -22,8 +22,9 @@ test "of two perfect trios, the taller is built" {
   expect best_trio(within_reach([100, 75, 50, 40, 30, 20])) == Trio { base: 0, body: 1, head: 2 }
 }
 
-test "trios that score the same whole percentage tie, though one is a hair nearer" {
-  expect best_trio(within_reach([200, 150, 99, 102])) == Trio { base: 0, body: 1, head: 3 }
+test "of trios that score the same whole percentage, the one that's a hair nearer is built" {
+  expect best_trio(within_reach([200, 150, 99, 102])) == Trio { base: 0, body: 1, head: 2 }
+  expect best_trio(within_reach([200, 150, 102, 99])) == Trio { base: 0, body: 1, head: 3 }
 }
 
 test "a perfect ball that's out of reach is passed over" {

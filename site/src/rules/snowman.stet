@@ -47,17 +47,25 @@ pub fn build(game: Game) -> Snowman? {
     }
   }
 
-  // A tie goes to the taller trio.
+  // An exact tie goes to the taller trio.
   claim every trio: Trio {
     if can_stand(game.offers(), trio) and result is some(made) {
       (base, body, head) = (game.balls[trio.base], game.balls[trio.body], game.balls[trio.head])
-      if made.shape() == shape_of(base.width, body.width, head.width) {
+      widths = (made.base.width, made.body.width, made.head.width)
+      if is_as_near((base.width, body.width, head.width), widths) {
         made.base.width + made.body.width + made.head.width >= base.width + body.width + head.width
       }
     }
   }
 
-  trio = try best_trio(game.offers())
+  offers = game.offers()
+  trio = try best_trio(offers)
+  prove every other: Trio {
+    if can_stand(offers, other) { trio.shape(offers) >= other.shape(offers) }
+  } by {
+    builder.nearer_never_scores_less(widths_of(offers, trio), widths_of(offers, other))
+  }
+
   Snowman(tier_of(game, trio.base), tier_of(game, trio.body), tier_of(game, trio.head))
 }
 
