@@ -32,6 +32,11 @@ pub fn last_word(built: Snowman?) -> Text {
 
 // What the builder would like next.
 pub fn wish(game: Game, planned: Snowman?) -> Text {
+  // It never asks for balls that it has, and always says why it won't build with them.
+  spec has_three = game.offers().count(offer => offer.is_within_reach and offer.width >= 20) >= 3
+  claim if has_three { not result.starts_with("Stop three balls") }
+  claim result.starts_with("These don't suit") == (has_three and planned is none)
+
   usable = game.offers().filter(offer => offer.is_usable()).map(offer => offer.width)
   widest = usable.max() else 0
   base = planned?.base.width else widest
