@@ -40,12 +40,17 @@ pub fn wish(game: Game, planned: Snowman?) -> Text {
   usable = game.offers().filter(offer => offer.is_usable()).map(offer => offer.width)
   widest = usable.max() else 0
   base = planned?.base.width else widest
-  if base < 2 * smallest_head {
-    return "Stop three balls in the ring. Widths of 4 : 3 : 2 look best."
+
+  // The ideal head for a small base would be too small to build with.
+  is_small = base < 2 * smallest_head
+  ideal: Text = if is_small {
+    "Widths of 4 : 3 : 2 look best."
+  } else {
+    "A {base} cm base wants a body of {(3 * base + 2) / 4} and a head of {(base + 1) / 2}."
   }
 
-  ideal = "A {base} cm base wants a body of {(3 * base + 2) / 4} and a head of {(base + 1) / 2}."
-  if usable.size >= 3 and planned is none { "These don't suit each other. {ideal}" } else { ideal }
+  if usable.size >= 3 and planned is none { return "These don't suit each other. {ideal}" }
+  if usable.size < 3 and is_small { "Stop three balls in the ring. {ideal}" } else { ideal }
 }
 
 // What the builder makes of a ball, in a word.
