@@ -94,3 +94,11 @@ test "the keys aim and throw, but a slider with the focus keeps the arrows" {
   tab.press("r")
   expect has_thrown(tab)
 }
+
+test "the arrows still aim after a throw that was made from a slider" {
+  tab = open_game()
+  tab.press_in("Stand", "r")
+  wait(9s)
+  tab.press("left")
+  expect readings(tab) == ["50", "2° left", "50%"]
+}
