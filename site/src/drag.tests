@@ -102,3 +102,18 @@ test "the arrows still aim after a throw that was made from a slider" {
   tab.press("left")
   expect readings(tab) == ["50", "2° left", "50%"]
 }
+
+// A throw disables some controls, and so takes the focus from them.
+test "every key for aiming works after a throw, whichever control had the focus" {
+  set_time_limit(120s)
+  tab = open_game()
+  for n, control in ["Stand", "Aim", "Push", "Roll", "Start over", "Mute", "How to play"] {
+    tab.press_in(control, "r")
+    wait(9s)
+    expect tab.has_text(css("#throws-left"), "{7 - n} throw")
+    for key in ["a", "left", "up"] { tab.press(key) }
+    expect readings(tab) == ["48", "2° left", "52%"]
+    for key in ["d", "right", "down"] { tab.press(key) }
+    expect readings(tab) == ["50", "straight", "50%"]
+  }
+}
