@@ -43,8 +43,9 @@ pub view ThrowControls() {
 }
 
 view Slider(label: Str, low: Int, high: Int, level: Int, reading: Str, on.slide: Int) {
-  // A slider that has the focus keeps the arrow keys for itself.
-  <label on.keydown={if event.key.starts_with("Arrow") { event.stop_propagation() }}>
+  // A slider that has the focus keeps the arrow keys for itself. A handler on its label would go on
+  // taking them once a throw had disabled the slider, and left nothing with the focus.
+  <label>
     {label}
     <input
       type="range"
@@ -55,6 +56,7 @@ view Slider(label: Str, low: Int, high: Int, level: Int, reading: Str, on.slide:
       disabled={not play.can_throw}
       value={level}
       on.input={on.slide(value)}
+      on.keydown={if event.key.starts_with("Arrow") { event.stop_propagation() }}
     />
     <span>{reading}</span>
   </label>
