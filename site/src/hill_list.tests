@@ -1,11 +1,10 @@
 import test_tabs { BrowserTab, css, wait }
-import ./playing { color_at, open_game, roll }
+import ./playing { choose, color_at, open_game, roll }
 import ./rules/aim { Aim }
 import ./rules/samples { three_star_throws }
 
 with test_tabs
 
-fn choose(tab: BrowserTab, name: Str) { tab.click(css(".hills button", showing: name)) }
 fn rows(tab: BrowserTab) -> List<Text> { tab.texts(css(".hills button")) }
 
 test "a snowman leads on to the next hill, and its stars outlast a reload" {

@@ -10,6 +10,8 @@ pub fn open_game() -> BrowserTab {
   tab
 }
 
+pub fn choose(tab: BrowserTab, name: Str) { tab.click(css(".hills button", showing: name)) }
+
 pub fn set_aim(tab: BrowserTab, aim: Aim) {
   tab.type("Stand", "{aim.place}")
   tab.type("Aim", "{aim.angle}")
