@@ -47,6 +47,12 @@ pub live can_throw = @attempt.game.can_throw() and not @is_over
 pub live can_build = @planned is not none and not @attempt.game.is_rolling() and not @is_over
 pub live path: List<Vector> = if @can_throw { @attempt.game.foresee(@aim, foresight) } else { [] }
 
+// From the moment that no throw can change a snowman, the hill's record is at least as good.
+tested claim if @planned is some(snowman) and not @can_throw and not @attempt.game.is_rolling() {
+  @records.best.get(@attempt.game.hill.name) is some(best)
+    and (best.stars, best.shape) >= (snowman.stars(), snowman.shape())
+}
+
 // Choosing the hill that's being played doesn't throw the attempt away.
 pub fn go_to(number: Int) {
   if number == @hill_number and not @is_over { return }
