@@ -76,8 +76,12 @@ fn end() {
   @attempt.finish()
   @drag = none
   @seconds_since_end = 0.0
-  built = @planned else return sounds.melted()
-  sounds.built()
+  if @planned is none { sounds.melted() } else { sounds.built() }
+  save_result()
+}
+
+fn save_result() {
+  built = @planned else return
   (name, score) = (@attempt.game.hill.name, Score { stars: built.stars(), shape: built.shape() })
   @saved.change(it => it.add(name, score))
 }
@@ -146,6 +150,9 @@ fn roll(seconds: F64) {
   }
 
   if @attempt.game.is_rolling() { return }
+
+  // The portrait waits for the last gust, but the player may leave sooner.
+  if @attempt.game.throws_left() == 0 { save_result() }
   consult_builder()
   @gust = 0.0
   sounds.stopped(@attempt.game.offers()[@attempt.game.balls.size - 1].is_within_reach)
