@@ -1,6 +1,6 @@
-import test_tabs { BrowserTab, becomes_true, css }
+import test_tabs { BrowserTab, becomes_true, css, wait }
 import ./playing { choose, open_game }
-import ./rules/samples { three_star_throws }
+import ./rules/samples { played, three_star_throws }
 
 with test_tabs
 
@@ -31,4 +31,39 @@ test "a trio that's ready to build outlasts a look at another hill, and a reload
   tab.reload()
   tab.click("Build it now")
   expect tab.texts(css(".hills button"))[0] == "Home Slope 94% ★★★"
+}
+
+type Detour = reload | another_hill | both
+
+fn leave_and_return(tab: BrowserTab, detour: Detour) {
+  if detour != :reload {
+    choose(tab, "Molehills")
+    tab.click("Roll")
+  }
+
+  if detour != :another_hill { tab.reload() }
+  if detour != :reload { choose(tab, "South Face") }
+}
+
+// The player leaves as a ball sets off, while it rolls, in the gust, at rest, and in the last
+// throw.
+test "however and whenever a hill is left, its attempt goes on as if it hadn't been" {
+  set_time_limit(120s)
+  detour = each(Detour.all)
+  tab = open_game()
+  choose(tab, "South Face")
+  aims = south_face_throws + [Aim(0, 0, 0)]
+  for n, delay in [0s, 2s, 6s, 9s, 1s] {
+    playing.set_aim(tab, aims[n])
+    tab.click("Roll")
+    wait(delay)
+    leave_and_return(tab, detour)
+
+    game = played(hills[4], aims[..=n])
+    units = [game.snow.ground.sum(), game.snow.balls.sum(), game.snow.melted]
+    expect tab.texts(css(".balls b")) == game.balls.map(ball => "{ball.width}")
+    expect tab.texts(css(".ledger dd")) == units.map(count => count.with_commas())
+  }
+
+  expect tab.is_visible("One to remember all summer")
 }
