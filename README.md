@@ -19,8 +19,9 @@ can also use the sliders, or the keys: A and D walk, the arrows aim and push, R 
 
 Go through a drift for a big ball, and over thawed ground or an old track for a small one. Each of
 the five hills has three stars: for a snowman, for a shape of 90% or better, and for bringing the
-carrot, the scarf and the hat. The browser remembers your best on each hill, but not an attempt
-that's under way. You can save a picture of any snowman that you build.
+carrot, the scarf and the hat. The browser remembers your best on each hill, and keeps an
+attempt there until it ends or you start over. A snowman's portrait goes when you move on, so save
+its picture if you want it.
 
 ## What the brief left open
 

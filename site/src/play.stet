@@ -10,6 +10,7 @@ import ./rules/aim { Aim }
 import ./rules/attempt { Attempt }
 import ./rules/ball { tick_seconds }
 import ./rules/hills { hills }
+import ./rules/unfinished { Unfinished }
 
 // Throws are shown a little faster than life.
 const pace = 1.25
@@ -20,8 +21,10 @@ const foresight = 90.0
 
 live saved = storage.slot("records", Records {})
 pub live records = @saved.value
+live begun = storage.slot("unfinished", Unfinished {})
+live latest_hill = storage.slot("hill", hills[0].name)
 
-pub var hill_number = 0
+pub var hill_number = hills.find_where(hill => hill.name == @latest_hill.value) else 0
 
 // Read `attempt.game` directly. A live value for it nearly doubles the work of a throw.
 pub var attempt = Attempt(hills[@hill_number])
@@ -53,19 +56,42 @@ tested claim if @planned is some(snowman) and not @can_throw and not @attempt.ga
     and (best.stars, best.shape) >= (snowman.stars(), snowman.shape())
 }
 
-// Choosing the hill that's being played doesn't throw the attempt away.
+// Choosing the hill that's being played doesn't interrupt a throw.
 pub fn go_to(number: Int) {
   if number == @hill_number and not @is_over { return }
   @hill_number = number
-  start()
+  @latest_hill.set(hills[number].name)
+  resume()
+}
+
+task resume_on_opening { resume() }
+
+fn resume() {
+  start_from(@begun.value.aims.get(hills[@hill_number].name) else [])
 }
 
 pub fn start() {
-  @attempt = Attempt(hills[@hill_number])
-  @aim = Aim {}
+  forget_attempt()
+  start_from([])
+}
+
+fn start_from(aims: [Aim]) {
+  @attempt = Attempt.replayed(hills[@hill_number], aims)
+  @aim = aims.last() else Aim {}
   @drag = none
   @gust = none
   consult_builder()
+  if @attempt.game.throws_left() == 0 { end() }
+}
+
+fn keep_attempt() {
+  (name, aims) = (@attempt.game.hill.name, @attempt.aims)
+  @begun.change(it => it.keep(name, aims))
+}
+
+fn forget_attempt() {
+  (name, aims) = (@attempt.game.hill.name, @attempt.aims)
+  @begun.change(it => it.forget(name, aims))
 }
 
 pub fn build_now() {
@@ -78,6 +104,7 @@ fn end() {
   @seconds_since_end = 0.0
   if @planned is none { sounds.melted() } else { sounds.built() }
   save_result()
+  forget_attempt()
 }
 
 fn save_result() {
@@ -94,6 +121,7 @@ pub fn throw() {
   if not @can_throw { return }
   sounds.wake()
   @attempt.throw(@aim)
+  keep_attempt()
   @drag = none
   @gust = none
 }

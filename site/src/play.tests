@@ -31,6 +31,10 @@ test "a trio that's ready to build outlasts a look at another hill, and a reload
   tab.reload()
   tab.click("Build it now")
   expect tab.texts(css(".hills button"))[0] == "Home Slope 94% ★★★"
+
+  // Once it's built, the hill is fresh again.
+  tab.reload()
+  expect tab.is_visible("8 throws before the wind")
 }
 
 type Detour = reload | another_hill | both
@@ -66,4 +70,32 @@ test "however and whenever a hill is left, its attempt goes on as if it hadn't b
   }
 
   expect tab.is_visible("One to remember all summer")
+}
+
+test "starting over forgets an attempt, but not one that another tab has kept since" {
+  set_time_limit(120s)
+  (first, second) = (open_game(), open_game())
+  first.click("Roll")
+  playing.set_aim(second, three_star_throws[0])
+  second.click("Roll")
+  first.click("Start over")
+  second.reload()
+  expect second.texts(css(".balls b")) == ["137"] and first.count(css(".balls b")) == 0
+  expect second.has_text(css("#wish"), "A 137 cm base") and second.value("Push") == "93"
+
+  second.click("Start over")
+  second.reload()
+  expect second.is_visible("8 throws before the wind")
+}
+
+test "a saved attempt or hill that makes no sense is ignored" {
+  set_time_limit(120s)
+  tab = open_game()
+  tab.store(:local, "hill", `"Everest"`)
+  for (push, left) in [(100, 7), (101, 8)] {
+    kept = `{"place":50,"angle":0,"push":` + "{push}" + `}`
+    tab.store(:local, "unfinished", `{"aims":{"Home Slope":[` + kept + `]}}`)
+    tab.reload()
+    expect tab.is_visible("{left} throws before the wind")
+  }
 }

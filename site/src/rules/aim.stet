@@ -1,4 +1,5 @@
 // What the player chooses for a throw.
+import json { Json }
 import ./grid
 import ./vector { Vector }
 
@@ -12,6 +13,7 @@ pub type Angle = Int where -widest_angle <= it <= widest_angle
 pub type Push = Int where 0 <= it <= 100
 
 pub data Aim { place: Place = 50, angle: Angle = 0, push: Push = 50 }
+pub Aim is Json
 
 const ridge_margin = 15.0
 const cells_per_place = (grid.width - 2.0 * ridge_margin) / 100.0

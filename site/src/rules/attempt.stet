@@ -8,9 +8,12 @@ import ./snowman { Snowman, build }
 // Once the attempt is over, `planned` is the snowman that was built.
 pub type Attempt {
   pub readonly game: Game,
+  pub readonly aims: List<Aim>,
   pub readonly planned: Snowman?,
   pub readonly is_over: Bool,
 }
+  // There's an aim for each ball, in the order thrown.
+  claim @aims.size == @game.balls.size
   // Between throws, the plan is the builder's choice from the balls as they now lie.
   claim @game.is_rolling() or identical(@planned, build(@game))
   // Nothing is built in the middle of a throw, when the plan may be out of date.
@@ -19,7 +22,18 @@ pub type Attempt {
 pub fn Attempt.new(hill: Hill) -> Attempt {
   game = Game(hill)
   planned = build(game)
-  Attempt { game, planned, is_over: false }
+  Attempt { game, aims: [], planned, is_over: false }
+}
+
+// The attempt as it stands once these throws have all come to rest.
+pub fn Attempt.replayed(hill: Hill, aims: [Aim]) -> Attempt {
+  var attempt = Attempt(hill)
+  for aim in aims {
+    attempt.throw(aim)
+    while attempt.game.is_rolling() { attempt.tick() }
+  }
+
+  attempt
 }
 
 pub fn Attempt.throw(edit self, aim: Aim) {
@@ -27,6 +41,7 @@ pub fn Attempt.throw(edit self, aim: Aim) {
 
   if @is_over or not @game.can_throw() { return }
   @game.throw(aim)
+  if @game.is_rolling() { @aims.push(aim) }
 }
 
 // The builder thinks again only once the balls stop, so the plan holds still during a throw.

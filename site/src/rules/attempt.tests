@@ -1,15 +1,7 @@
 import ./hills { hills }
 import ./samples { played, three_star_throws }
 
-fn attempted(aims: [Aim]) -> Attempt {
-  var attempt = Attempt(hills[0])
-  for aim in aims {
-    attempt.throw(aim)
-    while attempt.game.is_rolling() { attempt.tick() }
-  }
-
-  attempt
-}
+fn attempted(aims: [Aim]) -> Attempt { Attempt.replayed(hills[0], aims) }
 
 test "the plan takes a better ball when one arrives" {
   expect attempted(three_star_throws).planned?.head.ball == 2
