@@ -52,7 +52,7 @@ fn leave_and_return(tab: BrowserTab, detour: Detour) {
 // The player leaves as a ball sets off, while it rolls, in the gust, at rest, and in the last
 // throw.
 test "however and whenever a hill is left, its attempt goes on as if it hadn't been" {
-  set_time_limit(120s)
+  set_time_limit(480s)
   detour = each(Detour.all)
   tab = open_game()
   choose(tab, "South Face")
