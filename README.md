@@ -45,7 +45,7 @@ out a panic.
 | What's proved | Where the proof stops, and tests take over |
 |-|-|
 | Snow is in whole units, and those on the ground, in balls and melted always add up to what fell. Even a new ball's fistful comes off the ground. | How deep the snow first lies. |
-| A throw makes one new ball, just when a throw is left, no other is under way and there's a fistful of snow to hand. It lasts until every ball has stopped, or its time is up. | That the controls pass the throw on to the game. That the five hills always have snow to hand, and that balls stop in time. |
+| A throw makes one new ball, just when a throw is left, no other is under way and there's a fistful of snow to hand. That ball sets off as aimed, and the others are left where they lie. The throw lasts until every ball has stopped, or its time is up. | That the controls pass the throw on to the game, and how an aim becomes a place and a speed. That the five hills always have snow to hand, and that balls stop in time. |
 | Every moving ball, thrown or knocked, leaves the cells that it passes over bare, and gains exactly what they lose. Bare ground adds nothing. No cell ever gets deeper, so a stripped path stays bare. | How balls roll, slow, bounce and stop, and which cells are under one. The claims share that code with the game. |
 | A ball's width follows from the snow in it, and no ball loses snow. | |
 | Snow melts only between throws. After every throw but the last, each cell loses just what the sun's strength there calls for, and a cell with no sun loses nothing. | Where the sun falls, and how strongly. |

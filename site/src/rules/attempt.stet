@@ -20,6 +20,8 @@ pub type Attempt {
   claim not (@is_over and @game.is_rolling())
 
 pub fn Attempt.new(hill: Hill) -> Attempt {
+  claim identical(result.game, Game(hill)) and not result.is_over
+
   game = Game(hill)
   planned = build(game)
   Attempt { game, aims: [], planned, is_over: false }
@@ -36,8 +38,24 @@ pub fn Attempt.replayed(hill: Hill, aims: [Aim]) -> Attempt {
   attempt
 }
 
+// Only claims use these two, to say that an attempt passes each throw and tick on to its game.
+fn after_throw(take game: Game, aim: Aim) -> Game {
+  game.throw(aim)
+  game
+}
+
+fn after_tick(take game: Game) -> Game {
+  game.tick()
+  game
+}
+
 pub fn Attempt.throw(edit self, aim: Aim) {
   claim if old @is_over { identical(self, old self) }
+  claim if not old @is_over {
+    identical(@game, after_throw(old @game, aim)) and not @is_over
+  }
+
+  claim @aims == if @game.balls.size > old @game.balls.size { old @aims + [aim] } else { old @aims }
 
   if @is_over or not @game.can_throw() { return }
   @game.throw(aim)
@@ -47,6 +65,8 @@ pub fn Attempt.throw(edit self, aim: Aim) {
 // The builder thinks again only once the balls stop, so the plan holds still during a throw.
 pub fn Attempt.tick(edit self) {
   claim if old @is_over { identical(self, old self) }
+  claim if after_tick(old @game) returns ticked { identical(@game, ticked) }
+  claim @aims == old @aims and @is_over == old @is_over
 
   if not @game.is_rolling() { return }
   @game.tick()

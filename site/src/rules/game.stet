@@ -146,6 +146,13 @@ pub fn Game.throw(edit self, aim: Aim) {
     identical(self, old self)
   }
 
+  // The new ball is fist-sized and sets off as it was aimed, and the others are left where they
+  // lie.
+  claim if is_made {
+    thrown = Ball { position: aim.start(), velocity: aim.velocity(), width: 10 }
+    identical(@balls, old @balls + [thrown])
+  }
+
   if not @can_throw() { return }
   start = aim.start()
   deep_cells = grid.cells_near(start, arms_length).filter(cell => @snow.ground[cell] >= fistful)
