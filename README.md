@@ -55,7 +55,7 @@ out a panic.
 | The snowman is three different balls, all within reach and of suitable sizes. If there's any such trio, the builder finds one. No other is nearer to 4 : 3 : 2, by however little, or just as near and taller. | The ring's size, and measuring a distance. |
 | Between throws and at the end, the page's plan is that choice, made from the balls as they then lie. Nothing is built during a throw, and no throw or tick changes a finished attempt. | Showing the plan, and when the page ends the attempt. |
 | With three balls of 20 cm or more in the ring, the builder doesn't ask for three, and says that they don't suit just when it has no plan. | The widths that it suggests, and showing its advice. |
-| The portrait's list of trimmings is exactly what the three balls picked up. Each is somewhere that its kind belongs, or in the ball that brought it. | That the builder does move the hat and the rest, where each lands in the picture, and drawing them. |
+| The portrait's list of trimmings is exactly what the three balls picked up. Each is somewhere that its kind belongs, or in the ball that brought it. No two that the builder moves share a spot. | That the builder does move the hat and the rest, where each lands in the picture, and drawing them. |
 | A snowman gets one star, another for a shape of 90% or better, and another for all three keepsakes. | Showing them. |
 | Adding a result keeps the better of it and the hill's record, by stars and then by shape, and leaves the other hills alone. | That the page adds the right result, and saves it. |
 

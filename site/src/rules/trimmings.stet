@@ -20,6 +20,9 @@ pub fn trimmings_of(snowman: Snowman) -> List<Trimming> {
   // Each thing is either somewhere that its kind belongs, or still in the ball that picked it up.
   claim every n, trimming in result { belongs(trimming, part_that_brought(snowman, n)) }
 
+  // No two things are put in one spot, where one would hide the other.
+  claim are_apart(result)
+
   var trimmings = List<Trimming>()
   add_all(edit trimmings, snowman.base.finds, :base)
   add_all(edit trimmings, snowman.body.finds, :body)
@@ -43,7 +46,27 @@ spec fn belongs(trimming: Trimming, brought_by: Part) -> Bool {
   }
 }
 
+// The special spots are given out in turn, so the ones that are still to come are all free.
+spec fn is_in_turn(trimmings: [Trimming]) -> Bool {
+  are_apart(trimmings) and every trimming in trimmings {
+    every kind: Kind {
+      every later in trimmings.count(other => other.find.kind == kind)..5 {
+        special_spot(kind, later) != trimming.spot
+      }
+    }
+  }
+}
+
+spec fn are_apart(trimmings: [Trimming]) -> Bool {
+  every n, trimming in trimmings {
+    trimming.spot is :stuck(_) or every earlier in 0..n { trimmings[earlier].spot != trimming.spot }
+  }
+}
+
 fn add_all(edit trimmings: List<Trimming>, finds: [Find], part: Part) {
+  proved require is_in_turn(trimmings)
+  claim is_in_turn(trimmings)
+
   for find in finds {
     earlier = trimmings.count(trimming => trimming.find.kind == find.kind)
     trimmings.push(Trimming { find, spot: special_spot(find.kind, earlier) else :stuck(part) })
