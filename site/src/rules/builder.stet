@@ -126,6 +126,7 @@ spec fn is_best_before(offers: [Offer], best: Trio?, base: Int, body: Int, head:
   }
 }
 
+// This is why the search only has to compare each trio with the best so far.
 proof fn beats_all_that_its_rival_did(offers: [Offer], trio: Trio, rival: Trio?) {
   require can_stand(offers, trio)
   require if rival is some(best) { can_stand(offers, best) and is_as_good(offers, trio, best) }
@@ -134,23 +135,6 @@ proof fn beats_all_that_its_rival_did(offers: [Offer], trio: Trio, rival: Trio?)
       is_as_good(offers, trio, other)
     }
   }
-
-  best = rival else return
-  (first, second) = (widths_of(offers, trio), widths_of(offers, best))
-  prove every other: Trio {
-    if can_stand(offers, other) and is_as_good(offers, best, other) {
-      is_as_good(offers, trio, other)
-    }
-  } by {
-    nearness_is_an_order(first, second, widths_of(offers, other))
-  }
-}
-
-proof fn nearness_is_an_order(first: Widths, second: Widths, third: Widths) {
-  require first.0 > 0 and second.0 > 0 and third.0 > 0
-  require is_as_near(first, second) and is_as_near(second, third)
-  claim is_as_near(first, third)
-  claim if is_as_near(third, first) { is_as_near(second, first) and is_as_near(third, second) }
 }
 
 fn Trio.is_suitable(self, offers: [Offer]) -> Bool {
