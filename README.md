@@ -12,6 +12,19 @@ tried only in Chromium.
     stet test           # needs Chromium for the page tests
     stet prove
 
+## Questions for the owner
+
+- Should the builder care about stars? It goes by proportions alone, so a better ball can push out
+  the one with the hat, and cost a star. Of two balls of one width it takes the earlier, even if the
+  later has a keepsake. It could settle exact ties by stars.
+- Does "bare ground adds nothing" cover leaves and keepsakes? Here it means snow, and a ball still
+  picks up what lies on thawed ground. Otherwise the thaw would put some keepsakes out of play.
+- Should Start over ask first, and should a hill keep its last portrait? Start over acts at once, and
+  only the stars and the shape of a finished snowman are kept.
+- Should a ball that's still moving after 30 seconds count? The throw ends then, and the builder takes
+  it as it lies. No throw on these hills has been seen to last over 16.
+- Should Mute cut off a sound that has begun? The fanfare plays out, for up to 2.4 seconds.
+
 ## How to play
 
 Press where you want to stand, drag downhill, and let go. Dots show the first part of the path. You
@@ -21,7 +34,8 @@ Go through a drift for a big ball, and over thawed ground or an old track for a 
 the five hills has three stars: for a snowman, for a shape of 90% or better, and for bringing the
 carrot, the scarf and the hat. The browser remembers your best on each hill, and keeps an
 attempt there until it ends or you start over. A snowman's portrait goes when you move on, so save
-its picture if you want it.
+its picture if you want it. A ball that you leave rolling has stopped when you come back. If two tabs
+play one hill, the attempt that's kept is the one with the latest throw.
 
 ## What the brief left open
 
@@ -64,6 +78,8 @@ out a panic.
 These are only tested, too:
 
 - That three stars can be won on every hill.
+- That a snowman is on record as soon as no throw can change it, and that an unfinished attempt comes
+  back after a reload or a visit to another hill.
 - The page: dragging and its interruptions, the keys, the figures in the panel, and pixels of the
   tracks, the thaw, the dots and each thing on the snowman.
 
@@ -82,5 +98,5 @@ The page uses Stet's look, icons, dialog and shortcuts. It has no tables, tabs o
 none of the other parts.
 
 Many tests replay known throws. A change to a hill or to the way that balls move will need new ones,
-in rules/hills.tests and rules/samples.tests, and in each test that adds a throw to
-`three_star_throws`.
+in rules/hills.tests and rules/samples.tests, and in each test that has throws of its own. An
+unfinished attempt is saved as its aims, so after such a change it too will play out differently.
