@@ -12,19 +12,6 @@ tried only in Chromium.
     stet test           # needs Chromium for the page tests
     stet prove
 
-## Questions for the owner
-
-- Should the builder care about stars? It goes by proportions alone, so a better ball can push out
-  the one with the hat, and cost a star. Of two balls of one width it takes the earlier, even if the
-  later has a keepsake. It could settle exact ties by stars.
-- Does "bare ground adds nothing" cover leaves and keepsakes? Here it means snow, and a ball still
-  picks up what lies on thawed ground. Otherwise the thaw would put some keepsakes out of play.
-- Should Start over ask first, and should a hill keep its last portrait? Start over acts at once, and
-  only the stars and the shape of a finished snowman are kept.
-- Should a ball that's still moving after 30 seconds count? The throw ends then, and the builder takes
-  it as it lies. No throw on these hills has been seen to last over 16.
-- Should Mute cut off a sound that has begun? The fanfare plays out, for up to 2.4 seconds.
-
 ## How to play
 
 Press where you want to stand, drag downhill, and let go. Dots show the first part of the path. You
@@ -33,13 +20,18 @@ can also use the sliders, or the keys: A and D walk, the arrows aim and push, R 
 Go through a drift for a big ball, and over thawed ground or an old track for a small one. Each of
 the five hills has three stars: for a snowman, for a shape of 90% or better, and for bringing the
 carrot, the scarf and the hat. The browser remembers your best on each hill, and keeps an
-attempt there until it ends or you start over. A snowman's portrait goes when you move on, so save
-its picture if you want it. A ball that you leave rolling has stopped when you come back. If two tabs
-play one hill, the attempt that's kept is the one with the latest throw.
+attempt there until it ends or you start over. Start over doesn't ask first. A snowman's portrait
+isn't kept, so save its picture if you want it. A ball that you leave rolling has stopped when you
+come back. If two tabs play one hill, the attempt that's kept is the one with the latest throw.
+
+Mounds turn a ball aside. Each shows under snow, in the sun and on bare ground, and one is labeled
+until the first throw.
 
 ## What the brief left open
 
-- "The same spot" is a fixed ring, 3.4 m across. A ball is within reach if its middle is in the ring.
+- "The same spot" is a fixed ring, 3.4 m across. A ball is within reach if the spot where it rests
+  on the ground is in the ring. Between throws, a dot marks that spot for each ball near the ring, and
+  the ring's edge shows through whatever stands in front of it.
 - The best proportions are widths of 4 : 3 : 2. Shape is a whole percentage, down to 0. Add up how
   far the body and the head are from their ideal widths: each hundredth of the base's width, or part
   of one, costs a point. The builder compares trios before that rounding, and an exact tie goes to the
@@ -48,6 +40,8 @@ play one hill, the attempt that's kept is the one with the latest throw.
 - The wind comes after five to eight throws. The builder then builds if there's a trio, and you can
   ask sooner.
 - Balls knock each other about, but never merge, break or melt.
+- A ball that's still moving after 30 seconds counts where it then lies.
+- "Bare ground adds nothing" is about snow. A ball still picks up what lies there.
 - The builder moves the hat, scarf and carrot, two twigs and five lumps of coal to where they belong.
   Everything else stays in the ball that picked it up.
 
