@@ -1,7 +1,7 @@
 import test_tabs { css, wait }
-import ./playing { open_game, roll }
+import ./playing { choose, open_game, roll }
 import ./rules/aim { Aim }
-import ./rules/samples { three_star_throws }
+import ./rules/samples { three_star_throws, tied_throws }
 
 with test_tabs
 
@@ -53,4 +53,16 @@ test "the plan is given up when one of its balls is knocked out of the ring" {
   expect tab.count(css("#plan")) == 0 and tab.count(css(".goals .earned")) == 0
   tab.press("b")
   expect tab.is_disabled("Build it now")
+}
+
+test "of two bases of one width, the builder takes the one whose scarf earns a star" {
+  set_time_limit(120s)
+  tab = open_game()
+  choose(tab, "Molehills")
+  roll(tab, tied_throws)
+  expect tab.texts(css(".balls b")) == ["117", "128", "128", "72", "110", "50", "41"]
+  roles = tab.texts(css(".balls li"))
+  expect [1, 2, 3, 5].map(ball => roles[ball]) == ["128 spare", "128 base", "72 body", "50 head"]
+  expect tab.texts(css("#plan")) == ["Shape 70%, 250 cm tall"]
+  expect tab.texts(css(".hills [aria-pressed=true]")) == ["Molehills 70% ★★☆"]
 }

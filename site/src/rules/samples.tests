@@ -46,3 +46,9 @@ pub fn snowman_with(base: [Kind], body: [Kind], head: [Kind]) -> Snowman {
 
 // On the first hill, these make balls of 137, 109 and 70 cm, which bring a keepsake each.
 pub const three_star_throws: List<Aim> = [Aim(10, 13, 93), Aim(61, -21, 12), Aim(91, -33, 11)]
+
+// On Molehills, these leave two balls of 128 cm in the ring, and the later one has the scarf.
+pub const tied_throws: List<Aim> = [
+  Aim(2, 24, 74), Aim(82, -12, 85), Aim(89, -9, 37), Aim(65, 0, 43), Aim(92, -5, 88),
+  Aim(46, 15, 68), Aim(64, 2, 26),
+]
