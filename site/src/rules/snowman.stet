@@ -47,14 +47,20 @@ pub fn build(game: Game) -> Snowman? {
     }
   }
 
-  // An exact tie goes to the taller trio.
+  // A tie never costs a star.
   claim every trio: Trio {
-    if can_stand(game.offers(), trio) and result is some(made) {
-      (base, body, head) = (game.balls[trio.base], game.balls[trio.body], game.balls[trio.head])
-      widths = (made.base.width, made.body.width, made.head.width)
-      if is_as_near((base.width, body.width, head.width), widths) {
-        made.base.width + made.body.width + made.head.width >= base.width + body.width + head.width
-      }
+    if result is some(made) and is_tied(game, made, trio) { made.stars() >= stars_for(game, trio) }
+  }
+
+  // With as many stars, the taller trio wins, and then the earlier base, body and head.
+  claim every trio: Trio {
+    if result is some(made)
+        and is_tied(game, made, trio)
+        and made.stars() == stars_for(game, trio) {
+      (base, body, head) = widths_of(game.offers(), trio)
+      lead = made.base.width + made.body.width + made.head.width - (base + body + head)
+      balls = (made.base.ball, made.body.ball, made.head.ball)
+      lead > 0 or (lead == 0 and balls <= (trio.base, trio.body, trio.head))
     }
   }
 
@@ -75,6 +81,26 @@ spec fn is_from(game: Game, tier: Tier) -> Bool {
     and game.balls[tier.ball].position.distance_to(game.hill.site) <= reach
     and tier.width == game.balls[tier.ball].width
     and identical(tier.finds, game.finds.filter(find => find.carrier == tier.ball))
+}
+
+// The trio could stand too, and its proportions are no worse than the snowman's.
+spec fn is_tied(game: Game, made: Snowman, trio: Trio) -> Bool {
+  widths = (made.base.width, made.body.width, made.head.width)
+  can_stand(game.offers(), trio) and is_as_near(widths_of(game.offers(), trio), widths)
+}
+
+// The stars that a trio would earn, going by where the game's keepsakes are.
+spec fn stars_for(game: Game, trio: Trio) -> Int {
+  is_dressed =
+    carries(game, trio, :carrot) and carries(game, trio, :scarf) and carries(game, trio, :hat)
+  1 + (if trio.shape(game.offers()) >= 90 { 1 } else { 0 }) + (if is_dressed { 1 } else { 0 })
+}
+
+spec fn carries(game: Game, trio: Trio, kind: Kind) -> Bool {
+  any find in game.finds {
+    find.kind == kind
+      and (find.carrier == trio.base or find.carrier == trio.body or find.carrier == trio.head)
+  }
 }
 
 fn tier_of(game: Game, ball: Int) -> Tier {
