@@ -34,8 +34,9 @@ until the first throw.
   the ring's edge shows through whatever stands in front of it.
 - The best proportions are widths of 4 : 3 : 2. Shape is a whole percentage, down to 0. Add up how
   far the body and the head are from their ideal widths: each hundredth of the base's width, or part
-  of one, costs a point. The builder compares trios before that rounding, and an exact tie goes to the
-  taller.
+  of one, costs a point. The builder compares trios before that rounding, and takes the nearer even if
+  that costs a star. An exact tie goes to the trio with more stars, then to the taller, and then to the
+  earlier base, body and head.
 - Sizes are suitable if each ball is at least 20 cm wide, and the shape is at least 50%.
 - The wind comes after five to eight throws. The builder then builds if there's a trio, and you can
   ask sooner.
@@ -60,7 +61,7 @@ out a panic.
 | A loose thing goes to a moving ball that touches it, and is left lying only if there's none. A ball keeps what it carries, and nothing appears or vanishes. | Where things are strewn, and how near counts as touching. |
 | A larger ball is never on a smaller one. | That they're drawn in that order. |
 | Every shape score is the one described above. Only exactly 4 : 3 : 2 scores 100%, and widths that are nearer to it never score less. | |
-| The snowman is three different balls, all within reach and of suitable sizes. If there's any such trio, the builder finds one. No other is nearer to 4 : 3 : 2, by however little, or just as near and taller. | The ring's size, and measuring a distance. |
+| The snowman is three different balls, all within reach and of suitable sizes. If there's any such trio, the builder finds one. No other is nearer to 4 : 3 : 2, by however little. None that's just as near would earn more stars, and any tie that's left is settled as described above. | The ring's size, and measuring a distance. |
 | Between throws and at the end, the page's plan is that choice, made from the balls as they then lie. Nothing is built during a throw, and no throw or tick changes a finished attempt. | Showing the plan, and when the page ends the attempt. |
 | With three balls of 20 cm or more in the ring, the builder doesn't ask for three, and says that they don't suit just when it has no plan. | The widths that it suggests, and showing its advice. |
 | The portrait's list of trimmings is exactly what the three balls picked up. Each is somewhere that its kind belongs, or in the ball that brought it. No two that the builder moves share a spot. | That the builder does move the hat and the rest, where each lands in the picture, and drawing them. |

@@ -1,4 +1,5 @@
 // How the builder chooses three balls for a snowman. Widths are in centimeters.
+import ./finds { Kind, keepsakes }
 
 // A smaller ball has no room for a face.
 pub const smallest_head = 20
@@ -7,7 +8,7 @@ pub const smallest_head = 20
 pub const poorest_shape = 50
 
 // What the builder knows of a ball.
-pub data Offer { width: Int, is_within_reach: Bool }
+pub data Offer { width: Int, is_within_reach: Bool, carried: List<Kind> = [] }
 
 // Three balls from the bottom up, each given by its position in the order thrown.
 pub data Trio { base: Int, body: Int, head: Int }
@@ -86,13 +87,38 @@ pub spec fn can_stand(offers: [Offer], trio: Trio) -> Bool {
     and trio.shape(offers) >= 50
 }
 
-pub spec fn is_as_good(offers: [Offer], trio: Trio, other: Trio) -> Bool {
-  (ours, theirs) = (widths_of(offers, trio), widths_of(offers, other))
-  is_as_tall = ours.0 + ours.1 + ours.2 >= theirs.0 + theirs.1 + theirs.2
-  is_as_near(ours, theirs) and (is_as_tall or not is_as_near(theirs, ours))
+// The stars that a trio would earn.
+pub spec fn stars_for(offers: [Offer], trio: Trio) -> Int {
+  is_shapely = trio.shape(offers) >= 90
+  1 + (if is_shapely { 1 } else { 0 }) + (if has_keepsakes(offers, trio) { 1 } else { 0 })
 }
 
-// Returns the best-proportioned trio that can stand, and the tallest of those that tie exactly.
+spec fn has_keepsakes(offers: [Offer], trio: Trio) -> Bool {
+  carries(offers, trio, :carrot) and carries(offers, trio, :scarf) and carries(offers, trio, :hat)
+}
+
+pub spec fn carries(offers: [Offer], trio: Trio, kind: Kind) -> Bool {
+  offers[trio.base].carried.has(kind)
+    or offers[trio.body].carried.has(kind)
+    or offers[trio.head].carried.has(kind)
+}
+
+pub spec fn is_as_good(offers: [Offer], trio: Trio, other: Trio) -> Bool {
+  (ours, theirs) = (widths_of(offers, trio), widths_of(offers, other))
+  is_as_near(ours, theirs) and (wins_tie(offers, trio, other) or not is_as_near(theirs, ours))
+}
+
+spec fn wins_tie(offers: [Offer], trio: Trio, other: Trio) -> Bool {
+  extra_stars = stars_for(offers, trio) - stars_for(offers, other)
+  if extra_stars != 0 { return extra_stars > 0 }
+  (ours, theirs) = (widths_of(offers, trio), widths_of(offers, other))
+  extra_height = ours.0 + ours.1 + ours.2 - (theirs.0 + theirs.1 + theirs.2)
+  if extra_height != 0 { return extra_height > 0 }
+  (trio.base, trio.body, trio.head) <= (other.base, other.body, other.head)
+}
+
+// Returns the best-proportioned trio that can stand. An exact tie goes to the one with more stars,
+// then to the taller, and then to the earlier base, body and head.
 pub fn best_trio(offers: [Offer]) -> Trio? {
   claim if result is some(best) { can_stand(offers, best) }
   claim every other: Trio {
@@ -104,6 +130,9 @@ pub fn best_trio(offers: [Offer]) -> Trio? {
     for body in 0..offers.size {
       for head in 0..offers.size {
         invariant is_best_before(offers, best, base, body, head)
+        invariant if best is some(found) {
+          (found.base, found.body, found.head) < (base, body, head)
+        }
 
         trio = Trio { base, body, head }
         if trio.is_suitable(offers) and trio.beats(best, offers) {
@@ -147,6 +176,12 @@ fn Trio.is_suitable(self, offers: [Offer]) -> Bool {
 pub fn Offer.is_usable(self) -> Bool { @is_within_reach and @width >= smallest_head }
 
 fn Trio.beats(self, rival: Trio?, offers: [Offer]) -> Bool {
+  // The search compares only trios that can stand, and meets the earlier ones first.
+  proved require can_stand(offers, self)
+  proved require if rival is some(best) {
+    can_stand(offers, best) and (best.base, best.body, best.head) < (@base, @body, @head)
+  }
+
   claim if rival is some(best) { result == not is_as_good(offers, best, self) }
 
   other = rival else return true
@@ -154,7 +189,19 @@ fn Trio.beats(self, rival: Trio?, offers: [Offer]) -> Bool {
   // Scores are rounded, and so can hide a difference. This compares the two fractions exactly.
   ours = @quarters_off(offers) * offers[other.base].width
   theirs = other.quarters_off(offers) * offers[@base].width
-  ours < theirs or (ours == theirs and @height(offers) > other.height(offers))
+  if ours != theirs { return ours < theirs }
+
+  // The two have the same shape, so only their dress can make a difference to their stars.
+  proof nearer_never_scores_less(widths_of(offers, self), widths_of(offers, other))
+  proof nearer_never_scores_less(widths_of(offers, other), widths_of(offers, self))
+  (@is_dressed(offers), @height(offers)) > (other.is_dressed(offers), other.height(offers))
+}
+
+fn Trio.is_dressed(self, offers: [Offer]) -> Bool {
+  claim result == has_keepsakes(offers, self)
+
+  carried = offers[@base].carried + offers[@body].carried + offers[@head].carried
+  keepsakes.all(kind => carried.has(kind))
 }
 
 fn Trio.quarters_off(self, offers: [Offer]) -> Int {

@@ -22,6 +22,29 @@ test "of two perfect trios, the taller is built" {
   expect best_trio(within_reach([100, 75, 50, 40, 30, 20])) == Trio { base: 0, body: 1, head: 2 }
 }
 
+test "of two perfect trios, the smaller is built only if it has all three keepsakes" {
+  var offers = within_reach([100, 75, 50, 40, 30, 20])
+  offers[3].carried = [:carrot]
+  offers[4].carried = [:scarf]
+  expect best_trio(offers) == Trio { base: 0, body: 1, head: 2 }
+  offers[5].carried = [:hat]
+  expect best_trio(offers) == Trio { base: 3, body: 4, head: 5 }
+}
+
+test "a trio that's a hair nearer is built, even if that costs a star" {
+  var offers = within_reach([200, 150, 102, 99])
+  offers[2].carried = keepsakes
+  expect best_trio(offers) == Trio { base: 0, body: 1, head: 3 }
+}
+
+test "of balls of one width, the earlier is taken unless the later earns a star" {
+  var offers = within_reach([50, 75, 100, 100, 75, 50])
+  offers[5].carried = [:hat, :scarf, :coal]
+  expect best_trio(offers) == Trio { base: 2, body: 1, head: 0 }
+  offers[4].carried = [:carrot]
+  expect best_trio(offers) == Trio { base: 2, body: 4, head: 5 }
+}
+
 test "of trios that score the same whole percentage, the one that's a hair nearer is built" {
   expect best_trio(within_reach([200, 150, 99, 102])) == Trio { base: 0, body: 1, head: 2 }
   expect best_trio(within_reach([200, 150, 102, 99])) == Trio { base: 0, body: 1, head: 3 }

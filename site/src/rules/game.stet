@@ -2,7 +2,7 @@
 import ./aim { Aim }
 import ./ball { Ball, collide, ticks_per_second }
 import ./builder { Offer }
-import ./finds { Find, strew }
+import ./finds { Find, Kind, strew }
 import ./grid
 import ./hill { Hill, reach }
 import ./snow { Snow, Units, fistful }
@@ -57,9 +57,16 @@ pub fn Game.offers(self) -> List<Offer> {
       and result[i].is_within_reach == (ball.position.distance_to(@hill.site) <= reach)
   }
 
-  @balls.map(ball => Offer {
-    width: ball.width,
-    is_within_reach: ball.position.distance_to(@hill.site) <= reach,
+  claim every i in 0..@balls.size {
+    every kind: Kind {
+      result[i].carried.has(kind) == any find in @finds { find.kind == kind and find.carrier == i }
+    }
+  }
+
+  List.filled_by(@balls.size, i => Offer {
+    width: @balls[i].width,
+    is_within_reach: @balls[i].position.distance_to(@hill.site) <= reach,
+    carried: @carried_by(i).map(find => find.kind),
   })
 }
 

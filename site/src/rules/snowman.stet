@@ -1,5 +1,5 @@
 // The finished snowman, and the stars that it earns.
-import ./builder { Trio, best_trio, can_stand, is_as_near, shape_of, widths_of }
+import ./builder { Trio, best_trio, can_stand, is_as_near, shape_of, stars_for, widths_of }
 import ./finds { Find, Kind, keepsakes }
 import ./game { Game }
 import ./hill { reach }
@@ -49,14 +49,17 @@ pub fn build(game: Game) -> Snowman? {
 
   // A tie never costs a star.
   claim every trio: Trio {
-    if result is some(made) and is_tied(game, made, trio) { made.stars() >= stars_for(game, trio) }
+    if can_stand(game.offers(), trio) and result is some(made) and is_tied(game, made, trio) {
+      if made.stars() returns stars { stars >= stars_for(game.offers(), trio) }
+    }
   }
 
   // With as many stars, the taller trio wins, and then the earlier base, body and head.
   claim every trio: Trio {
-    if result is some(made)
+    if can_stand(game.offers(), trio)
+        and result is some(made)
         and is_tied(game, made, trio)
-        and made.stars() == stars_for(game, trio) {
+        and made.stars() == stars_for(game.offers(), trio) {
       (base, body, head) = widths_of(game.offers(), trio)
       lead = made.base.width + made.body.width + made.head.width - (base + body + head)
       balls = (made.base.ball, made.body.ball, made.head.ball)
@@ -72,7 +75,15 @@ pub fn build(game: Game) -> Snowman? {
     builder.nearer_never_scores_less(widths_of(offers, trio), widths_of(offers, other))
   }
 
-  Snowman(tier_of(game, trio.base), tier_of(game, trio.body), tier_of(game, trio.head))
+  snowman = Snowman(tier_of(game, trio.base), tier_of(game, trio.body), tier_of(game, trio.head))
+
+  // The snowman earns just the stars that the builder counted on.
+  prove every kind: Kind {
+    brought(snowman, kind) == builder.carries(offers, trio, kind)
+  }
+
+  prove snowman.stars() == stars_for(offers, trio)
+  snowman
 }
 
 // The tier is a ball that lies within reach, with all that it picked up and nothing else.
@@ -83,24 +94,10 @@ spec fn is_from(game: Game, tier: Tier) -> Bool {
     and identical(tier.finds, game.finds.filter(find => find.carrier == tier.ball))
 }
 
-// The trio could stand too, and its proportions are no worse than the snowman's.
+// The trio's proportions are no worse than the snowman's.
 spec fn is_tied(game: Game, made: Snowman, trio: Trio) -> Bool {
   widths = (made.base.width, made.body.width, made.head.width)
-  can_stand(game.offers(), trio) and is_as_near(widths_of(game.offers(), trio), widths)
-}
-
-// The stars that a trio would earn, going by where the game's keepsakes are.
-spec fn stars_for(game: Game, trio: Trio) -> Int {
-  is_dressed =
-    carries(game, trio, :carrot) and carries(game, trio, :scarf) and carries(game, trio, :hat)
-  1 + (if trio.shape(game.offers()) >= 90 { 1 } else { 0 }) + (if is_dressed { 1 } else { 0 })
-}
-
-spec fn carries(game: Game, trio: Trio, kind: Kind) -> Bool {
-  any find in game.finds {
-    find.kind == kind
-      and (find.carrier == trio.base or find.carrier == trio.body or find.carrier == trio.head)
-  }
+  is_as_near(widths_of(game.offers(), trio), widths)
 }
 
 fn tier_of(game: Game, ball: Int) -> Tier {
