@@ -1,0 +1,102 @@
+// Runs in the tab before the page does. It takes over the page's frames and records its sound, so
+// that both move on only when the player waits, and every run gives the same samples.
+{
+  // Sound is made in blocks of 128 samples, which at this rate are 5 ms long.
+  const sampleRate = 25_600
+  const longestRecordingSeconds = 120
+  const frameMs = 250
+
+  let nowMs = 0
+  let frameRequests = []
+  const recorders = []
+
+  window.requestAnimationFrame = callback => frameRequests.push(callback)
+
+  // The browser's own Web Audio, with a buffer in place of the loudspeakers.
+  window.AudioContext = class extends OfflineAudioContext {
+    startMs = nowMs
+
+    constructor() {
+      super(1, sampleRate * longestRecordingSeconds, sampleRate)
+      recorders.push(this)
+    }
+
+    runOn() {
+      if (this.recording) super.resume()
+      this.recording ??= this.startRendering()
+      return this.recording
+    }
+
+    catchUp() {
+      const paused = super.suspend((nowMs - this.startMs) / 1000)
+      this.runOn()
+      return paused
+    }
+  }
+
+  const settle = () => scheduler.postTask(() => {}, { priority: "background" })
+
+  function control(name) {
+    const controls = [...document.querySelectorAll("button, input")]
+    return controls.find(each => (each.ariaLabel ?? each.textContent).trim().startsWith(name))
+  }
+
+  window.player = {
+    now: () => nowMs,
+
+    async open() {
+      while (!control("Roll") || frameRequests.length === 0) await settle()
+      await this.wait(500)
+    },
+
+    async wait(ms) {
+      for (const endMs = nowMs + ms; nowMs < endMs; ) {
+        nowMs = Math.min(nowMs + frameMs, endMs)
+        await Promise.all(recorders.map(recorder => recorder.catchUp()))
+        for (const callback of frameRequests.splice(0)) callback(nowMs)
+        await settle()
+      }
+    },
+
+    async click(name) {
+      if (!control(name) || control(name).disabled) throw new Error(`can't click ${name}`)
+      control(name).click()
+      await settle()
+    },
+
+    // Sets the sliders to an aim, which is [Stand, Aim, Push], and presses Roll.
+    async launch(aim) {
+      for (const [n, name] of ["Stand", "Aim", "Push"].entries()) {
+        control(name).value = aim[n]
+        control(name).dispatchEvent(new Event("input", { bubbles: true }))
+        await settle()
+      }
+
+      await this.click("Roll")
+    },
+
+    // Throws each ball, and waits for it to stop and for the gust to pass.
+    async roll(...aims) {
+      for (const aim of aims) {
+        await this.launch(aim)
+        await this.wait(9000)
+      }
+    },
+
+    // Ends the recording. For each span, which is [from, to] in ms, gives its loudest sample.
+    async peaks(spans) {
+      const peaks = spans.map(() => 0)
+      for (const recorder of recorders) {
+        const samples = (await recorder.runOn()).getChannelData(0)
+        const sampleAt = ms => Math.max(0, ((ms - recorder.startMs) * sampleRate) / 1000)
+        for (const [n, [from, to]] of spans.entries()) {
+          for (const sample of samples.subarray(sampleAt(from), sampleAt(to))) {
+            peaks[n] = Math.max(peaks[n], Math.abs(sample))
+          }
+        }
+      }
+
+      return peaks
+    },
+  }
+}
