@@ -49,10 +49,15 @@
       await this.wait(500)
     },
 
+    // Lets the sound go on, with no frames.
+    async listen(ms) {
+      nowMs += ms
+      await Promise.all(recorders.map(recorder => recorder.catchUp()))
+    },
+
     async wait(ms) {
       for (const endMs = nowMs + ms; nowMs < endMs; ) {
-        nowMs = Math.min(nowMs + frameMs, endMs)
-        await Promise.all(recorders.map(recorder => recorder.catchUp()))
+        await this.listen(Math.min(frameMs, endMs - nowMs))
         for (const callback of frameRequests.splice(0)) callback(nowMs)
         await settle()
       }
@@ -61,6 +66,19 @@
     async click(name) {
       if (!control(name) || control(name).disabled) throw new Error(`can't click ${name}`)
       control(name).click()
+      await settle()
+    },
+
+    // `way` is "the button" or "another tab".
+    async setMuted(isMuted, way) {
+      if (way === "the button") return this.click("Mute")
+
+      // An iframe shares the page's storage, so the page hears of its writes as another tab's.
+      const frame = document.body.appendChild(document.createElement("iframe"))
+      const heard = new Promise(resolve => addEventListener("storage", resolve, { once: true }))
+      frame.contentWindow.localStorage.setItem("muted", isMuted)
+      await heard
+      frame.remove()
       await settle()
     },
 
@@ -73,6 +91,11 @@
       }
 
       await this.click("Roll")
+    },
+
+    // A move is an aim, or a button's name.
+    make(move) {
+      return Array.isArray(move) ? this.launch(move) : this.click(move)
     },
 
     // Throws each ball, and waits for it to stop and for the gust to pass.
