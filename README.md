@@ -10,6 +10,7 @@ tried only in Chromium.
 
     stet run --watch    # serves the page, with Node 22.15 or later
     stet test           # needs Chromium for the page tests
+    stet test --scripts # also runs test/, which needs `chromium` on the PATH
     stet prove
 
 ## How to play
@@ -26,6 +27,8 @@ come back. If two tabs play one hill, the attempt that's kept is the one with th
 
 Mounds turn a ball aside. Each shows under snow, in the sun and on bare ground, and one is labeled
 until the first throw.
+
+Mute silences every sound at once, in every tab. A sound that it cut off doesn't come back.
 
 ## What the brief left open
 
@@ -77,9 +80,11 @@ These are only tested, too:
   back after a reload or a visit to another hill.
 - The page: dragging and its interruptions, the keys, the figures in the panel, and pixels of the
   tracks, the thaw, the dots and each thing on the snowman.
+- That nothing sounds while the game is muted, and that new sounds play afterward. test/sound.mjs
+  reads the samples that Chromium makes for the built page. They go to a buffer in place of the
+  loudspeakers, so it doesn't cover a device's own delay, or whether the sounds are pleasant.
 
-The sounds run in the tests, but nothing checks how they sound. Of the saved picture, only its name
-and that it's a PNG are checked.
+Of the saved picture, only its name and that it's a PNG are checked.
 
 ## The code
 
@@ -88,6 +93,7 @@ and that it's a PNG are checked.
   the five hills.
 - site/src/picture/ draws on the canvas.
 - site/src/play.stet holds the attempt and times it, and the files beside it have the views and input.
+- test/ has scripts that play the built page in Chromium, for what a page test can't reach.
 
 The page uses Stet's look, icons, dialog and shortcuts. It has no tables, tabs or menus, so it needs
 none of the other parts.

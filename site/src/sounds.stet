@@ -3,15 +3,22 @@ import browser
 import random
 import storage
 
-live muting = storage.slot("muted", false)
+live muting = storage.slot("muted", false, on.outside_change: follow_muting())
 pub live is_muted = @muting.value
 
 data Speaker { context: AudioContext, noise: AudioBuffer }
 
 var speaker: Speaker? = none
 
+// Every sound reaches the speaker through this. Muting unplugs it and unmuting makes a new one, so
+// a sound that was cut off doesn't come back.
+var outlet: GainNode? = none
+
+tested claim (@outlet is none) == (@is_muted or @speaker is none)
+
 pub fn toggle_mute() {
   @muting.set(not @is_muted)
+  follow_muting()
   wake()
 }
 
@@ -23,6 +30,18 @@ pub fn wake() {
   noise = AudioBuffer(length: samples.size, sample_rate: 48_000)
   noise.copy_to_channel(Float32Array(samples), 0)
   @speaker = Speaker { context: AudioContext(), noise }
+  follow_muting()
+}
+
+fn follow_muting() {
+  context = @speaker?.context else return
+  if @is_muted {
+    if @outlet.take() is some(outlet) { outlet.disconnect() }
+  } else if @outlet is none {
+    node = GainNode(context)
+    node.connect(context.destination)
+    @outlet = node
+  }
 }
 
 // A wider ball makes a deeper, louder crunch.
@@ -68,6 +87,6 @@ fn envelope(context: AudioContext, start: F64, volume: F64, rise: F64, seconds: 
   node.gain.set_value_at_time(0, start)
   node.gain.linear_ramp_to_value_at_time(volume, start + rise)
   node.gain.exponential_ramp_to_value_at_time(0.001, start + seconds)
-  if not @is_muted { node.connect(context.destination) }
+  if @outlet is some(outlet) { node.connect(outlet) }
   node
 }
