@@ -83,8 +83,9 @@ These are only tested, too:
 - That nothing sounds while the game is muted, and that new sounds play afterward. test/sound.mjs
   reads the samples that Chromium makes for the built page. They go to a buffer in place of the
   loudspeakers, so it doesn't cover a device's own delay, or whether the sounds are pleasant.
-
-Of the saved picture, only its name and that it's a PNG are checked.
+- That the saved picture shows the finished snowman, however soon it's saved. test/saved_picture.mjs
+  compares the downloaded file with the page's portrait, pixel by pixel, apart from the caption and
+  the parts that keep moving.
 
 ## The code
 

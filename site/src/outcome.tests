@@ -34,6 +34,11 @@ test "the snowman is drawn with everything that its balls collected" {
 
   head = Pose(snowman).head
   expect is_snow(color_at(tab, head.center.x, head.center.y - 0.4 * head.radius))
+  for ball in [Pose(snowman).base, Pose(snowman).body] {
+    for side in [-0.97, 0.97] {
+      expect is_snow(color_at(tab, ball.center.x + side * ball.radius, ball.center.y))
+    }
+  }
 
   tab.click("Save picture")
   expect becomes_true(5s, () => tab.downloads().size == 1)

@@ -1,10 +1,12 @@
 // Opens the built page in Chromium, for the checks that a Stet page test can't make.
 import { spawn } from "node:child_process"
 import { once } from "node:events"
+import { existsSync } from "node:fs"
 import { mkdtemp, readFile, rm } from "node:fs/promises"
 import { createServer } from "node:http"
 import { tmpdir } from "node:os"
 import { extname, join } from "node:path"
+import { setTimeout as sleep } from "node:timers/promises"
 
 const contentTypes = { ".html": "text/html", ".js": "text/javascript", ".css": "text/css" }
 const timeLimitMs = 300_000
@@ -31,10 +33,14 @@ export async function withBrowser(check) {
   const send = connect(chromium, closed)
   const player = await readFile(new URL("player.js", import.meta.url), "utf8")
 
+  // A tab stays open until the next is needed, so that it can finish a download.
+  let targetId
+
   // Runs `steps` inside a new tab that has nothing saved, and returns its result. It's passed the
   // player from player.js and then `args`, and can't use anything else from the calling file.
   async function play(steps, ...args) {
-    const { targetId } = await send("Target.createTarget", { url: "about:blank" })
+    if (targetId) await send("Target.closeTarget", { targetId })
+    targetId = (await send("Target.createTarget", { url: "about:blank" })).targetId
     const { sessionId } = await send("Target.attachToTarget", { targetId, flatten: true })
     const tell = (method, params) => send(method, params, sessionId)
     await tell("Storage.clearDataForOrigin", { origin, storageTypes: "local_storage" })
@@ -49,13 +55,20 @@ export async function withBrowser(check) {
       returnByValue: true,
     })
 
-    await send("Target.closeTarget", { targetId })
     if (exceptionDetails) throw new Error(exceptionDetails.exception.description)
     return result.value
   }
 
+  // A download gets its name only once it's whole.
+  async function downloaded(name) {
+    const file = join(folder, name)
+    for (let tries = 0; tries < 600 && !existsSync(file); tries++) await sleep(100)
+    return readFile(file)
+  }
+
   try {
-    await check({ play })
+    await send("Browser.setDownloadBehavior", { behavior: "allow", downloadPath: folder })
+    await check({ play, downloaded })
   } finally {
     chromium.kill()
     await closed

@@ -9,6 +9,9 @@ import ./portrait { draw_portrait }
 const sharpness = 1.5
 
 pub fn postcard(snowman: Snowman, hill_name: Str) -> File? {
+  // It shows the snowman once building is over, whatever the page is showing.
+  claim before draw_portrait(_, _, age) { age >= seconds_to_build }
+
   pen = new_layer(camera.width * sharpness, camera.height * sharpness)
   pen.scale(sharpness, sharpness)
   draw_portrait(pen, snowman, seconds_to_build + 1.0)
