@@ -34,7 +34,8 @@ Mute silences every sound at once, in every tab. A sound that it cut off doesn't
 
 - "The same spot" is a fixed ring, 3.4 m across. A ball is within reach if the spot where it rests
   on the ground is in the ring. Between throws, a dot marks that spot for each ball near the ring, and
-  the ring's edge shows through whatever stands in front of it.
+  the ring's edge shows through whatever stands in front of it. The dot is green for in and gray for
+  out. If it would lie across the edge, it's moved just clear, to the ball's side.
 - The best proportions are widths of 4 : 3 : 2. Shape is a whole percentage, down to 0. Add up how
   far the body and the head are from their ideal widths: each hundredth of the base's width, or part
   of one, costs a point. The builder compares trios before that rounding, and takes the nearer even if
@@ -80,6 +81,7 @@ These are only tested, too:
   back after a reload or a visit to another hill.
 - The page: dragging and its interruptions, the keys, the figures in the panel, and pixels of the
   tracks, the thaw, the dots and each thing on the snowman.
+- That a ball's dot is wholly on its side of the ring's edge, and that both show through balls.
 - That nothing sounds while the game is muted, and that new sounds play afterward. test/sound.mjs
   reads the samples that Chromium makes for the built page. They go to a buffer in place of the
   loudspeakers, so it doesn't cover a device's own delay, or whether the sounds are pleasant.

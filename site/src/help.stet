@@ -13,8 +13,12 @@ pub view Help() {
   if @is_open {
     <dialog.Dialog class="help" aria-label="Rules" on.close={@is_open = false}>
       <h2 tabindex="-1" autofocus>"A warm wind is coming"</h2>
-      <p>"There's snow for one more snowman. Stop three balls with their middles in the ring."</p>
+      <p>"There's snow for one more snowman. Stop three balls in the ring."</p>
       <ul>
+        <li>
+          "A ball is in if the spot where it rests on the ground is inside the ring. "
+          "Between throws, a dot marks that spot: green for in, and gray for out."
+        </li>
         <li>
           "Press where you want to stand, drag downhill and let go. A longer drag pushes harder."
         </li>

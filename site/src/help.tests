@@ -1,6 +1,13 @@
 import test_tabs { role }
 import ./playing { open_game }
 
+test "the help says which part of a ball has to be in the ring" with test_tabs {
+  tab = open_game()
+  tab.click("How to play")
+  expect tab.has_text(role(:dialog), "the spot where it rests on the ground is inside the ring")
+  expect tab.has_text(role(:dialog), "a dot marks that spot: green for in, and gray for out")
+}
+
 test "the help lists the keys, which do nothing while it's open" with test_tabs {
   tab = open_game()
   tab.click("How to play")

@@ -10,7 +10,7 @@ import ./picture/weather { draw_gust, draw_sunbeams }
 import ./play
 import ./rules/grid
 import ./rules/vector { Vector }
-import ./picture/guides { draw_drag, draw_path, draw_signs, draw_widths }
+import ./picture/guides { draw_ball_marks, draw_drag, draw_path, draw_signs }
 
 // A hidden tab gets no frames, so a longer gap than this counts as this long.
 const longest_frame_seconds = 0.25
@@ -94,6 +94,6 @@ fn draw_hill(pen: Pen, landscape: Landscape, warmth: F64, seconds: F64) {
   // Words stay large enough to read when the picture is small.
   text_size = max(15.0, 10.0 * camera.width / F64(max(1, pen.canvas.client_width)))
   if play.attempt.game.balls.is_empty() { draw_signs(pen, play.attempt.game.hill, text_size) }
-  draw_widths(pen, play.attempt.game, text_size)
+  draw_ball_marks(pen, play.attempt.game, text_size)
   if play.drag is some(drag) { draw_drag(pen, drag, text_size) }
 }

@@ -6,6 +6,7 @@ import ../rules/hill { Hill }
 import ../rules/vector { Vector }
 import ./camera { scale_at, to_picture }
 import ./pen { Pen, disc, line, placed, polygon }
+import ./ring { Dot, dots_of, draw_dots, draw_edge, reach_color }
 
 const ink = "#27386e"
 const path_blue = "#1877e6"
@@ -61,19 +62,21 @@ pub fn draw_signs(pen: Pen, hill: Hill, text_size: F64) {
   }
 }
 
+// Tags each ball with its width. Between throws, it also shows why each is in the ring or out of
+// it.
+pub fn draw_ball_marks(pen: Pen, game: Game, text_size: F64) {
+  if game.is_rolling() or game.balls.is_empty() { return draw_widths(pen, game, text_size) }
+  draw_edge(pen, game.hill)
+  draw_widths(pen, game, text_size)
+  draw_dots(pen, game.hill, dots_of(game, 0.4 * text_size))
+}
+
 // Each ball's width. It's green once the ball has stopped within reach.
-pub fn draw_widths(pen: Pen, game: Game, text_size: F64) {
+fn draw_widths(pen: Pen, game: Game, text_size: F64) {
   for i, offer in game.offers() {
     ball = game.balls[i]
     rise = 1.7 * ball.radius() * scale_at(ball.position.y) + text_size * 0.8
-    color = if ball.is_moving() {
-      ink
-    } else if offer.is_within_reach {
-      "#17794f"
-    } else {
-      "#687088"
-    }
-
+    color = if ball.is_moving() { ink } else { reach_color(offer.is_within_reach) }
     draw_tag(
       pen,
       "{ball.width}",

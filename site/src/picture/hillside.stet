@@ -1,14 +1,14 @@
 // Everything that lies or stands on the hill.
 import browser
-import math { tau }
 import ../rules/aim { Aim }
 import ../rules/finds { Find, keepsakes }
 import ../rules/game { Game }
 import ../rules/hill { Hill, reach }
 import ../rules/vector { Vector }
 import ./camera { scale_at, to_picture }
-import ./pen { Pen, follow, line, oval, placed }
+import ./pen { Pen, oval, placed }
 import ./people { Child, draw_child }
+import ./ring { draw_ring }
 import ./scenery { draw_fir }
 import ./snowball { draw_ball }
 import ./things { draw_loose }
@@ -21,23 +21,6 @@ pub fn draw_ground_things(pen: Pen, game: Game, seconds: F64) {
   for find in game.finds {
     if find.carrier is none { draw_lying(pen, game.hill, find, seconds) }
   }
-}
-
-fn draw_ring(pen: Pen, hill: Hill) {
-  points = List.filled_by(61, n => {
-    angle = F64(n) * tau / 60.0
-    point = to_picture(hill, hill.site + Vector(angle.cos(), angle.sin()) * reach)
-    (point.x, point.y)
-  })
-
-  pen.save()
-  pen.fill_style = "rgb(255 255 255 / 0.16)"
-  follow(pen, points)
-  pen.fill()
-  line(pen, "rgb(255 255 255 / 0.8)", 6.0, points)
-  pen.set_line_dash([9.0, 10.0])
-  line(pen, "#d8353f", 3.5, points)
-  pen.restore()
 }
 
 fn draw_lying(pen: Pen, hill: Hill, find: Find, seconds: F64) {
