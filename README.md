@@ -82,6 +82,8 @@ These are only tested, too:
 - The page: dragging and its interruptions, the keys, the figures in the panel, and pixels of the
   tracks, the thaw, the dots and each thing on the snowman.
 - That a ball's dot is wholly on its side of the ring's edge, and that both show through balls.
+- That every mound has a lit side and a shaded side, before and after a thaw, and that one has a sign.
+  Whether they look like mounds has only been judged by eye.
 - That nothing sounds while the game is muted, and that new sounds play afterward. test/sound.mjs
   reads the samples that Chromium makes for the built page. They go to a buffer in place of the
   loudspeakers, so it doesn't cover a device's own delay, or whether the sounds are pleasant.

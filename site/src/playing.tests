@@ -3,6 +3,9 @@ import test_tabs { BrowserTab, TestColor, css, open_tab, wait }
 import ./picture/camera
 import ./rules/aim { Aim }
 
+// A desktop's window, and a phone's.
+pub const screens: List<(Int, Int)> = [(1500, 1000), (390, 800)]
+
 pub fn open_game() -> BrowserTab {
   tab = open_tab("/")
   tab.set_frame_rate(4)

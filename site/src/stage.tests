@@ -1,6 +1,6 @@
 import test_tabs { BrowserTab, TestColor, css, wait }
 import ./picture/camera { to_picture }
-import ./playing { choose, color_at, open_game, roll }
+import ./playing { choose, color_at, open_game, roll, screens }
 import ./rules/aim { Aim }
 import ./rules/hill { Hill }
 import ./rules/hills { hills }
@@ -10,9 +10,6 @@ with test_tabs
 
 const green = TestColor { r: 23, g: 121, b: 79, a: 255 }
 const gray = TestColor { r: 104, g: 112, b: 136, a: 255 }
-
-// A desktop's window, and a phone's.
-const screens: List<(Int, Int)> = [(1500, 1000), (390, 800)]
 
 fn ground_color(tab: BrowserTab, hill: Hill, position: Vector) -> TestColor {
   point = to_picture(hill, position)

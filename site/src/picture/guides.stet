@@ -2,7 +2,7 @@
 import browser
 import ../drag { Drag }
 import ../rules/game { Game }
-import ../rules/hill { Hill }
+import ../rules/hill { Hill, Patch }
 import ../rules/vector { Vector }
 import ./camera { scale_at, to_picture }
 import ./pen { Pen, disc, line, placed, polygon }
@@ -48,18 +48,30 @@ fn draw_arrow(pen: Pen, from: Vector, to: Vector) {
 
 // Names the parts of the hill, for someone who hasn't thrown yet.
 pub fn draw_signs(pen: Pen, hill: Hill, text_size: F64) {
-  var signs = [("stop here", hill.site)].list()
+  for (words, position) in signs_of(hill) {
+    draw_tag(pen, words, to_picture(hill, position), text_size, "rgb(39 56 110 / 0.68)")
+  }
+}
+
+fn signs_of(hill: Hill) -> List<(Text, Vector)> {
+  var signs: List<(Text, Vector)> = [("stop here", hill.site)]
   if hill.drifts.first() is some(drift) {
-    signs.push(("deep drift", drift.center + Vector(0.0, 18.0)))
+    signs.push(("deep drift", off_mounds(hill, drift, Vector(0.0, 18.0), Vector(5.0, -5.0))))
   }
 
   if hill.sun.first() is some(patch) {
-    signs.push(("melts in the sun", patch.center + Vector(0.0, 16.0)))
+    signs.push(("melts in the sun", off_mounds(hill, patch, Vector(0.0, 16.0), Vector(4.0, 36.0))))
   }
 
-  for (words, position) in signs {
-    draw_tag(pen, words, to_picture(hill, position), text_size, "rgb(39 56 110 / 0.68)")
-  }
+  if hill.mounds.first() is some(mound) { signs.push(("mound", mound.center + Vector(0.0, 10.0))) }
+  signs
+}
+
+// A patch's sign is at the `usual` offset from its center, unless it would hide a mound there.
+fn off_mounds(hill: Hill, patch: Patch, usual: Vector, other: Vector) -> Vector {
+  is_clear =
+    hill.mounds.all(mound => mound.center.distance_to(patch.center + usual) > 1.5 * mound.radius)
+  patch.center + if is_clear { usual } else { other }
 }
 
 // Tags each ball with its width. Between throws, it also shows why each is in the ring or out of

@@ -2,6 +2,7 @@
 import browser
 import ../rules/game { Game }
 import ./camera
+import ./mounds { draw_mounds }
 import ./pen { Pen, new_layer }
 import ./scenery { draw_grass, draw_woods }
 import ./snow_cover { SnowCover }
@@ -13,6 +14,10 @@ pub fn Landscape.new(game: Game, canvas_width: Int) -> Landscape {
   sharpness = max(1.0, F64(canvas_width) / camera.width)
   (grass, woods) = (sharp_layer(sharpness), sharp_layer(sharpness))
   draw_grass(grass, camera.ridge_y - 4.0, 9000)
+  draw_mounds(grass, game.hill, :grass)
+
+  // The snow's own layer is repainted as it goes, so its mounds are drawn on the one above.
+  draw_mounds(woods, game.hill, :snow)
   draw_woods(woods, game.hill)
   Landscape {
     hill_name: game.hill.name,
