@@ -38,6 +38,7 @@ pub fn wish(game: Game, planned: Snowman?) -> Text {
   claim result.starts_with("These don't suit") == (has_three and planned is none)
 
   usable = game.offers().filter(offer => offer.is_usable()).map(offer => offer.width)
+  prove has_three == (usable.size >= 3)
   widest = usable.max() else 0
   base = planned?.base.width else widest
 

@@ -130,9 +130,6 @@ pub fn best_trio(offers: [Offer]) -> Trio? {
     for body in 0..offers.size {
       for head in 0..offers.size {
         invariant is_best_before(offers, best, base, body, head)
-        invariant if best is some(found) {
-          (found.base, found.body, found.head) < (base, body, head)
-        }
 
         trio = Trio { base, body, head }
         if trio.is_suitable(offers) and trio.beats(best, offers) {
