@@ -33,9 +33,10 @@ Mute silences every sound at once, in every tab. A sound that it cut off doesn't
 ## What the brief left open
 
 - "The same spot" is a fixed ring, 3.4 m across. A ball is within reach if the spot where it rests
-  on the ground is in the ring. Between throws, a dot marks that spot for each ball near the ring, and
-  the ring's edge shows through whatever stands in front of it. The dot is green for in and gray for
-  out. If it would lie across the edge, it's moved just clear, to the ball's side.
+  on the ground is in the ring.
+- Between throws, a dot marks that spot for each ball that comes within 1.7 m of the ring, and the
+  ring's edge shows through whatever stands in front of it. The dot is green for in and gray for out.
+  If it would lie across the edge, it's moved just clear, to the ball's side.
 - The best proportions are widths of 4 : 3 : 2. Shape is a whole percentage, down to 0. Add up how
   far the body and the head are from their ideal widths: each hundredth of the base's width, or part
   of one, costs a point. The builder compares trios before that rounding, and takes the nearer even if
@@ -70,6 +71,7 @@ out a panic.
 | With three balls of 20 cm or more in the ring, the builder doesn't ask for three, and says that they don't suit just when it has no plan. | The widths that it suggests, and showing its advice. |
 | The portrait's list of trimmings is exactly what the three balls picked up. Each is somewhere that its kind belongs, or in the ball that brought it. No two that the builder moves share a spot. | That the builder does move the hat and the rest, where each lands in the picture, and drawing them. |
 | A snowman gets one star, another for a shape of 90% or better, and another for all three keepsakes. | Showing them. |
+| The saved picture is drawn as of a moment when building is over. | What's drawn then, and saving it. |
 | Adding a result keeps the better of it and the hill's record, by stars and then by shape, and leaves the other hills alone. | That the page adds the right result, and saves it. |
 
 `Attempt.finish` requires that no ball is rolling. The page's calls to it are checked at run time.
