@@ -16,19 +16,53 @@ tried only in Chromium.
 ## How to play
 
 Press where you want to stand, drag downhill, and let go. Dots show the first part of the path. You
-can also use the sliders, or the keys: A and D walk, the arrows aim and push, R rolls and B builds.
+can also use the sliders, or the keys: A and D walk, the arrows aim and push, R rolls, U takes back
+and B builds.
 
 Go through a drift for a big ball, and over thawed ground or an old track for a small one. Each of
 the five hills has three stars: for a snowman, for a shape of 90% or better, and for bringing the
 carrot, the scarf and the hat. The browser remembers your best on each hill, and keeps an
 attempt there until it ends or you start over. Start over doesn't ask first. A snowman's portrait
 isn't kept, so save its picture if you want it. A ball that you leave rolling has stopped when you
-come back. If two tabs play one hill, the attempt that's kept is the one with the latest throw.
+come back. If two tabs play one hill, the attempt that's kept is the one with the latest throw or
+take-back.
 
 Mounds turn a ball aside. Each shows under snow, in the sun and on bare ground, and one is labeled
 until the first throw.
 
 Mute silences every sound at once, in every tab. A sound that it cut off doesn't come back.
+
+## Taking back
+
+Take back, or U, undoes the latest throw and the thaw that followed it, and puts the sliders at that
+throw's aim. It's free, and you can repeat it back to the untouched hill. It works at once, even while
+a ball rolls or the gust blows, and it calls off a drag. The result offers it too. After Build it now,
+it undoes only the building, and after the wind it takes back the last throw.
+
+- After any mix of throws, take-backs and reloads, the hill is exactly as if only the remaining throws
+  had been made, and is drawn that way.
+- Taking back never lowers a record. A throw that's taken back while balls still roll earns nothing.
+- A violet trace shows the throw that you last took back: its ball's whole path, an outline where it
+  lay when the throw ended, and a tag with its width and "in" or "out". It changes nothing in play. It
+  goes when you throw, build, start over, leave the hill or reload. A throw that's taken back while
+  balls still roll leaves none.
+- The attempt remembers the latest aim thrown as throw 1, as throw 2 and so on. When the balls stop,
+  or you come back to the hill, the sliders go to the next throw's, if it has one. So you can mend one
+  throw, and press Roll for each of the others. Under Roll there's a pip for each throw that's left,
+  the next one first, and it's a gold diamond if its aim is remembered.
+- Remembered aims are kept with an unfinished attempt, even if every throw was taken back. Start over
+  and Try again forget them, and so does leaving or reloading an attempt that has ended.
+- The builder's panel shows which of the carrot, scarf and hat each ball carries.
+- Between throws, each width tag is clear of the other tags and of the dots that mark the balls'
+  spots. One that had to move, or could be taken for another ball's, has a line to its own.
+
+The ticket left these open:
+
+- You can press Build it now during the last gust. Take back then undoes only the building, and the
+  hill waits with no throws left, for you to build or take back again. If you leave or reload, the
+  wind has come, as it has whenever you leave with no throws left.
+- Undoing a building leaves the sliders alone, and doesn't bring back a trace.
+- Start over works on an untouched hill that has remembered aims, so that they can be forgotten.
 
 ## What the brief left open
 
