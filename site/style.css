@@ -89,7 +89,7 @@ button:not(.primary, :disabled):hover { background: var(--dim) }
 .throw label > * { grid-column: auto; grid-row: auto }
 .throw label span { color: var(--mist); font-size: 0.82rem; text-align: end }
 .throw input { min-width: 0; accent-color: var(--gold) }
-.launch { display: grid; grid-template-columns: 1fr 9.5rem; align-items: center; gap: 1rem }
+.throws { display: flex; justify-content: space-between; align-items: center; gap: 0.5rem; text-align: end }
 .pips { display: flex; gap: 5px }
 .pips span { width: 13px; height: 13px; border-radius: 50%; background: white; transition: 0.5s }
 .pips .spent { background: var(--dim); scale: 0.6 }

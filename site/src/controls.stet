@@ -30,14 +30,15 @@ pub view ThrowControls() {
       reading="{play.aim.push}%"
       on.slide={play.set_aim(Aim { ..play.aim, push: value })}
     />
-    <div class="launch">
+    <div class="row">
       <button class="primary" disabled={not play.can_throw} on.click={play.throw()}>"Roll"</button>
-      <div>
-        <div class="pips" aria-hidden="true">
-          for n in 0..play.attempt.game.hill.throws { <span class.spent={n >= @left}></span> }
-        </div>
-        <small id="throws-left">"{@left.with_noun("throw", "throws")} before the wind"</small>
+      <button disabled={not play.can_take_back} on.click={play.take_back()}>"Take back"</button>
+    </div>
+    <div class="throws">
+      <div class="pips" aria-hidden="true">
+        for n in 0..play.attempt.game.hill.throws { <span class.spent={n >= @left}></span> }
       </div>
+      <small id="throws-left">"{@left.with_noun("throw", "throws")} before the wind"</small>
     </div>
   </section>
 }

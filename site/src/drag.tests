@@ -1,5 +1,5 @@
 import test_tabs { BrowserTab, TestColor, css, wait }
-import ./playing { color_at, open_game, zoom }
+import ./playing { color_at, open_game, roll, zoom }
 import ./rules/game { Game }
 import ./rules/hills { hills }
 
@@ -52,6 +52,16 @@ test "Escape calls off a drag, and brings back the earlier aim" {
   point_at(tab, 500.0, 500.0)
   tab.pointer_up()
   expect readings(tab) == ["50", "straight", "50%"] and not has_thrown(tab)
+}
+
+test "taking back calls off a drag" {
+  tab = open_game()
+  roll(tab, [Aim(10, 13, 93)])
+  pull(tab)
+  tab.press("u")
+  point_at(tab, 500.0, 500.0)
+  tab.pointer_up()
+  expect readings(tab) == ["10", "13° right", "93%"] and not has_thrown(tab)
 }
 
 test "leaving the window calls off a drag" {

@@ -2,7 +2,7 @@
 import widgets/shortcuts { Command }
 import ./play
 
-pub type Move = walk(Int) | turn(Int) | push(Int) | roll | build | call_off
+pub type Move = walk(Int) | turn(Int) | push(Int) | roll | take_back | build | call_off
 
 pub const commands: List<Command<Move>> = [
   Command { id: :walk(-2), label: "Walk left", keys: "a" },
@@ -12,6 +12,7 @@ pub const commands: List<Command<Move>> = [
   Command { id: :push(2), label: "Push harder", keys: "up" },
   Command { id: :push(-2), label: "Push softer", keys: "down" },
   Command { id: :roll, label: "Roll", keys: "r" },
+  Command { id: :take_back, label: "Take back", keys: "u" },
   Command { id: :build, label: "Build the snowman", keys: "b" },
   Command { id: :call_off, label: "Call off a drag", keys: "escape" },
 ]
@@ -25,6 +26,7 @@ pub fn press(event: KeyEvent) {
     :turn(degrees) => play.set_aim(play.aim.nudged(angle: degrees))
     :push(more) => play.set_aim(play.aim.nudged(push: more))
     :roll => play.throw()
+    :take_back => play.take_back()
     :build => play.build_now()
     :call_off => play.cancel_drag()
   }

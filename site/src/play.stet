@@ -48,6 +48,7 @@ var spare_seconds = 0.0
 
 pub live can_throw = @attempt.game.can_throw() and not @is_over
 pub live can_build = @planned is not none and not @attempt.game.is_rolling() and not @is_over
+pub live can_take_back = not @attempt.aims.is_empty() and not @is_over
 pub live path: List<Vector> = if @can_throw { @attempt.game.foresee(@aim, foresight) } else { [] }
 
 // From the moment that no throw can change a snowman, the hill's record is at least as good.
@@ -124,6 +125,16 @@ pub fn throw() {
   keep_attempt()
   @drag = none
   @gust = none
+}
+
+pub fn take_back() {
+  if not @can_take_back { return }
+  @aim = @attempt.aims[@attempt.aims.size - 1]
+  @attempt.take_back()
+  keep_attempt()
+  @drag = none
+  @gust = none
+  consult_builder()
 }
 
 pub fn start_drag(pointer: Int, point: Vector) {

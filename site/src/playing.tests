@@ -30,6 +30,19 @@ pub fn roll(tab: BrowserTab, aims: [Aim]) {
   }
 }
 
+// What the sliders read.
+pub fn aim_of(tab: BrowserTab) -> Aim {
+  [place, angle, push] = ["Stand", "Aim", "Push"].filter_map(name => tab.value(name).to_int())
+    else panic("each slider has a number")
+  Aim(place, angle, push)
+}
+
+pub fn balls_of(tab: BrowserTab) -> List<Text> { tab.texts(css(".balls li:not(.unthrown)")) }
+pub fn plan_of(tab: BrowserTab) -> Text { tab.texts(css("#plan")).join("") }
+
+// The snow on the ground, in balls and melted.
+pub fn snow_of(tab: BrowserTab) -> Text { tab.texts(css(".ledger dd")).join(" / ") }
+
 // How many of the screen's pixels there are to one of the picture's units.
 pub fn zoom(tab: BrowserTab) -> F64 { tab.bounding_box(css("canvas")).width / camera.width }
 

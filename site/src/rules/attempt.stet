@@ -5,12 +5,14 @@ import ./game { Game }
 import ./hill { Hill }
 import ./snowman { Snowman, build }
 
-// Once the attempt is over, `planned` is the snowman that was built.
+// Once the attempt is over, `planned` is the snowman that was built. `earlier` has the game as it
+// stood before each throw, so that taking one back needn't replay the rest.
 pub type Attempt {
   pub readonly game: Game,
   pub readonly aims: List<Aim>,
   pub readonly planned: Snowman?,
   pub readonly is_over: Bool,
+  earlier: List<Frozen<Game>>,
 }
   // There's an aim for each ball, in the order thrown.
   claim @aims.size == @game.balls.size
@@ -18,13 +20,16 @@ pub type Attempt {
   claim @game.is_rolling() or identical(@planned, build(@game))
   // Nothing is built in the middle of a throw, when the plan may be out of date.
   claim not (@is_over and @game.is_rolling())
+  // Each throw has a game to go back to, in which just the balls before it lie at rest.
+  claim @earlier.size == @aims.size
+  claim every n, before in @earlier { before.balls.size == n and not before.value.is_rolling() }
 
 pub fn Attempt.new(hill: Hill) -> Attempt {
   claim identical(result.game, Game(hill)) and not result.is_over
 
   game = Game(hill)
   planned = build(game)
-  Attempt { game, aims: [], planned, is_over: false }
+  Attempt { game, aims: [], planned, is_over: false, earlier: [] }
 }
 
 // The attempt as it stands once these throws have all come to rest.
@@ -58,8 +63,11 @@ pub fn Attempt.throw(edit self, aim: Aim) {
   claim @aims == if @game.balls.size > old @game.balls.size { old @aims + [aim] } else { old @aims }
 
   if @is_over or not @game.can_throw() { return }
+  before = Frozen.of(@game)
   @game.throw(aim)
-  if @game.is_rolling() { @aims.push(aim) }
+  if not @game.is_rolling() { return }
+  @aims.push(aim)
+  @earlier.push(before)
 }
 
 // The builder thinks again only once the balls stop, so the plan holds still during a throw.
@@ -78,4 +86,13 @@ pub fn Attempt.finish(edit self) {
   claim identical(self, Attempt { ..old self, is_over: true })
 
   @is_over = true
+}
+
+// Undoes the latest throw, with its thaw, whether or not its balls have stopped.
+pub fn Attempt.take_back(edit self) {
+  before = @earlier.pop() else return
+  _ = @aims.pop()
+  @game = before.into_owned()
+  @planned = build(@game)
+  @is_over = false
 }

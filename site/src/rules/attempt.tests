@@ -24,3 +24,12 @@ test "an attempt plays out just as its game would, to the last throw" {
   game = attempted(aims).game
   expect game.balls.size == 8 and game == played(hills[0], aims)
 }
+
+test "taking back a throw brings back the snow, the knocked ball and the plan" {
+  var attempt = attempted(three_star_throws)
+  attempt.throw(Aim(70, -10, 80))
+  for _ in 0..each(0, 200, 3000) { attempt.tick() }
+  attempt.take_back()
+  expect attempt.game == played(hills[0], three_star_throws) and attempt.aims == three_star_throws
+  expect attempt.planned?.height() == 316
+}
