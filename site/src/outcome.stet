@@ -45,6 +45,7 @@ pub view Outcome() {
         "Try again"
       </button>
       if play.planned is not none { <button on.click={save_picture()}>"Save picture"</button> }
+      <button on.click={play.take_back()}>"Take back"</button>
     </div>
   </section>
 }

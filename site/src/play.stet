@@ -7,7 +7,7 @@ import ./rules/finds { keepsakes }
 import ./drag { Drag }
 import ./rules/vector { Vector }
 import ./rules/aim { Aim }
-import ./rules/attempt { Attempt }
+import ./rules/attempt { Attempt, Ending }
 import ./rules/ball { tick_seconds }
 import ./rules/hills { hills }
 import ./rules/unfinished { Unfinished }
@@ -32,7 +32,7 @@ pub var aim = Aim {}
 pub var drag: Drag? = none
 
 pub live planned = @attempt.planned
-pub live is_over = @attempt.is_over
+pub live is_over = @attempt.is_over()
 
 // Like the plan, this holds still during a throw.
 pub var builders_wish = wish(@attempt.game, none)
@@ -48,7 +48,7 @@ var spare_seconds = 0.0
 
 pub live can_throw = @attempt.game.can_throw() and not @is_over
 pub live can_build = @planned is not none and not @attempt.game.is_rolling() and not @is_over
-pub live can_take_back = not @attempt.aims.is_empty() and not @is_over
+pub live can_take_back = not @attempt.aims.is_empty()
 pub live path: List<Vector> = if @can_throw { @attempt.game.foresee(@aim, foresight) } else { [] }
 
 // From the moment that no throw can change a snowman, the hill's record is at least as good.
@@ -82,7 +82,7 @@ fn start_from(aims: [Aim]) {
   @drag = none
   @gust = none
   consult_builder()
-  if @attempt.game.throws_left() == 0 { end() }
+  if @attempt.game.throws_left() == 0 { end(:wind) }
 }
 
 fn keep_attempt() {
@@ -96,11 +96,11 @@ fn forget_attempt() {
 }
 
 pub fn build_now() {
-  if @can_build { end() }
+  if @can_build { end(:asked) }
 }
 
-fn end() {
-  @attempt.finish()
+fn end(ending: Ending) {
+  @attempt.finish(ending)
   @drag = none
   @seconds_since_end = 0.0
   if @planned is none { sounds.melted() } else { sounds.built() }
@@ -129,7 +129,7 @@ pub fn throw() {
 
 pub fn take_back() {
   if not @can_take_back { return }
-  @aim = @attempt.aims[@attempt.aims.size - 1]
+  if @attempt.ending != :asked { @aim = @attempt.aims[@attempt.aims.size - 1] }
   @attempt.take_back()
   keep_attempt()
   @drag = none
@@ -177,7 +177,7 @@ pub fn advance(seconds: F64) {
   } else if @gust is some(crossed) {
     further = crossed + seconds / gust_seconds
     @gust = if further < 1.0 { further } else { none }
-    if @gust is none and @attempt.game.throws_left() == 0 { end() }
+    if @gust is none and @attempt.game.throws_left() == 0 { end(:wind) }
   }
 }
 

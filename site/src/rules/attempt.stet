@@ -5,13 +5,16 @@ import ./game { Game }
 import ./hill { Hill }
 import ./snowman { Snowman, build }
 
+// The player asked the builder to build, or the throws ran out and the wind came.
+pub type Ending = asked | wind
+
 // Once the attempt is over, `planned` is the snowman that was built. `earlier` has the game as it
 // stood before each throw, so that taking one back needn't replay the rest.
 pub type Attempt {
   pub readonly game: Game,
   pub readonly aims: List<Aim>,
   pub readonly planned: Snowman?,
-  pub readonly is_over: Bool,
+  pub readonly ending: Ending?,
   earlier: List<Frozen<Game>>,
 }
   // There's an aim for each ball, in the order thrown.
@@ -19,18 +22,20 @@ pub type Attempt {
   // Between throws, the plan is the builder's choice from the balls as they now lie.
   claim @game.is_rolling() or identical(@planned, build(@game))
   // Nothing is built in the middle of a throw, when the plan may be out of date.
-  claim not (@is_over and @game.is_rolling())
+  claim not (@is_over() and @game.is_rolling())
   // Each throw has a game to go back to, in which just the balls before it lie at rest.
   claim @earlier.size == @aims.size
   claim every n, before in @earlier { before.balls.size == n and not before.value.is_rolling() }
 
 pub fn Attempt.new(hill: Hill) -> Attempt {
-  claim identical(result.game, Game(hill)) and not result.is_over
+  claim identical(result.game, Game(hill)) and result.ending is none
 
   game = Game(hill)
   planned = build(game)
-  Attempt { game, aims: [], planned, is_over: false, earlier: [] }
+  Attempt { game, aims: [], planned, ending: none, earlier: [] }
 }
+
+pub fn Attempt.is_over(self) -> Bool { @ending is not none }
 
 // The attempt as it stands once these throws have all come to rest.
 pub fn Attempt.replayed(hill: Hill, aims: [Aim]) -> Attempt {
@@ -55,14 +60,14 @@ fn after_tick(take game: Game) -> Game {
 }
 
 pub fn Attempt.throw(edit self, aim: Aim) {
-  claim if old @is_over { identical(self, old self) }
-  claim if not old @is_over {
-    identical(@game, after_throw(old @game, aim)) and not @is_over
+  claim if old @is_over() { identical(self, old self) }
+  claim if not old @is_over() {
+    identical(@game, after_throw(old @game, aim)) and not @is_over()
   }
 
   claim @aims == if @game.balls.size > old @game.balls.size { old @aims + [aim] } else { old @aims }
 
-  if @is_over or not @game.can_throw() { return }
+  if @is_over() or not @game.can_throw() { return }
   before = Frozen.of(@game)
   @game.throw(aim)
   if not @game.is_rolling() { return }
@@ -72,27 +77,33 @@ pub fn Attempt.throw(edit self, aim: Aim) {
 
 // The builder thinks again only once the balls stop, so the plan holds still during a throw.
 pub fn Attempt.tick(edit self) {
-  claim if old @is_over { identical(self, old self) }
+  claim if old @is_over() { identical(self, old self) }
   claim if after_tick(old @game) returns ticked { identical(@game, ticked) }
-  claim @aims == old @aims and @is_over == old @is_over
+  claim @aims == old @aims and @ending == old @ending
 
   if not @game.is_rolling() { return }
   @game.tick()
   if not @game.is_rolling() { @planned = build(@game) }
 }
 
-pub fn Attempt.finish(edit self) {
+pub fn Attempt.finish(edit self, ending: Ending) {
   require not @game.is_rolling()
-  claim identical(self, Attempt { ..old self, is_over: true })
+  claim identical(self, Attempt { ..old self, ending })
 
-  @is_over = true
+  @ending = ending
 }
 
-// Undoes the latest throw, with its thaw, whether or not its balls have stopped.
+// Undoes the latest throw, with its thaw, whether or not its balls have stopped. If the player has
+// asked for a snowman since, it undoes only that.
 pub fn Attempt.take_back(edit self) {
+  if @ending == :asked {
+    @ending = none
+    return
+  }
+
   before = @earlier.pop() else return
   _ = @aims.pop()
   @game = before.into_owned()
   @planned = build(@game)
-  @is_over = false
+  @ending = none
 }
