@@ -90,8 +90,10 @@ button:not(.primary, :disabled):hover { background: var(--dim) }
 .throw label span { color: var(--mist); font-size: 0.82rem; text-align: end }
 .throw input { min-width: 0; accent-color: var(--gold) }
 .throws { display: flex; justify-content: space-between; align-items: center; gap: 0.5rem; text-align: end }
+.throws p { display: grid; align-content: center; min-height: 2lh; line-height: 1rem }
 .pips { display: flex; gap: 5px }
 .pips span { width: 13px; height: 13px; border-radius: 50%; background: white; transition: 0.5s }
+.pips .remembered { border-radius: 2px; background: var(--gold); rotate: 45deg; scale: 0.9 }
 .pips .spent { background: var(--dim); scale: 0.6 }
 
 .balls { display: grid; grid-template-columns: repeat(8, 1fr); height: 4.1rem; list-style: none }
@@ -114,6 +116,7 @@ button:not(.primary, :disabled):hover { background: var(--dim) }
 .balls .unthrown { justify-content: center }
 .balls .unthrown i { width: 22px; border: 1.5px dashed var(--dim); background: none }
 
+#remembered { color: var(--gold) }
 #plan { color: var(--gold); font-size: 0.85rem }
 #wish { text-wrap: balance; min-height: 2lh; font-size: 0.85rem; line-height: 1.35 }
 

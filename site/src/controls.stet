@@ -4,6 +4,7 @@ import ./rules/aim { Aim, Angle, widest_angle }
 
 pub view ThrowControls() {
   live left = play.attempt.game.throws_left()
+  live remembered = play.attempt.later_aims.size
 
   <section class="throw" aria-label="Throw">
     <Slider
@@ -36,9 +37,14 @@ pub view ThrowControls() {
     </div>
     <div class="throws">
       <div class="pips" aria-hidden="true">
-        for n in 0..play.attempt.game.hill.throws { <span class.spent={n >= @left}></span> }
+        for n in 0..play.attempt.game.hill.throws {
+          <span class.remembered={n < @remembered} class.spent={n >= @left}></span>
+        }
       </div>
-      <small id="throws-left">"{@left.with_noun("throw", "throws")} before the wind"</small>
+      <p>
+        <small id="throws-left">"{@left.with_noun("throw", "throws")} before the wind"</small>
+        if @remembered > 0 { <small id="remembered">{reminder(@remembered)}</small> }
+      </p>
     </div>
   </section>
 }
@@ -61,6 +67,10 @@ view Slider(label: Str, low: Int, high: Int, level: Int, reading: Str, on.slide:
     />
     <span>{reading}</span>
   </label>
+}
+
+fn reminder(count: Int) -> Text {
+  if count == 1 { "Next aim remembered" } else { "Next {count} aims remembered" }
 }
 
 fn bearing(angle: Angle) -> Text {

@@ -1,5 +1,5 @@
 import test_tabs { BrowserTab, becomes_true, css, wait }
-import ./playing { aim_of, balls_of, open_game, plan_of, roll, set_aim, snow_of }
+import ./playing { aim_of, balls_of, open_game, plan_of, remembered_count, roll, set_aim, snow_of }
 import ./rules/samples { three_star_throws }
 
 with test_tabs
@@ -46,7 +46,7 @@ test "a throw is taken back at once, while it rolls or in its gust" {
   expect_good_three(tab)
 }
 
-test "throws can be taken back as far as the untouched hill" {
+test "every throw is taken back, the first is mended, and the rest are rolled as remembered" {
   set_time_limit(180s)
   tab = open_game()
   expect tab.is_disabled("Take back")
@@ -57,5 +57,20 @@ test "throws can be taken back as far as the untouched hill" {
   expect tab.has_text(css("#wish"), "Stop three balls")
 
   tab.reload()
-  expect tab.is_visible("8 throws before the wind")
+  expect tab.is_visible("8 throws before the wind") and aim_of(tab) == Aim(10, 13, 93)
+  expect remembered_count(tab) == 3 and tab.is_visible("Next 3 aims remembered")
+
+  tab.type("Stand", "12")
+  for (remembered, next) in [(2, Aim(61, -21, 12)), (1, Aim(91, -33, 11)), (0, Aim(91, -33, 11))] {
+    thrown = aim_of(tab)
+    tab.click("Roll")
+    wait(1s)
+    expect aim_of(tab) == thrown
+    wait(8s)
+    expect aim_of(tab) == next and remembered_count(tab) == remembered
+    expect tab.is_visible("Next aim remembered") == (remembered == 1)
+  }
+
+  expect balls_of(tab) == ["138 base", "109 body", "70 head"]
+  expect plan_of(tab) == "Shape 95%, 317 cm tall"
 }

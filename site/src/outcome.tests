@@ -2,7 +2,8 @@ import test_tabs { BrowserTab, TestColor, becomes_true, css, wait }
 import ./picture/camera { to_picture }
 import ./picture/pose { Pose, arrange }
 import ./playing {
-  aim_of, balls_of, carrot_orange, choose, color_at, open_game, plan_of, roll, set_aim, snow_of,
+  aim_of, balls_of, carrot_orange, choose, color_at, open_game, plan_of, remembered_count, roll,
+  set_aim, snow_of,
 }
 import ./rules/aim { Aim }
 import ./rules/hills { hills }
@@ -163,11 +164,15 @@ test "in the last gust, taking back holds off the wind, and can undo just a buil
   expect tab.is_visible("1 throw before the wind")
 }
 
-test "a puddle's last throw can be taken back" {
+test "a puddle's last throw can be taken back, and starting over forgets every aim" {
   set_time_limit(240s)
   tab = open_game()
   roll(tab, List.filled(8, Aim(100, 0, 100)))
   expect tab.is_visible("Only a puddle")
   tab.click("Take back")
   expect balls_of(tab).size == 7 and snow_of(tab) == "106,350 / 6,757 / 33,704"
+
+  tab.click("Start over")
+  roll(tab, [Aim(10, 13, 93)])
+  expect remembered_count(tab) == 0 and aim_of(tab) == Aim(10, 13, 93)
 }

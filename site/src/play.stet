@@ -49,6 +49,7 @@ var spare_seconds = 0.0
 pub live can_throw = @attempt.game.can_throw() and not @is_over
 pub live can_build = @planned is not none and not @attempt.game.is_rolling() and not @is_over
 pub live can_take_back = not @attempt.aims.is_empty()
+pub live can_start_over = @can_take_back or not @attempt.later_aims.is_empty()
 pub live path: List<Vector> = if @can_throw { @attempt.game.foresee(@aim, foresight) } else { [] }
 
 // From the moment that no throw can change a snowman, the hill's record is at least as good.
@@ -68,17 +69,18 @@ pub fn go_to(number: Int) {
 task resume_on_opening { resume() }
 
 fn resume() {
-  start_from(@begun.value.aims.get(hills[@hill_number].name) else [])
+  (aims, later_aims) = @begun.value.at(hills[@hill_number].name)
+  start_from(aims, later_aims)
 }
 
 pub fn start() {
   forget_attempt()
-  start_from([])
+  start_from([], [])
 }
 
-fn start_from(aims: [Aim]) {
-  @attempt = Attempt.replayed(hills[@hill_number], aims)
-  @aim = aims.last() else Aim {}
+fn start_from(aims: [Aim], later_aims: [Aim]) {
+  @attempt = Attempt.replayed(hills[@hill_number], aims, later_aims)
+  @aim = later_aims.first() else aims.last() else Aim {}
   @drag = none
   @gust = none
   consult_builder()
@@ -86,13 +88,13 @@ fn start_from(aims: [Aim]) {
 }
 
 fn keep_attempt() {
-  (name, aims) = (@attempt.game.hill.name, @attempt.aims)
-  @begun.change(it => it.keep(name, aims))
+  (name, aims, later_aims) = (@attempt.game.hill.name, @attempt.aims, @attempt.later_aims)
+  @begun.change(it => it.keep(name, aims, later_aims))
 }
 
 fn forget_attempt() {
-  (name, aims) = (@attempt.game.hill.name, @attempt.aims)
-  @begun.change(it => it.forget(name, aims))
+  (name, aims, later_aims) = (@attempt.game.hill.name, @attempt.aims, @attempt.later_aims)
+  @begun.change(it => it.forget(name, aims, later_aims))
 }
 
 pub fn build_now() {
@@ -193,6 +195,7 @@ fn roll(seconds: F64) {
   // The portrait waits for the last gust, but the player may leave sooner.
   if @attempt.game.throws_left() == 0 { save_result() }
   consult_builder()
+  if @attempt.later_aims.first() is some(remembered) { @aim = remembered }
   @gust = 0.0
   sounds.stopped(@attempt.game.offers()[@attempt.game.balls.size - 1].is_within_reach)
   sounds.gust()

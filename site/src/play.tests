@@ -1,5 +1,5 @@
 import test_tabs { BrowserTab, becomes_true, css, wait }
-import ./playing { choose, open_game }
+import ./playing { aim_of, balls_of, choose, open_game, remembered_count }
 import ./rules/samples { played, three_star_throws }
 
 with test_tabs
@@ -98,4 +98,65 @@ test "a saved attempt or hill that makes no sense is ignored" {
     tab.reload()
     expect tab.is_visible("{left} throws before the wind")
   }
+}
+
+test "of two tabs' attempts, the one with the latest throw or take-back is kept" {
+  set_time_limit(180s)
+  first = open_game()
+  playing.roll(first, three_star_throws)
+  playing.roll(open_game(), [Aim(50, 0, 100)])
+  first.click("Take back")
+
+  third = open_game()
+  expect balls_of(third) == ["137 in", "109 in"]
+  expect aim_of(third) == Aim(91, -33, 11) and remembered_count(third) == 1
+}
+
+// Four throws on Home Slope, as they were saved before there was Take back.
+const old_save = `{"aims":{"Home Slope":[{"place":10,"angle":13,"push":93},`
+  + `{"place":61,"angle":-21,"push":12},{"place":91,"angle":-33,"push":11},`
+  + `{"place":70,"angle":-10,"push":80}]}}`
+
+fn open_old_save() -> BrowserTab {
+  tab = open_game()
+  tab.store(:local, "unfinished", old_save)
+  tab.reload()
+  tab
+}
+
+test "an untouched hill keeps its remembered aims, until the player starts over" {
+  set_time_limit(120s)
+  tab = open_old_save()
+  expect balls_of(tab).size == 4 and remembered_count(tab) == 0
+  for _ in 0..4 { tab.press("u") }
+  choose(tab, "Molehills")
+  expect remembered_count(tab) == 0 and tab.is_disabled("Start over")
+  choose(tab, "Home Slope")
+  expect balls_of(tab).is_empty() and remembered_count(tab) == 4 and aim_of(tab) == Aim(10, 13, 93)
+
+  tab.click("Start over")
+  tab.reload()
+  expect remembered_count(tab) == 0 and aim_of(tab) == Aim {}
+}
+
+type Afterward = take_back | try_again | leave | reload
+
+test "an attempt that has ended keeps its remembered aims only if it's taken back" {
+  set_time_limit(180s)
+  afterward = each(Afterward.all)
+  tab = open_old_save()
+  tab.click("Take back")
+  tab.click("Build it now")
+  match afterward {
+    :take_back => {
+      tab.click("Take back")
+      tab.reload()
+    }
+    :try_again => tab.click("Try again")
+    :leave => for name in ["Molehills", "Home Slope"] { choose(tab, name) }
+    :reload => tab.reload()
+  }
+
+  expect (balls_of(tab).size, remembered_count(tab), aim_of(tab))
+    == if afterward == :take_back { (3, 1, Aim(70, -10, 80)) } else { (0, 0, Aim {}) }
 }

@@ -37,6 +37,7 @@ pub fn aim_of(tab: BrowserTab) -> Aim {
   Aim(place, angle, push)
 }
 
+pub fn remembered_count(tab: BrowserTab) -> Int { tab.count(css(".pips .remembered")) }
 pub fn balls_of(tab: BrowserTab) -> List<Text> { tab.texts(css(".balls li:not(.unthrown)")) }
 pub fn plan_of(tab: BrowserTab) -> Text { tab.texts(css("#plan")).join("") }
 

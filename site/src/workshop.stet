@@ -34,9 +34,7 @@ pub view Workshop() {
         >
           "Build it now"
         </button>
-        <button disabled={play.attempt.game.balls.is_empty()} on.click={play.start()}>
-          "Start over"
-        </button>
+        <button disabled={not play.can_start_over} on.click={play.start()}>"Start over"</button>
       </div>
     }
   </section>

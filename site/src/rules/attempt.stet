@@ -8,11 +8,13 @@ import ./snowman { Snowman, build }
 // The player asked the builder to build, or the throws ran out and the wind came.
 pub type Ending = asked | wind
 
-// Once the attempt is over, `planned` is the snowman that was built. `earlier` has the game as it
-// stood before each throw, so that taking one back needn't replay the rest.
+// Once the attempt is over, `planned` is the snowman that was built. `later_aims` are remembered
+// for the throws still to come, the next one first. `earlier` has the game as it stood before each
+// throw, so that taking one back needn't replay the rest.
 pub type Attempt {
   pub readonly game: Game,
   pub readonly aims: List<Aim>,
+  pub readonly later_aims: List<Aim>,
   pub readonly planned: Snowman?,
   pub readonly ending: Ending?,
   earlier: List<Frozen<Game>>,
@@ -32,19 +34,20 @@ pub fn Attempt.new(hill: Hill) -> Attempt {
 
   game = Game(hill)
   planned = build(game)
-  Attempt { game, aims: [], planned, ending: none, earlier: [] }
+  Attempt { game, aims: [], later_aims: [], planned, ending: none, earlier: [] }
 }
 
 pub fn Attempt.is_over(self) -> Bool { @ending is not none }
 
 // The attempt as it stands once these throws have all come to rest.
-pub fn Attempt.replayed(hill: Hill, aims: [Aim]) -> Attempt {
+pub fn Attempt.replayed(hill: Hill, aims: [Aim], later_aims: [Aim]) -> Attempt {
   var attempt = Attempt(hill)
   for aim in aims {
     attempt.throw(aim)
     while attempt.game.is_rolling() { attempt.tick() }
   }
 
+  attempt.later_aims = later_aims
   attempt
 }
 
@@ -72,6 +75,7 @@ pub fn Attempt.throw(edit self, aim: Aim) {
   @game.throw(aim)
   if not @game.is_rolling() { return }
   @aims.push(aim)
+  if not @later_aims.is_empty() { _ = @later_aims.remove(0) }
   @earlier.push(before)
 }
 
@@ -102,7 +106,7 @@ pub fn Attempt.take_back(edit self) {
   }
 
   before = @earlier.pop() else return
-  _ = @aims.pop()
+  @later_aims.insert(0, @aims.remove(@aims.size - 1))
   @game = before.into_owned()
   @planned = build(@game)
   @ending = none

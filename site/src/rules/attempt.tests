@@ -1,7 +1,7 @@
 import ./hills { hills }
 import ./samples { played, three_star_throws }
 
-fn attempted(aims: [Aim]) -> Attempt { Attempt.replayed(hills[0], aims) }
+fn attempted(aims: [Aim]) -> Attempt { Attempt.replayed(hills[0], aims, []) }
 
 test "the plan takes a better ball when one arrives" {
   expect attempted(three_star_throws).planned?.head.ball == 2
@@ -32,4 +32,62 @@ test "taking back a throw brings back the snow, the knocked ball and the plan" {
   attempt.take_back()
   expect attempt.game == played(hills[0], three_star_throws) and attempt.aims == three_star_throws
   expect attempt.planned?.height() == 316
+}
+
+type Choice = Int where 0 <= it < 4
+type Move = throw(Choice) | roll_a_little | settle | take_back | build | reload
+
+const choices: List<Aim> = three_star_throws + [Aim(70, -10, 80)]
+
+// The ticket's rules. `latest` has the latest aim thrown as each throw, and `made` of them remain.
+data Model {
+  latest: List<Aim> = [],
+  made: Int = 0,
+  is_rolling: Bool = false,
+  is_built: Bool = false,
+}
+
+fn Model.make(edit self, move: Move) {
+  match move {
+    :throw(choice) if not @is_rolling and not @is_built and @made < 8 => {
+      if @made == @latest.size { @latest.push(choices[choice]) }
+      @latest[@made] = choices[choice]
+      @made += 1
+      @is_rolling = true
+    }
+    :throw(_) | :roll_a_little => {}
+    :settle => @is_rolling = false
+    :build => @is_built = not @is_rolling
+    :take_back | :reload => {
+      if move == :take_back and not @is_built and @made > 0 { @made -= 1 }
+      @is_rolling = false
+      @is_built = false
+    }
+  }
+}
+
+fn make(edit attempt: Attempt, move: Move) {
+  match move {
+    :throw(choice) => attempt.throw(choices[choice])
+    :roll_a_little => attempt.tick()
+    :settle => while attempt.game.is_rolling() { attempt.tick() }
+    :build => if not attempt.game.is_rolling() { attempt.finish(:asked) }
+    :take_back => attempt.take_back()
+    :reload => attempt = Attempt.replayed(hills[0], attempt.aims, attempt.later_aims)
+  }
+}
+
+test "after any moves, it's as if only the remaining throws had been made" (moves: [Move; 24]) {
+  set_time_limit(240s)
+  var attempt = attempted([]), model = Model {}
+  for move in moves.list() + [Move.settle] {
+    make(edit attempt, move)
+    model.make(move)
+    expect attempt.aims == model.latest[..model.made]
+    expect attempt.later_aims == model.latest[model.made..]
+    expect attempt.is_over() == model.is_built
+  }
+
+  game = played(hills[0], model.latest[..model.made])
+  expect attempt.game == game and attempt.planned == build(game)
 }

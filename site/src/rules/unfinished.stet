@@ -3,13 +3,25 @@
 import json { Json }
 import ./aim { Aim }
 
-// `aims` goes by the hill's name.
-pub data Unfinished { aims: Map<Text, List<Aim>> = Map() }
+// Both go by the hill's name. `aims` were thrown, and `later_aims` are remembered for the throws to
+// come.
+pub data Unfinished { aims: Map<Text, List<Aim>> = Map(), later_aims: Map<Text, List<Aim>> = Map() }
 pub Unfinished is Json
 
-pub fn Unfinished.keep(edit self, hill: Str, aims: [Aim]) { @aims[hill] = aims }
+// A hill's aims, and its later aims.
+pub fn Unfinished.at(self, hill: Str) -> (List<Aim>, List<Aim>) {
+  (@aims.get(hill) else [], @later_aims.get(hill) else [])
+}
+
+pub fn Unfinished.keep(edit self, hill: Str, aims: [Aim], later_aims: [Aim]) {
+  @aims[hill] = aims
+  @later_aims[hill] = later_aims
+}
 
 // Another tab may have kept a different attempt at the same hill since, and that one stays.
-pub fn Unfinished.forget(edit self, hill: Str, aims: [Aim]) {
-  if @aims.get(hill) is some(kept) and kept == aims { _ = @aims.swap_remove(hill) }
+pub fn Unfinished.forget(edit self, hill: Str, aims: [Aim], later_aims: [Aim]) {
+  (kept, kept_later) = @at(hill)
+  if kept != aims or kept_later != later_aims { return }
+  _ = @aims.swap_remove(hill)
+  _ = @later_aims.swap_remove(hill)
 }
