@@ -96,7 +96,7 @@ button:not(.primary, :disabled):hover { background: var(--dim) }
 .pips .remembered { border-radius: 2px; background: var(--gold); rotate: 45deg; scale: 0.9 }
 .pips .spent { background: var(--dim); scale: 0.6 }
 
-.balls { display: grid; grid-template-columns: repeat(8, 1fr); height: 4.1rem; list-style: none }
+.balls { display: grid; grid-template-columns: repeat(8, minmax(0, 1fr)); height: 5.2rem; list-style: none }
 
 .balls li {
   display: flex;
@@ -113,7 +113,9 @@ button:not(.primary, :disabled):hover { background: var(--dim) }
 .balls i { aspect-ratio: 1; border-radius: 50%; background: var(--dim) }
 .balls .usable { color: white }
 .balls .usable i { background: radial-gradient(circle at 35% 30%, white 30%, #a9b9e2) }
-.balls .unthrown { justify-content: center }
+.balls .carried { display: flex; flex: none; max-width: 96%; height: 1.1rem }
+.balls .carried svg { width: 1rem; min-width: 0; height: 100%; fill: none }
+.balls .unthrown { justify-content: center; padding-bottom: 1.1rem }
 .balls .unthrown i { width: 22px; border: 1.5px dashed var(--dim); background: none }
 
 #remembered { color: var(--gold) }

@@ -1,4 +1,4 @@
-import test_tabs { css, wait }
+import test_tabs { BrowserTab, css, wait }
 import ./playing { choose, open_game, roll }
 import ./rules/aim { Aim }
 import ./rules/samples { three_star_throws, tied_throws }
@@ -23,6 +23,19 @@ test "the builder sizes up each ball, and plans a snowman from the best three" {
   expect tab.count(css(".goals .earned")) == 3
 }
 
+// What a screen reader is told that each ball carries.
+fn keepsakes_shown(tab: BrowserTab) -> List<Text> {
+  List.filled_by(tab.count(css(".balls b")), ball => {
+    ["carrot", "scarf", "hat"]
+      .filter(name => {
+        tab.is_visible(
+          css(".balls li:nth-child({ball + 1}) [role=img][aria-label='Carries the {name}']")
+        )
+      })
+      .join(" ")
+  })
+}
+
 test "a better head takes the first one's place, and that's the snowman that is built" {
   set_time_limit(120s)
   tab = open_game()
@@ -31,6 +44,7 @@ test "a better head takes the first one's place, and that's the snowman that is 
   // A 137 cm base wants a head of 68.5, so 67 is nearer than 72.
   expect tab.texts(css(".balls .usable")) == ["137 base", "110 body", "72 spare", "67 head"]
   expect tab.texts(css("#plan")) == ["Shape 93%, 314 cm tall"]
+  expect keepsakes_shown(tab) == ["scarf", "carrot", "hat", ""]
 
   roll(tab, List.filled(4, Aim(50, 0, 100)))
   wait(3s)
