@@ -1,5 +1,6 @@
 // The canvas, and the loop that paints it.
 import browser
+import ./picture/ball_marks { BallMarks }
 import ./picture/camera
 import ./picture/hillside { draw_figures, draw_ground_things }
 import ./picture/landscape { Landscape }
@@ -10,10 +11,17 @@ import ./picture/weather { draw_gust, draw_sunbeams }
 import ./play
 import ./rules/grid
 import ./rules/vector { Vector }
-import ./picture/guides { draw_ball_marks, draw_drag, draw_path, draw_signs }
+import ./picture/guides { draw_drag, draw_path, draw_signs }
 
 // A hidden tab gets no frames, so a longer gap than this counts as this long.
 const longest_frame_seconds = 0.25
+
+// The canvas's width on the screen. Words stay large enough to read when that's small.
+var shown_width = 1000
+live text_size = max(15.0, 10.0 * camera.width / F64(max(1, @shown_width)))
+
+// Keeping the tags apart is too slow to do at every frame.
+live ball_marks = BallMarks(play.attempt.game, @text_size)
 
 pub view Stage() {
   <canvas
@@ -50,6 +58,7 @@ fn animate(canvas: HTMLCanvasElement) {
 
     landscape.update(play.attempt.game, (grid.width * (play.gust else 1.0)).to_int_clamped())
     fit(canvas, pen)
+    @shown_width = canvas.client_width
     if play.is_over {
       draw_portrait(pen, play.planned, play.seconds_since_end)
     } else {
@@ -90,10 +99,7 @@ fn draw_hill(pen: Pen, landscape: Landscape, warmth: F64, seconds: F64) {
     if play.can_build { 0.8 + 0.2 * (seconds * 6.0).sin() } else { 0.0 },
   )
   if play.gust is some(crossed) { draw_gust(pen, crossed) }
-
-  // Words stay large enough to read when the picture is small.
-  text_size = max(15.0, 10.0 * camera.width / F64(max(1, pen.canvas.client_width)))
-  if play.attempt.game.balls.is_empty() { draw_signs(pen, play.attempt.game.hill, text_size) }
-  draw_ball_marks(pen, play.attempt.game, text_size)
-  if play.drag is some(drag) { draw_drag(pen, drag, text_size) }
+  if play.attempt.game.balls.is_empty() { draw_signs(pen, play.attempt.game.hill, @text_size) }
+  @ball_marks.draw(pen, play.attempt.game)
+  if play.drag is some(drag) { draw_drag(pen, drag, @text_size) }
 }

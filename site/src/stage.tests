@@ -1,10 +1,9 @@
 import test_tabs { BrowserTab, TestColor, css, wait }
 import ./picture/camera { to_picture }
-import ./playing { choose, color_at, open_game, roll, screens }
-import ./rules/aim { Aim }
+import ./playing { choose, color_at, open_game, roll, screens, zoom }
 import ./rules/hill { Hill }
 import ./rules/hills { hills }
-import ./rules/samples { played }
+import ./rules/samples { crowded_throws, played }
 
 with test_tabs
 
@@ -40,15 +39,14 @@ fn mark_of(color: TestColor) -> Mark? {
 // The 113 cm ball is out by 1.5 cm, and the 136 cm ball is in by 6. Each covers the edge.
 test "between throws, each ball's spot shows on its own side of the ring's edge" {
   set_time_limit(180s)
-  aims = [Aim(81, -20, 87), Aim(30, 0, 60), Aim(50, -8, 90), Aim(10, 12, 40), Aim(40, 0, 100)]
   tab = open_game()
   choose(tab, "Fir Wood")
-  roll(tab, aims)
+  roll(tab, crowded_throws)
   expect tab.texts(css(".balls li:not(.unthrown)"))
     == ["136 base", "79 out", "113 out", "66 head", "74 body"]
   expect tab.texts(css("#plan")) == ["Shape 77%, 276 cm tall"]
 
-  spots = played(hills[2], aims).balls.map(ball => ball.position)
+  spots = played(hills[2], crowded_throws).balls.map(ball => ball.position)
   for (width, height) in screens {
     tab.resize(width, height)
     wait(500ms)
@@ -60,4 +58,30 @@ test "between throws, each ball's spot shows on its own side of the ring's edge"
   tab.click("Roll")
   wait(500ms)
   expect ground_color(tab, hills[2], spots[4]) != green
+}
+
+test "on a phone, the tags of close balls are each drawn whole" {
+  set_time_limit(180s)
+  tab = open_game()
+  tab.resize(390, 800)
+  choose(tab, "Fir Wood")
+  roll(tab, crowded_throws)
+
+  tags = BallMarks(played(hills[2], crowded_throws), 10.0 / zoom(tab)).tags
+  expect tags.map(tag => tag.words) == ["136", "79", "113", "66", "74"]
+  for i, color in [green, gray, gray, green, green] {
+    pill = tags[i].pill
+
+    // The tag's own color goes all round its figures, which are white.
+    for degrees in 0..360 by 45 {
+      angle = F64(degrees).to_radians()
+      x = pill.stretch.copysign(angle.cos()) + 0.72 * pill.radius * angle.cos()
+      expect color_at(tab, pill.center.x + x, pill.center.y + 0.72 * pill.radius * angle.sin())
+        == color
+    }
+
+    expect List
+      .filled_by(9, n => F64(3 * n - 12))
+      .any(x => { color_at(tab, pill.center.x + x, pill.center.y).r > 180 })
+  }
 }

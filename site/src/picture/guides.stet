@@ -1,14 +1,13 @@
 // The marks that help the player to aim.
 import browser
 import ../drag { Drag }
-import ../rules/game { Game }
 import ../rules/hill { Hill, Patch }
 import ../rules/vector { Vector }
 import ./camera { scale_at, to_picture }
 import ./pen { Pen, disc, line, placed, polygon }
-import ./ring { Dot, dots_of, draw_dots, draw_edge, reach_color }
+import ./tags { Pill, pill_around }
 
-const ink = "#27386e"
+pub const ink = "#27386e"
 const path_blue = "#1877e6"
 
 // Dots mark the start of the ball's path. They're evenly spaced in time, so they spread with speed.
@@ -74,37 +73,21 @@ fn off_mounds(hill: Hill, patch: Patch, usual: Vector, other: Vector) -> Vector 
   patch.center + if is_clear { usual } else { other }
 }
 
-// Tags each ball with its width. Between throws, it also shows why each is in the ring or out of
-// it.
-pub fn draw_ball_marks(pen: Pen, game: Game, text_size: F64) {
-  if game.is_rolling() or game.balls.is_empty() { return draw_widths(pen, game, text_size) }
-  draw_edge(pen, game.hill)
-  draw_widths(pen, game, text_size)
-  draw_dots(pen, game.hill, dots_of(game, 0.4 * text_size))
-}
-
-// Each ball's width. It's green once the ball has stopped within reach.
-fn draw_widths(pen: Pen, game: Game, text_size: F64) {
-  for i, offer in game.offers() {
-    ball = game.balls[i]
-    rise = 1.7 * ball.radius() * scale_at(ball.position.y) + text_size * 0.8
-    color = if ball.is_moving() { ink } else { reach_color(offer.is_within_reach) }
-    draw_tag(
-      pen,
-      "{ball.width}",
-      to_picture(game.hill, ball.position) - Vector(0.0, rise),
-      text_size * 0.9,
-      color,
-    )
-  }
-}
-
 fn draw_tag(pen: Pen, words: Str, center: Vector, size: F64, color: Str) {
+  set_font(pen, size)
+  draw_pill(pen, words, pill_around(center, pen.measure_text(words).width, size), color)
+}
+
+pub fn draw_pill(pen: Pen, words: Str, pill: Pill, color: Str) {
+  (x, y) = (pill.center.x, pill.center.y)
+  line(pen, color, 2.0 * pill.radius, [(x - pill.stretch, y), (x + pill.stretch, y)])
+  set_font(pen, pill.text_size())
+  pen.fill_style = "white"
+  pen.fill_text(words, x, y + pill.text_size() * 0.05)
+}
+
+fn set_font(pen: Pen, size: F64) {
   pen.font = "600 {size}px system-ui, sans-serif"
   pen.text_align = :center
   pen.text_baseline = :middle
-  half = pen.measure_text(words).width / 2.0 - size * 0.2
-  line(pen, color, size * 1.5, [(center.x - half, center.y), (center.x + half, center.y)])
-  pen.fill_style = "white"
-  pen.fill_text(words, center.x, center.y + size * 0.05)
 }

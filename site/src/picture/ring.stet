@@ -52,13 +52,16 @@ fn draw_dashes(pen: Pen, points: [(F64, F64)]) {
 // The mark of where a ball rests on the ground, in the picture's units.
 pub data Dot { center: Vector, radius: F64, is_within_reach: Bool }
 
-// A dot for each ball near the ring.
-pub fn dots_of(game: Game, radius: F64) -> List<Dot> {
-  var dots = List<Dot>()
+// The edge is beside a dot where it's this near to its center.
+fn Dot.surroundings(self) -> F64 { 2.0 * @radius }
+
+// A dot for each ball near the ring, with that ball's position in the order thrown.
+pub fn dots_of(game: Game, radius: F64) -> List<(Int, Dot)> {
+  var dots = List<(Int, Dot)>()
   for i, offer in game.offers() {
     ball = game.balls[i]
     if ball.position.distance_to(game.hill.site) > 2.0 * reach + ball.radius() { continue }
-    dots.push(dot_at(game.hill, ball.position, offer.is_within_reach, radius))
+    dots.push((i, dot_at(game.hill, ball.position, offer.is_within_reach, radius)))
   }
 
   dots
@@ -77,13 +80,20 @@ fn dot_at(hill: Hill, position: Vector, is_within_reach: Bool, radius: F64) -> D
   Dot { center: spot + away * max(0.0, overlap), radius, is_within_reach }
 }
 
-// Each dot brings the stretch of edge beside it, so that not even a tag can hide that.
+// Points along those stretches of the edge that have a dot beside them.
+pub fn edge_beside(hill: Hill, dots: [Dot]) -> List<Vector> {
+  points = edge_of(hill).map(((x, y)) => Vector(x, y))
+  points.filter(point => dots.any(dot => dot.center.distance_to(point) <= dot.surroundings()))
+}
+
+// The stretch of edge beside each dot is gone over again, since its thread is faint on a phone.
 pub fn draw_dots(pen: Pen, hill: Hill, dots: [Dot]) {
+  if dots.is_empty() { return }
   pen.save()
   pen.begin_path()
   for dot in dots {
     pen.move_to(dot.center.x, dot.center.y)
-    pen.arc(dot.center.x, dot.center.y, 3.0 * dot.radius, 0, tau)
+    pen.arc(dot.center.x, dot.center.y, dot.surroundings(), 0, tau)
   }
 
   pen.clip()

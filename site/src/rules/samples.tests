@@ -52,3 +52,8 @@ pub const tied_throws: List<Aim> = [
   Aim(2, 24, 74), Aim(82, -12, 85), Aim(89, -9, 37), Aim(65, 0, 43), Aim(92, -5, 88),
   Aim(46, 15, 68), Aim(64, 2, 26),
 ]
+
+// On Fir Wood, these leave four balls close together. The last knocks the third out of the ring.
+pub const crowded_throws: List<Aim> = [
+  Aim(81, -20, 87), Aim(30, 0, 60), Aim(50, -8, 90), Aim(10, 12, 40), Aim(40, 0, 100),
+]
