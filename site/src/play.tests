@@ -139,6 +139,23 @@ test "an untouched hill keeps its remembered aims, until the player starts over"
   expect remembered_count(tab) == 0 and aim_of(tab) == Aim {}
 }
 
+type Sequel = build | start_over | leave | reload
+
+test "a trace goes when the player builds, starts over, leaves or reloads" {
+  set_time_limit(240s)
+  tab = open_old_save()
+  tab.click("Take back")
+  expect tab.name_of(css("canvas")).contains("trace")
+  match each(Sequel.all) {
+    :build => for key in ["b", "u"] { tab.press(key) }
+    :start_over => tab.click("Start over")
+    :leave => for name in ["Molehills", "Home Slope"] { choose(tab, name) }
+    :reload => tab.reload()
+  }
+
+  expect tab.name_of(css("canvas")) == "A snowy hill"
+}
+
 type Afterward = take_back | try_again | leave | reload
 
 test "an attempt that has ended keeps its remembered aims only if it's taken back" {

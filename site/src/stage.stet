@@ -7,9 +7,11 @@ import ./picture/landscape { Landscape }
 import ./picture/pen { Pen }
 import ./picture/portrait { draw_portrait }
 import ./picture/sky { draw_sky }
+import ./picture/tracing { draw_trace_end, draw_trace_path }
 import ./picture/weather { draw_gust, draw_sunbeams }
 import ./play
 import ./rules/grid
+import ./rules/trace { Trace }
 import ./rules/vector { Vector }
 import ./picture/guides { draw_drag, draw_path, draw_signs }
 
@@ -21,12 +23,14 @@ var shown_width = 1000
 live text_size = max(15.0, 10.0 * camera.width / F64(max(1, @shown_width)))
 
 // Keeping the tags apart is too slow to do at every frame.
-live ball_marks = BallMarks(play.attempt.game, @text_size)
+live ball_marks = BallMarks(play.attempt.game, play.attempt.trace, @text_size)
 
 pub view Stage() {
   <canvas
     role="img"
-    aria-label={subject(play.is_over, play.planned is not none)}
+    aria-label={
+      subject(play.is_over, play.planned is not none) + trace_in_words(play.attempt.trace)
+    }
     class.portrait={play.is_over}
     on.mount={await animate(element)}
     on.pointerdown={if event.button == 0 { play.start_drag(event.id, point_of(event)) }}
@@ -40,6 +44,12 @@ table subject(is_over: Bool, has_snowman: Bool) -> Str {
   false | _     => "A snowy hill"
   true  | true  => "The snowman, in a green meadow at sunset"
   true  | false => "A puddle, in a green meadow at sunset"
+}
+
+fn trace_in_words(trace: Trace?) -> Text {
+  shown = trace else return ""
+  side = if shown.is_within_reach { "in" } else { "out of" }
+  ", with the trace of a throw that ended at {shown.ball.width} cm, {side} the ring"
 }
 
 fn point_of(event: PointerEvent) -> Vector {
@@ -90,6 +100,10 @@ fn draw_hill(pen: Pen, landscape: Landscape, warmth: F64, seconds: F64) {
   draw_sky(pen, camera.ridge_y, warmth, seconds)
   landscape.draw(pen)
   draw_sunbeams(pen, play.attempt.game.hill, warmth, seconds)
+  if play.attempt.trace is some(trace) {
+    draw_trace_path(pen, play.attempt.game.hill, trace, @text_size)
+  }
+
   draw_path(pen, play.attempt.game.hill, play.path)
   draw_ground_things(pen, play.attempt.game, seconds)
   draw_figures(
@@ -100,6 +114,10 @@ fn draw_hill(pen: Pen, landscape: Landscape, warmth: F64, seconds: F64) {
   )
   if play.gust is some(crossed) { draw_gust(pen, crossed) }
   if play.attempt.game.balls.is_empty() { draw_signs(pen, play.attempt.game.hill, @text_size) }
+  if play.attempt.trace is some(trace) {
+    draw_trace_end(pen, play.attempt.game.hill, trace, @text_size)
+  }
+
   @ball_marks.draw(pen, play.attempt.game)
   if play.drag is some(drag) { draw_drag(pen, drag, @text_size) }
 }

@@ -1,9 +1,10 @@
 import test_tabs { BrowserTab, TestColor, css, wait }
 import ./picture/camera { to_picture }
-import ./playing { choose, color_at, open_game, roll, screens, zoom }
+import ./playing { choose, color_at, balls_of, open_game, plan_of, roll, screens, zoom }
+import ./rules/aim { Aim }
 import ./rules/hill { Hill }
 import ./rules/hills { hills }
-import ./rules/samples { crowded_throws, played }
+import ./rules/samples { crowded_throws, played, three_star_throws }
 
 with test_tabs
 
@@ -60,14 +61,14 @@ test "between throws, each ball's spot shows on its own side of the ring's edge"
   expect ground_color(tab, hills[2], spots[4]) != green
 }
 
-test "on a phone, the tags of close balls are each drawn whole" {
+test "on a phone, the tags of close balls are each drawn whole, and a take-back mends the plan" {
   set_time_limit(180s)
   tab = open_game()
   tab.resize(390, 800)
   choose(tab, "Fir Wood")
   roll(tab, crowded_throws)
 
-  tags = BallMarks(played(hills[2], crowded_throws), 10.0 / zoom(tab)).tags
+  tags = BallMarks(played(hills[2], crowded_throws), none, 10.0 / zoom(tab)).tags
   expect tags.map(tag => tag.words) == ["136", "79", "113", "66", "74"]
   for i, color in [green, gray, gray, green, green] {
     pill = tags[i].pill
@@ -80,8 +81,58 @@ test "on a phone, the tags of close balls are each drawn whole" {
         == color
     }
 
-    expect List
-      .filled_by(9, n => F64(3 * n - 12))
-      .any(x => { color_at(tab, pill.center.x + x, pill.center.y).r > 180 })
+    across = List.filled_by(9, n => pill.center.x + F64(3 * n - 12))
+    expect across.any(x => color_at(tab, x, pill.center.y).r > 180)
   }
+
+  tab.click("Take back")
+  expect balls_of(tab)[2] == "113 body" and plan_of(tab) == "Shape 90%, 315 cm tall"
+  expect tab.name_of(css("canvas")).ends_with("ended at 74 cm, in the ring")
+}
+
+fn is_violet(color: TestColor) -> Bool { color.b > color.r > color.g + 20 }
+
+fn has_trace(tab: BrowserTab) -> Bool { tab.name_of(css("canvas")).contains("trace") }
+
+test "a trace shows its whole path on snow and grass, and its end, until the next throw" {
+  set_time_limit(240s)
+  stray = Aim(70, -10, 80)
+  before = played(hills[0], three_star_throws)
+  trace = Trace(before, stray, played(hills[0], three_star_throws + [stray]))
+  tab = open_game()
+  roll(tab, three_star_throws + [stray])
+  tab.click("Take back")
+  expect tab.name_of(css("canvas")).ends_with("ended at 82 cm, out of the ring")
+
+  // The thrower steps aside, so that the aiming dots don't cover the path.
+  tab.type("Stand", "0")
+  along = [10, 50, 100, 150, 200].map(tick => trace.path[tick]) + [trace.ball.position]
+  for (width, height) in screens {
+    tab.resize(width, height, pixel_ratio: 2.0)
+    wait(500ms)
+    for position in along { expect is_violet(ground_color(tab, hills[0], position)) }
+
+    marks = BallMarks(before, trace, max(15.0, 10.0 / zoom(tab)))
+    pill = marks.trace_tag?.pill else panic("a trace has a tag")
+    expect marks.trace_tag?.words == "82 out"
+    expect is_violet(color_at(tab, pill.center.x, pill.center.y - 0.94 * pill.radius))
+  }
+
+  tab.click("Roll")
+  wait(500ms)
+  expect not has_trace(tab)
+  for position in along { expect not is_violet(ground_color(tab, hills[0], position)) }
+}
+
+test "a throw that's taken back while it rolls leaves neither a track nor a trace" {
+  set_time_limit(120s)
+  tab = open_game()
+  spot = Vector(82.0, 50.0)
+  untouched = ground_color(tab, hills[0], spot)
+  tab.click("Roll")
+  wait(2s)
+  expect untouched.b > 200 > ground_color(tab, hills[0], spot).b
+  tab.press("u")
+  wait(250ms)
+  expect ground_color(tab, hills[0], spot).b > 200 and not has_trace(tab)
 }

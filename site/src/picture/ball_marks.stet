@@ -1,14 +1,17 @@
 // The marks that say how wide each ball is, and whether it's in the ring.
 import ../rules/game { Game }
-import ./guides { draw_pill, ink }
+import ../rules/trace { Trace }
+import ./camera { to_picture }
+import ./guides { draw_pill, ink, signs_of }
 import ./pen { Pen, line }
 import ./ring { Dot, dots_of, draw_dots, draw_edge, edge_beside, reach_color }
-import ./tags { Pill, Tag, outline_of, spread }
+import ./tags { Pill, Tag, outline_of, place, room_for, spread }
+import ./tracing { draw_trace_tag, violet }
 
 // `tags` has one for each ball, in the order thrown.
-pub data BallMarks { tags: List<Tag>, dots: List<Dot> = [] }
+pub data BallMarks { tags: List<Tag>, dots: List<Dot> = [], trace_tag: Tag? = none }
 
-pub fn BallMarks.new(game: Game, text_size: F64) -> BallMarks {
+pub fn BallMarks.new(game: Game, trace: Trace?, text_size: F64) -> BallMarks {
   var usual = game.balls.map(ball => Tag("{ball.width}", outline_of(game.hill, ball), text_size))
   if game.is_rolling() { return BallMarks { tags: usual } }
 
@@ -19,11 +22,33 @@ pub fn BallMarks.new(game: Game, text_size: F64) -> BallMarks {
     dots.push(dot)
   }
 
-  BallMarks { tags: spread(usual, kept_clear(game, dots)), dots }
+  marks = kept_clear(game, dots, text_size)
+  placed = spread(usual, marks)
+  trace_tag = trace.map(shown => tag_trace(game, shown, placed, marks, text_size))
+  BallMarks { tags: placed, dots, trace_tag }
+}
+
+// A trace's tag makes way for the real ones, so that it never moves them.
+fn tag_trace(game: Game, trace: Trace, real: [Tag], marks: [Pill], text_size: F64) -> Tag {
+  side = if trace.is_within_reach { "in" } else { "out" }
+  outline = outline_of(game.hill, trace.ball)
+  usual = Tag("{trace.ball.width} {side}", outline, text_size)
+  tag = place(usual, real, real.map(other => other.ball), marks)
+
+  // There's nothing inside the outline, so a line stops at its rim.
+  Tag {
+    ..tag,
+    pin: outline.center + (tag.pill.center - outline.center).with_length(outline.radius),
+  }
 }
 
 // What no tag may hide. A dot means little without the stretch of edge beside it.
-fn kept_clear(game: Game, dots: [Dot]) -> List<Pill> {
+fn kept_clear(game: Game, dots: [Dot], text_size: F64) -> List<Pill> {
+  if game.balls.is_empty() {
+    signs = signs_of(game.hill)
+    return signs.map(((words, spot)) => room_for(words, to_picture(game.hill, spot), text_size))
+  }
+
   dots.map(dot => Pill { center: dot.center, radius: dot.radius })
     + edge_beside(game.hill, dots).map(point => Pill { center: point, radius: 2.0 })
 }
@@ -33,11 +58,13 @@ fn kept_clear(game: Game, dots: [Dot]) -> List<Pill> {
 pub fn BallMarks.draw(self, pen: Pen, game: Game) {
   colors = game.offers().map(offer => reach_color(offer.is_within_reach))
   for i, tag in @tags { draw_tie(pen, tag, colors[i]) }
+  if @trace_tag is some(tag) { draw_tie(pen, tag, violet) }
   if not game.is_rolling() and not game.balls.is_empty() { draw_edge(pen, game.hill) }
   for i, tag in @tags {
     draw_pill(pen, tag.words, tag.pill, if game.balls[i].is_moving() { ink } else { colors[i] })
   }
 
+  if @trace_tag is some(tag) { draw_trace_tag(pen, tag) }
   draw_dots(pen, game.hill, @dots)
 }
 

@@ -1,4 +1,5 @@
 import ../rules/aim { Aim }
+import ../rules/attempt { Attempt }
 import ../rules/hills { hills }
 import ../rules/samples { crowded_throws, played, three_star_throws, tied_throws }
 import ../rules/vector { Vector }
@@ -21,21 +22,23 @@ fn rim_of(pill: Pill) -> List<Vector> {
 }
 
 fn expect_readable(tags: [Tag], dots: [Dot]) {
-  for i, tag in tags {
-    expect not dots.any(dot => covers(tag.pill, dot.center, margin: dot.radius))
-    for point in rim_of(tag.pill) {
-      expect 0.0 <= point.x <= 1000.0 and 0.0 <= point.y <= 880.0
-      for other in tags[..i] + tags[i + 1..] {
-        expect not covers(other.pill, point)
-        expect tag.is_tied or not covers(other.ball, point)
-      }
-    }
+  for i, tag in tags { expect_one_readable(tag, tags[..i] + tags[i + 1..], dots) }
+}
 
-    // Its line ends on its ball, or at a dot that touches it. With no line, it sits on top of it.
-    expect covers(tag.ball, tag.pin, margin: tag.pill.radius)
-    top = tag.ball.center - Vector(0.0, tag.ball.radius)
-    expect tag.is_tied or (tag.pill.center.x == top.x and covers(tag.pill, top, margin: 5.0))
+fn expect_one_readable(tag: Tag, others: [Tag], dots: [Dot]) {
+  expect not dots.any(dot => covers(tag.pill, dot.center, margin: dot.radius))
+  for point in rim_of(tag.pill) {
+    expect 0.0 <= point.x <= 1000.0 and 0.0 <= point.y <= 880.0
+    for other in others {
+      expect not covers(other.pill, point)
+      expect tag.is_tied or not covers(other.ball, point)
+    }
   }
+
+  // Its line ends on its ball, or at a dot that touches it. With no line, it sits on top of it.
+  expect covers(tag.ball, tag.pin, margin: tag.pill.radius)
+  top = tag.ball.center - Vector(0.0, tag.ball.radius)
+  expect tag.is_tied or (tag.pill.center.x == top.x and covers(tag.pill, top, margin: 5.0))
 }
 
 type HillNumber = Int where 0 <= it < 5
@@ -54,7 +57,7 @@ test "between throws, every tag is in the picture, clear of the others and of th
     game.throw(first.nudged(place: place, push: push))
     while game.is_rolling() { game.tick() }
     for text_size in text_sizes {
-      marks = BallMarks(game, text_size)
+      marks = BallMarks(game, none, text_size)
       expect marks.tags.map(tag => tag.words) == game.balls.map(ball => "{ball.width}")
       expect_readable(marks.tags, marks.dots)
     }
@@ -69,7 +72,7 @@ test "in a crowded ring or corner, no tag's line runs under another tag" {
     (0, List.filled(7, Aim {})),
     (0, List.filled(7, Aim(100, 0, 100))),
   )
-  marks = BallMarks(played(hills[number], aims), each(text_sizes))
+  marks = BallMarks(played(hills[number], aims), none, each(text_sizes))
   expect_readable(marks.tags, marks.dots)
   for i, tag in marks.tags {
     for n in 0..=20 {
@@ -80,5 +83,33 @@ test "in a crowded ring or corner, no tag's line runs under another tag" {
 }
 
 test "a ball that lies alone has its tag above it, with no line" {
-  expect not BallMarks(played(hills[2], crowded_throws), each(text_sizes)).tags[1].is_tied
+  expect not BallMarks(played(hills[2], crowded_throws), none, each(text_sizes)).tags[1].is_tied
+}
+
+test "a trace's tag is clear of the others and of the dots, and moves none of them" (
+  number: HillNumber,
+  first: Aim,
+  nudges: [(Nudge, Nudge); 8],
+) {
+  set_time_limit(240s)
+  aims = nudges.map(((place, push)) => first.nudged(place: place, push: push))
+  var attempt = Attempt.replayed(hills[number], aims, [])
+  attempt.take_back()
+  for text_size in text_sizes {
+    marks = BallMarks(attempt.game, attempt.trace, text_size)
+    expect marks.tags == BallMarks(attempt.game, none, text_size).tags
+    tag = marks.trace_tag else panic("a throw that has ended leaves a trace")
+    expect_one_readable(tag, marks.tags, marks.dots)
+  }
+}
+
+test "on the untouched hill, a trace's tag keeps off the signs" (number: HillNumber, aim: Aim) {
+  set_time_limit(120s)
+  hill = hills[number]
+  trace = Trace(Game(hill), aim, played(hill, [aim]))
+  tag = BallMarks(Game(hill), trace, 26.7).trace_tag else panic("a trace has a tag")
+  for (words, spot) in signs_of(hill) {
+    sign = room_for(words, to_picture(hill, spot), 26.7)
+    expect not rim_of(tag.pill).any(point => covers(sign, point))
+  }
 }

@@ -52,7 +52,7 @@ pub fn draw_signs(pen: Pen, hill: Hill, text_size: F64) {
   }
 }
 
-fn signs_of(hill: Hill) -> List<(Text, Vector)> {
+pub fn signs_of(hill: Hill) -> List<(Text, Vector)> {
   var signs: List<(Text, Vector)> = [("stop here", hill.site)]
   if hill.drifts.first() is some(drift) {
     signs.push(("deep drift", off_mounds(hill, drift, Vector(0.0, 18.0), Vector(5.0, -5.0))))
@@ -78,11 +78,13 @@ fn draw_tag(pen: Pen, words: Str, center: Vector, size: F64, color: Str) {
   draw_pill(pen, words, pill_around(center, pen.measure_text(words).width, size), color)
 }
 
-pub fn draw_pill(pen: Pen, words: Str, pill: Pill, color: Str) {
+pub fn draw_pill(pen: Pen, words: Str, pill: Pill, color: Str, is_hollow: Bool = false) {
   (x, y) = (pill.center.x, pill.center.y)
-  line(pen, color, 2.0 * pill.radius, [(x - pill.stretch, y), (x + pill.stretch, y)])
+  ends = [(x - pill.stretch, y), (x + pill.stretch, y)]
+  line(pen, color, 2.0 * pill.radius, ends)
+  if is_hollow { line(pen, "white", 1.76 * pill.radius, ends) }
   set_font(pen, pill.text_size())
-  pen.fill_style = "white"
+  pen.fill_style = if is_hollow { color } else { "white" }
   pen.fill_text(words, x, y + pill.text_size() * 0.05)
 }
 

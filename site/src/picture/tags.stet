@@ -14,6 +14,11 @@ pub fn pill_around(center: Vector, length: F64, text_size: F64) -> Pill {
   Pill { center, radius: 0.75 * text_size, stretch: length / 2.0 - 0.2 * text_size }
 }
 
+// This allows for a wide font and measures nothing, so tags go to the same places in every browser.
+pub fn room_for(words: Str, center: Vector, text_size: F64) -> Pill {
+  pill_around(center, 0.66 * text_size * F64(words.size), text_size)
+}
+
 pub fn Pill.text_size(self) -> F64 { @radius / 0.75 }
 
 // This is negative if they overlap.
@@ -35,11 +40,9 @@ pub fn outline_of(hill: Hill, ball: Ball) -> Pill {
 // If a tag `is_tied`, a line joins it to `pin`, which is on its ball.
 pub data Tag { words: Text, pill: Pill, ball: Pill, pin: Vector, is_tied: Bool = false }
 
-// A tag in its usual place, just above its ball. It has room for a wide font, so that it's in the
-// same place in every browser.
+// A tag in its usual place, just above its ball.
 pub fn Tag.new(words: Str, ball: Pill, text_size: F64) -> Tag {
-  size = 0.9 * text_size
-  pill = beside(ball, pill_around(ball.center, 0.66 * size * F64(words.size), size), 0, 0)
+  pill = beside(ball, room_for(words, ball.center, 0.9 * text_size), 0, 0)
   Tag { words, pill, ball, pin: ball.center - Vector(0.0, 0.6 * ball.radius) }
 }
 
@@ -72,9 +75,14 @@ pub fn spread(tags: [Tag], marks: [Pill]) -> List<Tag> {
 fn settle(tags: [Tag], marks: [Pill], first_steps: Int) -> List<Tag> {
   balls = tags.map(tag => tag.ball)
   var placed = List<Tag>()
-  for tag in tags { placed.push(place(tag, placed, balls, marks, fewest_steps: first_steps)) }
+  for tag in tags {
+    placed.push(place(tag, placed, balls, marks, fewest_steps: first_steps))
+  }
+
   for _ in 0..2 {
-    for i, tag in tags { placed[i] = place(tag, placed[..i] + placed[i + 1..], balls, marks) }
+    for i, tag in tags {
+      placed[i] = place(tag, placed[..i] + placed[i + 1..], balls, marks)
+    }
   }
 
   placed

@@ -4,6 +4,7 @@ import ./aim { Aim }
 import ./game { Game }
 import ./hill { Hill }
 import ./snowman { Snowman, build }
+import ./trace { Trace }
 
 // The player asked the builder to build, or the throws ran out and the wind came.
 pub type Ending = asked | wind
@@ -17,6 +18,7 @@ pub type Attempt {
   pub readonly later_aims: List<Aim>,
   pub readonly planned: Snowman?,
   pub readonly ending: Ending?,
+  pub readonly trace: Trace?,
   earlier: List<Frozen<Game>>,
 }
   // There's an aim for each ball, in the order thrown.
@@ -34,7 +36,7 @@ pub fn Attempt.new(hill: Hill) -> Attempt {
 
   game = Game(hill)
   planned = build(game)
-  Attempt { game, aims: [], later_aims: [], planned, ending: none, earlier: [] }
+  Attempt { game, aims: [], later_aims: [], planned, ending: none, trace: none, earlier: [] }
 }
 
 pub fn Attempt.is_over(self) -> Bool { @ending is not none }
@@ -77,6 +79,7 @@ pub fn Attempt.throw(edit self, aim: Aim) {
   @aims.push(aim)
   if not @later_aims.is_empty() { _ = @later_aims.remove(0) }
   @earlier.push(before)
+  @trace = none
 }
 
 // The builder thinks again only once the balls stop, so the plan holds still during a throw.
@@ -92,9 +95,10 @@ pub fn Attempt.tick(edit self) {
 
 pub fn Attempt.finish(edit self, ending: Ending) {
   require not @game.is_rolling()
-  claim identical(self, Attempt { ..old self, ending })
+  claim identical(self, Attempt { ..old self, ending, trace: none })
 
   @ending = ending
+  @trace = none
 }
 
 // Undoes the latest throw, with its thaw, whether or not its balls have stopped. If the player has
@@ -106,7 +110,9 @@ pub fn Attempt.take_back(edit self) {
   }
 
   before = @earlier.pop() else return
-  @later_aims.insert(0, @aims.remove(@aims.size - 1))
+  aim = @aims.remove(@aims.size - 1)
+  @later_aims.insert(0, aim)
+  @trace = if @game.is_rolling() { none } else { Trace(before.value, aim, @game) }
   @game = before.into_owned()
   @planned = build(@game)
   @ending = none

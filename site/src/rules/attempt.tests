@@ -91,3 +91,20 @@ test "after any moves, it's as if only the remaining throws had been made" (move
   game = played(hills[0], model.latest[..model.made])
   expect attempt.game == game and attempt.planned == build(game)
 }
+
+test "a trace follows its ball through every tick of the throw" (aim: Aim) {
+  set_time_limit(120s)
+  var attempt = attempted(three_star_throws), seen = [aim.start()].list()
+  attempt.throw(aim)
+  while attempt.game.is_rolling() {
+    attempt.tick()
+    seen.push(attempt.game.balls[3].position)
+  }
+
+  // A later throw may knock the ball on, but that's no part of its trace.
+  ended = copy attempt.game.balls[3]
+  attempt.throw(aim)
+  make(edit attempt, :settle)
+  for _ in 0..2 { attempt.take_back() }
+  expect attempt.trace?.path == seen and attempt.trace?.ball == ended
+}
