@@ -32,6 +32,14 @@ pub view Help() {
           "Each has to be at least {smallest_head} cm wide, and their shape at least {poorest_shape}%."
         </li>
         <li>"Coal makes eyes and buttons, and twigs make arms."</li>
+        <li>
+          "Take back undoes your latest throw, or Build it now. It's free, you can repeat it, and "
+          "your records stay. A violet trace shows where that ball went."
+        </li>
+        <li>
+          "A throw that you took back keeps its aim, shown by a gold diamond. "
+          "So you can mend one throw, and just press Roll for the rest."
+        </li>
       </ul>
       <shortcuts.Sheet commands={keys.commands}/>
       <button class="primary" on.click={@is_open = false}>"Back to the hill"</button>

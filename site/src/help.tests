@@ -16,3 +16,11 @@ test "the help lists the keys, which do nothing while it's open" with test_tabs 
   tab.click("Back to the hill")
   expect tab.count(role(:dialog)) == 0 and tab.is_visible("8 throws before the wind")
 }
+
+test "the help explains taking back" with test_tabs {
+  tab = open_game()
+  tab.click("How to play")
+  for words in ["Take back undoes your latest throw", "violet trace", "keeps its aim"] {
+    expect tab.has_text(role(:dialog), words)
+  }
+}
