@@ -82,14 +82,17 @@
       await settle()
     },
 
-    // Sets the sliders to an aim, which is [Stand, Aim, Push], and presses Roll.
-    async launch(aim) {
+    // Sets the sliders to an aim, which is [Stand, Aim, Push].
+    async aim(aim) {
       for (const [n, name] of ["Stand", "Aim", "Push"].entries()) {
         control(name).value = aim[n]
         control(name).dispatchEvent(new Event("input", { bubbles: true }))
         await settle()
       }
+    },
 
+    async launch(aim) {
+      await this.aim(aim)
       await this.click("Roll")
     },
 
