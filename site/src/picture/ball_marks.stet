@@ -28,12 +28,17 @@ pub fn BallMarks.new(game: Game, trace: Trace?, text_size: F64) -> BallMarks {
   BallMarks { tags: placed, dots, trace_tag }
 }
 
-// A trace's tag makes way for the real ones, so that it never moves them.
+// A trace's tag makes way for the real ones, so that it never moves them, and for its own path.
 fn tag_trace(game: Game, trace: Trace, real: [Tag], marks: [Pill], text_size: F64) -> Tag {
   side = if trace.is_within_reach { "in" } else { "out" }
   outline = outline_of(game.hill, trace.ball)
   usual = Tag("{trace.ball.width} {side}", outline, text_size)
-  tag = place(usual, real, real.map(other => other.ball), marks)
+  var path = List<Pill>()
+  for tick in 0..trace.path.size by 5 {
+    path.push(Pill { center: to_picture(game.hill, trace.path[tick]), radius: 2.0 })
+  }
+
+  tag = place(usual, real, real.map(other => other.ball), marks + path)
 
   // There's nothing inside the outline, so a line stops at its rim.
   Tag {

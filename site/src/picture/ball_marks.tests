@@ -86,7 +86,7 @@ test "a ball that lies alone has its tag above it, with no line" {
   expect not BallMarks(played(hills[2], crowded_throws), none, each(text_sizes)).tags[1].is_tied
 }
 
-test "a trace's tag is clear of the others and of the dots, and moves none of them" (
+test "a trace's tag is clear of the others, the dots and its path, and moves no other" (
   number: HillNumber,
   first: Aim,
   nudges: [(Nudge, Nudge); 8],
@@ -100,6 +100,8 @@ test "a trace's tag is clear of the others and of the dots, and moves none of th
     expect marks.tags == BallMarks(attempt.game, none, text_size).tags
     tag = marks.trace_tag else panic("a throw that has ended leaves a trace")
     expect_one_readable(tag, marks.tags, marks.dots)
+    expect attempt.trace?.path.any(spot => covers(tag.pill, to_picture(hills[number], spot)))
+      == false
   }
 }
 
