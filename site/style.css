@@ -59,12 +59,12 @@ canvas.portrait { cursor: auto; touch-action: auto; animation: sunset 0.7s ease-
 
 .news strong { display: block; color: var(--gold); font-size: 1rem }
 
-.panel { grid-area: panel; display: flex; flex-direction: column; gap: 0.6rem }
+.panel { grid-area: panel; display: flex; flex-direction: column; gap: 0.5rem }
 
 .panel section {
   display: grid;
   gap: 0.45rem;
-  padding: 0.7rem 0.9rem;
+  padding: 0.6rem 0.9rem;
   border-radius: 14px;
   background: var(--slate);
   font-variant-numeric: tabular-nums;
@@ -83,6 +83,7 @@ button:not(.primary, .ghost) { background: #34416b }
 button:not(.primary, :disabled):hover { background: var(--dim) }
 
 .outcome h2 { color: var(--gold); font: bold 1.25rem var(--font-heading) }
+.outcome .row { display: grid; grid-template-columns: 1fr 1fr }
 .outcome p { font-size: 0.9rem }
 
 .throw label { grid-template-columns: 2.8rem 1fr 3.9rem; align-items: center }
@@ -135,7 +136,7 @@ button:not(.primary, :disabled):hover { background: var(--dim) }
 .ledger dt::before { content: "● " / ""; color: var(--share) }
 
 .hills { display: grid }
-.hills button { height: auto; min-height: 1.85rem; padding: 0 0.9rem }
+.hills button { height: auto; min-height: 1.7rem; padding: 0 0.9rem }
 .hills button[aria-pressed="true"] { background: #34416b; color: white }
 .hills b { margin-right: auto; font-weight: 500 }
 .hills span { color: var(--mist); letter-spacing: 2px }

@@ -35,17 +35,19 @@ pub view Outcome() {
         "The builder needed three balls in the ring: a big one, a middling one and a small one."
       </p>
     }
+    // Take back comes second, as it does beside Roll. So a press that's meant for it, just as the
+    // result comes or goes, doesn't start over or roll.
     <div class="row">
       if @can_go_on {
         <button class="primary" autofocus on.click={play.go_to(play.hill_number + 1)}>
           "Next hill"
         </button>
+      } else {
+        <button class="primary" autofocus on.click={play.start()}>"Try again"</button>
       }
-      <button class.primary={not @can_go_on} autofocus={not @can_go_on} on.click={play.start()}>
-        "Try again"
-      </button>
-      if play.planned is not none { <button on.click={save_picture()}>"Save picture"</button> }
       <button on.click={play.take_back()}>"Take back"</button>
+      if @can_go_on { <button on.click={play.start()}>"Try again"</button> }
+      if play.planned is not none { <button on.click={save_picture()}>"Save picture"</button> }
     </div>
   </section>
 }

@@ -102,7 +102,10 @@ test "after Build it now, taking back undoes only the building, and the record s
   tab = open_game()
   roll(tab, three_star_throws)
   set_aim(tab, Aim(1, 2, 3))
+  (roll_button, take_back_button) = (tab.bounding_box("Roll"), tab.bounding_box("Take back"))
   tab.click("Build it now")
+  expect not tab.bounding_box("Take back").overlaps(roll_button)
+  expect not tab.bounding_box("Try again").overlaps(take_back_button)
   tab.click("Take back")
   expect aim_of(tab) == Aim(1, 2, 3)
   for _ in 0..2 {
