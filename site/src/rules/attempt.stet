@@ -2,7 +2,7 @@
 // no code on the page can let the plan fall behind the balls.
 import ./aim { Aim }
 import ./game { Game }
-import ./hill { Hill }
+import ./hill { Hill, reach }
 import ./snowman { Snowman, build }
 import ./trace { Trace }
 
@@ -30,6 +30,8 @@ pub type Attempt {
   // Each throw has a game to go back to, in which just the balls before it lie at rest.
   claim @earlier.size == @aims.size
   claim every n, before in @earlier { before.balls.size == n and not before.value.is_rolling() }
+  // A trace shows only while the player can aim.
+  claim if @game.is_rolling() or @is_over() { @trace is none }
 
 pub fn Attempt.new(hill: Hill) -> Attempt {
   claim identical(result.game, Game(hill)) and result.ending is none
@@ -43,6 +45,8 @@ pub fn Attempt.is_over(self) -> Bool { @ending is not none }
 
 // The attempt as it stands once these throws have all come to rest.
 pub fn Attempt.replayed(hill: Hill, aims: [Aim], later_aims: [Aim]) -> Attempt {
+  claim result.later_aims == later_aims and result.trace is none
+
   var attempt = Attempt(hill)
   for aim in aims {
     attempt.throw(aim)
@@ -72,6 +76,15 @@ pub fn Attempt.throw(edit self, aim: Aim) {
 
   claim @aims == if @game.balls.size > old @game.balls.size { old @aims + [aim] } else { old @aims }
 
+  // A throw that's made can be taken back, and replaces only the aim remembered for that throw.
+  claim if @game.balls.size > old @game.balls.size {
+    identical(@earlier[..@earlier.size - 1], old @earlier)
+      and identical(@earlier[@earlier.size - 1].value, old @game)
+      and @later_aims == old @later_aims[min(1, @later_aims.size)..]
+  } else {
+    identical(self, old self)
+  }
+
   if @is_over() or not @game.can_throw() { return }
   before = Frozen.of(@game)
   @game.throw(aim)
@@ -87,6 +100,8 @@ pub fn Attempt.tick(edit self) {
   claim if old @is_over() { identical(self, old self) }
   claim if after_tick(old @game) returns ticked { identical(@game, ticked) }
   claim @aims == old @aims and @ending == old @ending
+  claim @later_aims == old @later_aims and identical(@trace, old @trace)
+  claim identical(@earlier, old @earlier)
 
   if not @game.is_rolling() { return }
   @game.tick()
@@ -104,16 +119,44 @@ pub fn Attempt.finish(edit self, ending: Ending) {
 // Undoes the latest throw, with its thaw, whether or not its balls have stopped. If the player has
 // asked for a snowman since, it undoes only that.
 pub fn Attempt.take_back(edit self) {
-  if @ending == :asked {
-    @ending = none
-    return
+  spec last = old @aims.size - 1
+  spec undoes_throw = last >= 0 and old @ending != :asked
+  claim not @is_over()
+  claim if not undoes_throw { identical(self, Attempt { ..old self, ending: none }) }
+
+  // The game is just as it was before that throw, and the throws before it can still be taken back.
+  claim if undoes_throw {
+    identical(@game, old @earlier[last].value) and identical(@earlier, old @earlier[..last])
   }
 
+  // No aim is forgotten, or passes to another throw.
+  claim @aims + @later_aims == old @aims + old @later_aims
+
+  // A throw leaves a trace just if it had ended, and the trace has its ball as it then lay.
+  claim if undoes_throw { (@trace is none) == old @game.is_rolling() }
+  claim if undoes_throw and @trace is some(trace) {
+    identical(trace.ball, old @game.balls[last])
+      and trace.is_within_reach == (trace.ball.position.distance_to(old @game.hill.site) <= reach)
+  }
+
+  if @ending.take() == :asked { return }
   before = @earlier.pop() else return
   aim = @aims.remove(@aims.size - 1)
   @later_aims.insert(0, aim)
   @trace = if @game.is_rolling() { none } else { Trace(before.value, aim, @game) }
   @game = before.into_owned()
   @planned = build(@game)
-  @ending = none
+}
+
+// Only its claim matters: however far a throw has got, taking it back leaves nothing of it in play.
+pub fn thrown_and_taken_back(start: Attempt, aim: Aim, ticks: Int) -> Attempt {
+  claim identical(result.game, start.game) and identical(result.planned, start.planned)
+  claim result.aims == start.aims and identical(result.earlier, start.earlier)
+
+  var attempt = copy start
+  attempt.throw(aim)
+  if attempt.aims.size == start.aims.size { return attempt }
+  for _ in 0..ticks { attempt.tick() }
+  attempt.take_back()
+  attempt
 }

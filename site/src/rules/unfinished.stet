@@ -14,14 +14,27 @@ pub fn Unfinished.at(self, hill: Str) -> (List<Aim>, List<Aim>) {
 }
 
 pub fn Unfinished.keep(edit self, hill: Str, aims: [Aim], later_aims: [Aim]) {
+  claim @aims.get(hill) == aims and @later_aims.get(hill) == later_aims
+  claim is_same_but_for(hill, self, old self)
+
   @aims[hill] = aims
   @later_aims[hill] = later_aims
 }
 
 // Another tab may have kept a different attempt at the same hill since, and that one stays.
 pub fn Unfinished.forget(edit self, hill: Str, aims: [Aim], later_aims: [Aim]) {
+  claim is_same_but_for(hill, self, old self)
+
   (kept, kept_later) = @at(hill)
   if kept != aims or kept_later != later_aims { return }
   _ = @aims.swap_remove(hill)
   _ = @later_aims.swap_remove(hill)
+}
+
+spec fn is_same_but_for(hill: Str, after: Unfinished, before: Unfinished) -> Bool {
+  every name: Text {
+    name == hill
+      or (after.aims.get(name) == before.aims.get(name)
+        and after.later_aims.get(name) == before.later_aims.get(name))
+  }
 }
