@@ -63,6 +63,8 @@ The ticket left these open:
   wind has come, as it has whenever you leave with no throws left.
 - Undoing a building leaves the sliders alone, and doesn't bring back a trace.
 - Start over works on an untouched hill that has remembered aims, so that they can be forgotten.
+- The sky's color eases back over a few seconds, as it does after Start over, and a sound that has
+  begun plays out.
 
 ## What the brief left open
 
@@ -102,6 +104,9 @@ out a panic.
 | Every shape score is the one described above. Only exactly 4 : 3 : 2 scores 100%, and widths that are nearer to it never score less. | |
 | The snowman is three different balls, all within reach and of suitable sizes. If there's any such trio, the builder finds one. No other is nearer to 4 : 3 : 2, by however little. None that's just as near would earn more stars, and any tie that's left is settled as described above. | The ring's size, and measuring a distance. |
 | Between throws and at the end, the page's plan is that choice, made from the balls as they then lie. Nothing is built during a throw, and no throw or tick changes a finished attempt. | Showing the plan, and when the page ends the attempt. |
+| Taking back a throw, however far it has got, puts back the snow, balls, loose things, throws left and plan exactly as they were before it, and the earlier throws can still be taken back. After Build it now, only the building is undone. Either way the attempt is unfinished. | That the page says which way the attempt ended, that a reload gives the same hill, and drawing it. |
+| A throw replaces only the aim remembered for that throw, and taking back forgets none. Keeping or forgetting one hill's attempt leaves the other hills' alone. | Moving the sliders, and when the page keeps or forgets an attempt. |
+| A throw that's taken back leaves a trace just if it had ended. The trace has its ball as it then lay, and whether it was in the ring. There's no trace during a throw, at the end, or on a hill that's just been opened. | The trace's path, and drawing it. |
 | With three balls of 20 cm or more in the ring, the builder doesn't ask for three, and says that they don't suit just when it has no plan. | The widths that it suggests, and showing its advice. |
 | The portrait's list of trimmings is exactly what the three balls picked up. Each is somewhere that its kind belongs, or in the ball that brought it. No two that the builder moves share a spot. | That the builder does move the hat and the rest, where each lands in the picture, and drawing them. |
 | A snowman gets one star, another for a shape of 90% or better, and another for all three keepsakes. | Showing them. |
@@ -117,6 +122,12 @@ These are only tested, too:
   back after a reload or a visit to another hill.
 - The page: dragging and its interruptions, the keys, the figures in the panel, and pixels of the
   tracks, the thaw, the dots and each thing on the snowman.
+- That taking back never lowers a record, and that a throw taken back while it rolls earns nothing.
+- That a hill is drawn the same after taking back. test/take_back.mjs compares two hills, pixel by
+  pixel, with ones where only the remaining throws were made.
+- That tags are clear of each other and of the dots, for generated throws, in windows down to 320
+  pixels wide. That no tag's line runs under another tag is tested only for five crowded hills. Whether
+  a trace could pass for anything else has only been judged by eye.
 - That a ball's dot is wholly on its side of the ring's edge, and that both show through balls.
 - That every mound has a lit side and a shaded side, before and after a thaw, and that one has a sign.
   Whether they look like mounds has only been judged by eye.
@@ -130,14 +141,14 @@ These are only tested, too:
 ## The code
 
 - site/src/rules/ has the rules and their claims, with no vars or views. Begin with snow.stet,
-  builder.stet and game.stet. attempt.stet ties the builder's plan to the game, and hills.stet has
-  the five hills.
+  builder.stet and game.stet. attempt.stet ties the builder's plan to the game and takes throws back,
+  and hills.stet has the five hills.
 - site/src/picture/ draws on the canvas.
 - site/src/play.stet holds the attempt and times it, and the files beside it have the views and input.
 - test/ has scripts that play the built page in Chromium, for what a page test can't reach.
 
 The page uses Stet's look, icons, dialog and shortcuts. It has no tables, tabs or menus, so it needs
-none of the other parts.
+none of the other parts. The panel's carrot, scarf and hat are drawn by hand, to match the hill's.
 
 Many tests replay known throws. A change to a hill or to the way that balls move will need new ones,
 in rules/hills.tests and rules/samples.tests, and in each test that has throws of its own. An
