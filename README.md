@@ -1,6 +1,6 @@
 # The Last Snowman
 
-A warm wind is coming, and there's snow for one more snowman. Roll fist-sized balls down a bumpy
+A warm wind is coming, and there's snow for one more snowman. Roll small balls down a bumpy
 hill, and stop three of them in the builder's ring. Each grows by stripping a path that no later ball
 can use, and the sunny patches melt between throws. The snowman is drawn with everything that its
 three balls picked up.
@@ -16,8 +16,8 @@ tried only in Chromium.
 ## How to play
 
 Press where you want to stand, drag downhill, and let go. Dots show the first part of the path. You
-can also use the sliders, or the keys: A and D walk, the arrows aim and push, R rolls, U takes back
-and B builds.
+can also use the sliders, or the keys: A and D walk, the arrows aim and push, W and S change the size,
+R rolls, U takes back and B builds.
 
 Go through a drift for a big ball, and over thawed ground or an old track for a small one. Each of
 the five hills has three stars: for a snowman, for a shape of 90% or better, and for bringing the
@@ -31,6 +31,29 @@ Mounds turn a ball aside. Each shows under snow, in the sun and on bare ground, 
 until the first throw.
 
 Mute silences every sound at once, in every tab. A sound that it cut off doesn't come back.
+
+## Size
+
+Size is how wide the ball is when it sets off, from a fistful of 10 cm up to 60. W adds 2 cm and S
+takes 2 off. A drag leaves it alone, even one that's called off. The ball at the thrower's feet is
+drawn at that size, and the dots show that ball's path.
+
+- Any size costs one throw, and sets off from the same spot at the same speed.
+- A fistful is 4 units, from the nearest cell within a meter that has that many. A bigger ball is
+  scraped together from the snow within a meter, nearest first, and leaves a bare patch. It takes the
+  fewest units that make its width: 32 for 20 cm, 256 for 40 cm and 864 for 60 cm.
+- Size is part of a throw's aim, so it stays after a throw, and is remembered, taken back, traced and
+  kept with the rest. Start over and Try again put it back to 10. Throws that were saved before there
+  was a Size open as 10 cm.
+
+The ticket left these open:
+
+- There may be too little snow within a meter, as there is after one 60 cm ball from the same spot.
+  Then there's no throw, and trying costs none. The page says so, Roll is disabled, the ball is drawn
+  faintly and there are no dots, until you move or choose a smaller size. A remembered aim is treated
+  the same way, and is never changed to fit.
+- Of two cells that are equally near, the one further uphill is scraped first, and then the one to
+  the left. The last cell keeps whatever isn't needed. Scraping picks up no loose things.
 
 ## Taking back
 
@@ -55,9 +78,6 @@ it undoes only the building, and after the wind it takes back the last throw.
 - The builder's panel shows which of the carrot, scarf and hat each ball carries.
 - Between throws, each width tag is clear of the other tags and of the dots that mark the balls'
   spots. One that had to move, or could be taken for another ball's, has a line to its own.
-
-The ticket left these open:
-
 - You can press Build it now during the last gust. Take back then undoes only the building, and the
   hill waits with no throws left, for you to build or take back again. If you leave or reload, the
   wind has come, as it has whenever you leave with no throws left.
