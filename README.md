@@ -52,8 +52,7 @@ The ticket left these open:
   Then there's no throw, and trying costs none. The page says so, Roll is disabled, the ball is drawn
   faintly and there are no dots, until you move or choose a smaller size. A remembered aim is treated
   the same way, and is never changed to fit.
-- Of two cells that are equally near, the one further uphill is scraped first, and then the one to
-  the left. The last cell keeps whatever isn't needed. Scraping picks up no loose things.
+- The last cell that's scraped keeps whatever isn't needed. Scraping picks up no loose things.
 
 ## Taking back
 

@@ -1,7 +1,7 @@
 import ../rules/aim { Aim }
 import ../rules/attempt { Attempt }
 import ../rules/hills { hills }
-import ../rules/samples { crowded_throws, played, three_star_throws, tied_throws }
+import ../rules/samples { crowded_throws, played, three_star_throws, tied_throws, within_means }
 import ../rules/vector { Vector }
 
 // The size of words on a desktop, on a phone, and on a phone that's only 320 pixels wide.
@@ -54,7 +54,7 @@ test "between throws, every tag is in the picture, clear of the others and of th
   set_time_limit(240s)
   var game = Game(hills[number])
   for (place, push) in nudges {
-    game.throw(first.nudged(place: place, push: push))
+    game.throw(within_means(game, first.nudged(place: place, push: push)))
     while game.is_rolling() { game.tick() }
     for text_size in text_sizes {
       marks = BallMarks(game, none, text_size)
@@ -92,8 +92,12 @@ test "a trace's tag is clear of the others, the dots and its path, and moves no 
   nudges: [(Nudge, Nudge); 8],
 ) {
   set_time_limit(240s)
-  aims = nudges.map(((place, push)) => first.nudged(place: place, push: push))
-  var attempt = Attempt.replayed(hills[number], aims, [])
+  var attempt = Attempt(hills[number])
+  for (place, push) in nudges {
+    attempt.throw(within_means(attempt.game, first.nudged(place: place, push: push)))
+    while attempt.game.is_rolling() { attempt.tick() }
+  }
+
   attempt.take_back()
   for text_size in text_sizes {
     marks = BallMarks(attempt.game, attempt.trace, text_size)

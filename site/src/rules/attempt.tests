@@ -1,5 +1,5 @@
 import ./hills { hills }
-import ./samples { played, three_star_throws }
+import ./samples { played, three_star_throws, within_means }
 
 fn attempted(aims: [Aim]) -> Attempt { Attempt.replayed(hills[0], aims, []) }
 
@@ -34,10 +34,10 @@ test "taking back a throw brings back the snow, the knocked ball and the plan" {
   expect attempt.planned?.height() == 316
 }
 
-type Choice = Int where 0 <= it < 4
+type Choice = Int where 0 <= it < 5
 type Move = throw(Choice) | roll_a_little | settle | take_back | build | reload
 
-const choices: List<Aim> = three_star_throws + [Aim(70, -10, 80)]
+const choices: List<Aim> = three_star_throws + [Aim(70, -10, 80), Aim(10, 13, 93, 20)]
 
 // The ticket's rules. `latest` has the latest aim thrown as each throw, and `made` of them remain.
 data Model {
@@ -95,7 +95,7 @@ test "after any moves, it's as if only the remaining throws had been made" (move
 test "a trace follows its ball through every tick of the throw" (aim: Aim) {
   set_time_limit(120s)
   var attempt = attempted(three_star_throws), seen = [aim.start()].list()
-  attempt.throw(aim)
+  attempt.throw(within_means(attempt.game, aim))
   while attempt.game.is_rolling() {
     attempt.tick()
     seen.push(attempt.game.balls[3].position)
@@ -103,7 +103,7 @@ test "a trace follows its ball through every tick of the throw" (aim: Aim) {
 
   // A later throw may knock the ball on, but that's no part of its trace.
   ended = copy attempt.game.balls[3]
-  attempt.throw(aim)
+  attempt.throw(within_means(attempt.game, aim))
   make(edit attempt, :settle)
   for _ in 0..2 { attempt.take_back() }
   expect attempt.trace?.path == seen and attempt.trace?.ball == ended

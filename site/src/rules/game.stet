@@ -1,5 +1,5 @@
 // One attempt at a hill: the throws, the snow that they gather, and the thaws between them.
-import ./aim { Aim }
+import ./aim { Aim, smallest_size }
 import ./ball { Ball, collide, ticks_per_second }
 import ./builder { Offer }
 import ./finds { Find, Kind, strew }
@@ -7,9 +7,9 @@ import ./grid
 import ./hill { Hill, reach }
 import ./snow { Snow, Units, fistful }
 import ./vector { Vector }
-import ./width { width_of }
+import ./width { units_for, width_of }
 
-// How far the thrower will reach for a fistful of snow, in cells.
+// How far the thrower will reach for a new ball's snow, in cells, which is a meter.
 const arms_length = 10.0
 
 // Balls stop by themselves long before this. It's here so that no throw can go on forever.
@@ -134,6 +134,13 @@ spec fn melt_due(tenths: Int, thaw: Int) -> Int {
   (tenths * thaw).floor_div(10) - (tenths * (thaw - 1)).floor_div(10)
 }
 
+// A fistful has to come from one cell, but a bigger ball is scraped from as many as it takes.
+pub fn Game.has_snow_for(self, aim: Aim) -> Bool {
+  cells = grid.cells_near(aim.start(), arms_length)
+  if aim.size == smallest_size { return cells.any(cell => @snow.ground[cell] >= fistful) }
+  @snow.total_on(cells) >= units_for(aim.size)
+}
+
 // Packs a ball from the snow nearest the thrower, and sets it rolling.
 pub fn Game.throw(edit self, aim: Aim) {
   claim follows(@snow, old @snow) and @snow.melted == old @snow.melted
@@ -160,12 +167,19 @@ pub fn Game.throw(edit self, aim: Aim) {
     identical(@balls, old @balls + [thrown])
   }
 
-  if not @can_throw() { return }
+  if not @can_throw() or not @has_snow_for(aim) { return }
   start = aim.start()
-  deep_cells = grid.cells_near(start, arms_length).filter(cell => @snow.ground[cell] >= fistful)
-  nearest = deep_cells.min_by(cell => grid.center_of(cell).distance_to(start)) else return
-  @snow.pack(nearest)
-  @balls.push(Ball { position: start, velocity: aim.velocity(), width: width_of(fistful) })
+  cells = grid.cells_near(start, arms_length)
+  if aim.size == smallest_size {
+    deep_cells = cells.filter(cell => @snow.ground[cell] >= fistful)
+    nearest = deep_cells.min_by(cell => grid.center_of(cell).distance_to(start))
+    @snow.pack(nearest else panic("there's a fistful to hand"))
+  } else {
+    nearest_first = cells.sorted_by(cell => grid.center_of(cell).distance_to(start))
+    @snow.scrape(nearest_first, units_for(aim.size))
+  }
+
+  @balls.push(Ball { position: start, velocity: aim.velocity(), width: aim.size })
   @ticks_left = most_ticks
 }
 
@@ -318,11 +332,13 @@ fn heat_of(tenths: Units, thaw: Int) -> Units {
   tenths * thaw / 10 - tenths * (thaw - 1) / 10
 }
 
-// Where a throw would take its ball at each tick, until it stops or has rolled `distance` cells.
+// Where a throw would take its ball at each tick, until it stops or has rolled `distance` cells. A
+// throw that can't be made has no path.
 pub fn Game.foresee(self, aim: Aim, distance: F64) -> List<Vector> {
   var trial = copy self, path = [aim.start()].list(), rolled = 0.0
   trial.throw(aim)
   thrown = @balls.size
+  if trial.balls.size == thrown { return [] }
   while rolled < distance and trial.balls.get(thrown)?.is_moving() == true and trial.is_rolling() {
     from = trial.balls[thrown].position
     trial.tick()

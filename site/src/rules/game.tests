@@ -1,3 +1,4 @@
+import ./aim { BallSize, Place }
 import ./hill { Patch }
 import ./hills { hills }
 import ./samples { played, smooth_hill, three_star_throws }
@@ -101,12 +102,88 @@ test "a ball is within reach only if it stops near the site" {
 }
 
 test "the path that's foreseen is the one that the ball takes" {
+  aim = Aim(30, 25, 60, each(10, 11, 35, 60))
   var game = played(Hill { ..smooth_hill(), bumpiness: 1.5 }, [Aim {}])
-  path = game.foresee(Aim(30, 25, 60), 70.0)
+  path = game.foresee(aim, 70.0)
   expect path.size > 100
-  game.throw(Aim(30, 25, 60))
+  game.throw(aim)
   for position in path {
     expect game.balls[1].position == position
     game.tick()
   }
+}
+
+test "a bigger ball sets off at its size, from the same spot and as fast, for one throw" {
+  (size, units) = each((20, 32), (40, 256), (60, 864))
+  var small = Game(hills[0]), big = Game(hills[0])
+  small.throw(Aim(10, 13, 93))
+  big.throw(Aim(10, 13, 93, size))
+  expect big.balls == [Ball { ..small.balls[0], width: size }]
+  expect big.snow.balls == [units] and big.throws_left() == 7
+}
+
+test "with too little snow within a meter, there's no throw and no path" {
+  before = played(hills[0], [Aim(10, 13, 93, 60)])
+  var game = copy before
+  game.throw(Aim(10, 13, 93, 60))
+  expect game == before and game.foresee(Aim(10, 13, 93, 60), 70.0).is_empty()
+
+  // A smaller ball can still be made there, and one as big can be made further along.
+  game.throw(each(Aim(10, 13, 93, 10), Aim(10, 13, 93, 30), Aim(26, 13, 93, 60)))
+  expect game.balls.size == 2
+}
+
+// The ticket's rule, a unit at a time. It gives the ground that's left, if the ball can be made.
+fn ground_after_packing(take ground: List<Units>, aim: Aim) -> List<Units>? {
+  distances = List.filled_by(ground.size, cell => grid.center_of(cell).distance_to(aim.start()))
+  near = List.filled_by(ground.size, cell => cell).filter(cell => distances[cell] <= 10.0)
+  handful = if aim.size == 10 { 4 } else { 1 }
+  var units = 0
+  while width_of(units) < aim.size {
+    nearest = try near.filter(cell => ground[cell] >= handful).min_by(cell => distances[cell])
+    ground[nearest] -= handful
+    units += handful
+  }
+
+  ground
+}
+
+fn expect_packed_as_modeled(edit game: Game, aim: Aim) {
+  before = game
+  game.throw(aim)
+  if ground_after_packing(before.snow.ground, aim) is some(left) {
+    expect game.snow.ground == left and game.balls.last()?.width == aim.size
+  } else {
+    expect game == before
+  }
+
+  while game.is_rolling() { game.tick() }
+}
+
+// Throws that stand this close together compete for snow.
+type Step = Int where -6 <= it <= 6
+
+test "a ball is packed as a plain model packs it, or refused just when that can't" (
+  place: Place,
+  throws: [(Step, BallSize); 5],
+) {
+  set_time_limit(120s)
+  var game = Game(hills[0])
+  for (step, size) in throws {
+    expect_packed_as_modeled(edit game, Aim(place, 0, 50, size).nudged(place: step))
+  }
+}
+
+test "one spot's snow can be used up, down to the last fistful" {
+  var game = Game(Hill { ..smooth_hill(), throws: 60 })
+  for _ in 0..3 { expect_packed_as_modeled(edit game, Aim(50, 0, 50, 40)) }
+  for size in reverse 10..=60 { expect_packed_as_modeled(edit game, Aim(50, 0, 50, size)) }
+  expect game.balls.size > 3 and not game.has_snow_for(Aim {})
+}
+
+test "a fistful comes from one cell, though a bigger ball can be scraped from thin snow" {
+  var game = Game(Hill { ..smooth_hill(), drifts: [Patch(80.0, 4.0, 400.0, -3.5)] })
+  expect not game.has_snow_for(Aim {})
+  for size in [10, 11] { expect_packed_as_modeled(edit game, Aim(50, 0, 50, size)) }
+  expect game.balls.size == 1
 }

@@ -83,7 +83,7 @@ fn Hill.first_depth(self, position: Vector) -> Units {
   depth.to_int_clamped(low: 0)
 }
 
-// The woods shade the ridge, so that the thrower always has snow to pack.
+// The woods shade the ridge, so that the thrower's snow doesn't melt.
 pub fn Hill.sunshine(self, position: Vector) -> F64 {
   spot = @ragged(position)
   total_strength(@sun, spot) * ramp(spot.y, 7.0, 22.0)

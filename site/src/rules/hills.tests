@@ -49,7 +49,20 @@ test "balls stop by themselves, on the hill and apart, and keep what they carry"
 ) {
   set_time_limit(120s)
   var game = Game(hills[number])
-  for aim in aims { expect_clean_throw(edit game, aim) }
+  for aim in aims { expect_clean_throw(edit game, Aim { ..aim, size: 10 }) }
+}
+
+test "so do balls of any size that there's snow for" (number: HillNumber, aims: [Aim; 5]) {
+  set_time_limit(120s)
+  var game = Game(hills[number])
+  for aim in aims {
+    if game.has_snow_for(aim) { expect_clean_throw(edit game, aim) }
+  }
+}
+
+test "on an untouched hill, there's snow for the biggest ball at every place" {
+  game = Game(hills[each(0..hills.size)])
+  for place in 0..=100 { expect game.has_snow_for(Aim(place, 0, 50, 60)) }
 }
 
 test "there's snow to pack even if every throw is from the same place" {

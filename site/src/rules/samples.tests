@@ -35,6 +35,12 @@ pub fn played(hill: Hill, aims: [Aim]) -> Game {
   game
 }
 
+// The aim itself, or a fistful's if there's too little snow for it, so that a generated throw isn't
+// wasted.
+pub fn within_means(game: Game, aim: Aim) -> Aim {
+  if game.has_snow_for(aim) { aim } else { Aim { ..aim, size: 10 } }
+}
+
 // A snowman of perfect shape, whose balls picked up these things.
 pub fn snowman_with(base: [Kind], body: [Kind], head: [Kind]) -> Snowman {
   Snowman(

@@ -2,7 +2,7 @@
 
 pub type Units = Int where it >= 0
 
-// A new ball is packed from this much snow.
+// The smallest ball is packed from this much snow.
 pub const fistful = 4
 
 // `ground` has the depth of each cell, and `balls` has the snow in each ball, in the order thrown.
@@ -32,6 +32,22 @@ pub fn Snow.pack(edit self, cell: Int) {
 
   @ground[cell] -= fistful
   @balls.push(fistful)
+}
+
+pub fn Snow.total_on(self, cells: [Int]) -> Int { cells.sum(cell => @ground[cell]) }
+
+// Scrapes a new ball together from these cells in turn, until it has `units`.
+pub fn Snow.scrape(edit self, cells: [Int], units: Units) {
+  require @total_on(cells) >= units
+
+  var gathered = 0
+  for cell in cells {
+    taken = min(@ground[cell], units - gathered)
+    @ground[cell] -= taken
+    gathered += taken
+  }
+
+  @balls.push(gathered)
 }
 
 // Moves all of a cell's snow into a ball.
