@@ -63,8 +63,8 @@ canvas.portrait { cursor: auto; touch-action: auto; animation: sunset 0.7s ease-
 
 .panel section {
   display: grid;
-  gap: 0.45rem;
-  padding: 0.6rem 0.9rem;
+  gap: 0.4rem;
+  padding: 0.5rem 0.9rem;
   border-radius: 14px;
   background: var(--slate);
   font-variant-numeric: tabular-nums;
@@ -87,6 +87,7 @@ button:not(.primary, :disabled):hover { background: var(--dim) }
 .outcome p { font-size: 0.9rem }
 
 .throw label { grid-template-columns: 2.8rem 1fr 3.9rem; align-items: center }
+.throw label + label { margin-top: -0.3rem }
 .throw label > * { grid-column: auto; grid-row: auto }
 .throw label span { color: var(--mist); font-size: 0.82rem; text-align: end }
 .throw input { min-width: 0; accent-color: var(--gold) }
@@ -149,6 +150,7 @@ button:not(.primary, :disabled):hover { background: var(--dim) }
 .help h2 { outline: none; font: bold 1.4rem var(--font-heading) }
 
 @media (pointer: coarse) {
+  .throw label + label { margin-top: 0 }
   .hills button { min-height: 2.6rem }
 }
 

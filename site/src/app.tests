@@ -3,7 +3,7 @@ import ./picture/camera { scale_at, to_picture }
 import ./playing { carrot_orange, color_at, open_game, roll }
 import ./rules/aim { Aim }
 import ./rules/hills { hills }
-import ./rules/samples { played }
+import ./rules/samples { played, three_star_throws }
 import ./rules/vector { Vector }
 
 with test_tabs
@@ -106,6 +106,27 @@ test "the page fits a phone, with the picture and Roll both in sight" {
   expect not tab.overflows_horizontally(css("html"))
   button = tab.bounding_box("Roll")
   expect button.y + button.height < 680.0
+}
+
+fn expect_no_scrolling(tab: BrowserTab) {
+  for part in ["main", ".hills"] {
+    box = tab.bounding_box(css(part))
+    expect box.y >= 0.0 and box.y + box.height <= 800.0
+  }
+}
+
+test "the whole panel fits a desktop window that's 800 pixels high" {
+  set_time_limit(180s)
+  tab = open_game()
+  tab.resize(1280, 800)
+  expect_no_scrolling(tab)
+  roll(tab, three_star_throws + [Aim(50, 0, 100, 60)])
+  expect_no_scrolling(tab)
+  for (key, words) in [("u", "Next aim remembered"), ("b", "Save picture")] {
+    tab.press(key)
+    expect tab.is_visible(words)
+    expect_no_scrolling(tab)
+  }
 }
 
 test "nothing breaks under random clicks and keys" {

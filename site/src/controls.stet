@@ -1,6 +1,6 @@
 // The controls for a throw.
 import ./play
-import ./rules/aim { Aim, Angle, widest_angle }
+import ./rules/aim { Aim, Angle, largest_size, smallest_size, widest_angle }
 
 pub view ThrowControls() {
   live left = play.attempt.game.throws_left()
@@ -30,6 +30,14 @@ pub view ThrowControls() {
       level={play.aim.push}
       reading="{play.aim.push}%"
       on.slide={play.set_aim(Aim { ..play.aim, push: value })}
+    />
+    <Slider
+      label="Size"
+      low={smallest_size}
+      high={largest_size}
+      level={play.aim.size}
+      reading="{play.aim.size} cm"
+      on.slide={play.set_aim(Aim { ..play.aim, size: value })}
     />
     <div class="row">
       <button class="primary" disabled={not play.can_throw} on.click={play.throw()}>"Roll"</button>

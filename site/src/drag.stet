@@ -21,6 +21,7 @@ pub fn Drag.aim(self) -> Aim {
   pull = @to - @from
   degrees = (pull.x / scale).atan2(pull.y / camera.row_height).to_degrees()
   Aim {
+    ..@earlier,
     place,
     angle: degrees.round().to_int_clamped(-widest_angle, widest_angle),
     push: ((pull.length() - shortest_pull) / pull_per_push).round().to_int_clamped(0, 100),

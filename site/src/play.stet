@@ -148,7 +148,7 @@ pub fn start_drag(pointer: Int, point: Vector) {
 pub fn move_drag(pointer: Int, point: Vector) {
   if edit @drag is some(drag) and drag.pointer == pointer {
     drag.to = point
-    @aim = drag.aim()
+    aim_by_drag(drag.aim())
   }
 }
 
@@ -160,8 +160,11 @@ pub fn end_drag(pointer: Int) {
 }
 
 pub fn cancel_drag() {
-  if @drag.take() is some(canceled) { @aim = canceled.earlier }
+  if @drag.take() is some(canceled) { aim_by_drag(canceled.earlier) }
 }
+
+// A drag leaves the size alone, and the keys may have changed it since the drag began.
+fn aim_by_drag(dragged: Aim) { @aim = Aim { ..dragged, size: @aim.size } }
 
 // A button that's let go in another window may never be reported.
 task cancel_drag_on_leaving {

@@ -19,6 +19,7 @@ pub fn set_aim(tab: BrowserTab, aim: Aim) {
   tab.type("Stand", "{aim.place}")
   tab.type("Aim", "{aim.angle}")
   tab.type("Push", "{aim.push}")
+  tab.type("Size", "{aim.size}")
 }
 
 // Throws each ball, and waits for it to stop and for the gust to pass.
@@ -32,9 +33,9 @@ pub fn roll(tab: BrowserTab, aims: [Aim]) {
 
 // What the sliders read.
 pub fn aim_of(tab: BrowserTab) -> Aim {
-  [place, angle, push] = ["Stand", "Aim", "Push"].filter_map(name => tab.value(name).to_int())
+  [place, angle, push, size] = ["Stand", "Aim", "Push", "Size"].filter_map(name => tab.value(name).to_int())
     else panic("each slider has a number")
-  Aim(place, angle, push)
+  Aim(place, angle, push, size)
 }
 
 pub fn remembered_count(tab: BrowserTab) -> Int { tab.count(css(".pips .remembered")) }
