@@ -1,5 +1,7 @@
 import test_tabs { BrowserTab, becomes_true, css, wait }
-import ./playing { aim_of, balls_of, open_game, plan_of, remembered_count, roll, set_aim, snow_of }
+import ./playing {
+  aim_of, balls_of, choose, open_game, plan_of, remembered_count, roll, set_aim, snow_of,
+}
 import ./rules/samples { three_star_throws }
 
 with test_tabs
@@ -73,4 +75,65 @@ test "every throw is taken back, the first is mended, and the rest are rolled as
 
   expect balls_of(tab) == ["138 base", "109 body", "70 head"]
   expect plan_of(tab) == "Shape 95%, 317 cm tall"
+}
+
+test "a head is rolled again at a bigger size, which its take-back and its trace keep" {
+  set_time_limit(180s)
+  tab = open_game()
+  roll(tab, three_star_throws)
+  expect_good_three(tab)
+  tab.click("Take back")
+  tab.type("Size", "40")
+  tab.click("Roll")
+  expect balls_of(tab)[2] == "40 …"
+  wait(9s)
+  expect tab.has_text(css(".news"), "Ball 3 stopped in the ring, 76 cm wide, with 1 hat")
+  expect plan_of(tab) == "Shape 89%, 322 cm tall"
+
+  set_aim(tab, Aim {})
+  tab.click("Take back")
+  expect aim_of(tab) == Aim(91, -33, 11, 40)
+  expect tab.name_of(css("canvas")).ends_with("ended at 76 cm, in the ring")
+}
+
+test "a bigger head on the same path earns a star, and Try again goes back to a fistful" {
+  set_time_limit(180s)
+  tab = open_game()
+  choose(tab, "Fir Wood")
+  roll(tab, [Aim(78, -24, 72), Aim(39, -3, 21), Aim(35, 2, 24)])
+  expect balls_of(tab) == ["131 base", "106 body", "48 head"]
+  expect plan_of(tab) == "Shape 80%, 285 cm tall"
+
+  tab.click("Take back")
+  tab.type("Size", "50")
+  tab.click("Roll")
+  wait(9s)
+  expect balls_of(tab) == ["131 base", "106 body", "65 head"]
+  expect plan_of(tab) == "Shape 93%, 302 cm tall"
+  tab.click("Build it now")
+  expect tab.texts(css(".hills [aria-pressed=true]")) == ["Fir Wood 93% ★★☆"]
+  tab.click("Try again")
+  expect aim_of(tab) == Aim(50, 0, 50, 10)
+}
+
+test "each throw's size is remembered, through take-backs and a reload, until starting over" {
+  set_time_limit(240s)
+  aims = [Aim(10, 13, 93, 50), Aim(61, -21, 12, 30), Aim(91, -33, 11, 20)]
+  tab = open_game()
+  roll(tab, aims)
+  expect balls_of(tab) == ["143 base", "111 body", "71 head"]
+  expect plan_of(tab) == "Shape 97%, 325 cm tall"
+  for _ in aims { tab.click("Take back") }
+  expect snow_of(tab) == "146,811 / 0 / 0"
+
+  tab.reload()
+  for aim in aims {
+    expect aim_of(tab) == aim
+    tab.click("Roll")
+    wait(9s)
+  }
+
+  expect balls_of(tab) == ["143 base", "111 body", "71 head"]
+  tab.click("Start over")
+  expect aim_of(tab) == Aim(50, 0, 50, 10)
 }

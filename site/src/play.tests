@@ -1,5 +1,5 @@
 import test_tabs { BrowserTab, becomes_true, css, wait }
-import ./playing { aim_of, balls_of, choose, open_game, remembered_count }
+import ./playing { aim_of, balls_of, choose, open_game, plan_of, remembered_count }
 import ./rules/samples { played, three_star_throws }
 
 with test_tabs
@@ -137,6 +137,34 @@ test "an untouched hill keeps its remembered aims, until the player starts over"
   tab.click("Start over")
   tab.reload()
   expect remembered_count(tab) == 0 and aim_of(tab) == Aim {}
+}
+
+test "throws that were saved before there was a Size open as fistfuls" {
+  set_time_limit(120s)
+  tab = open_game()
+  tab.store(:local, "hill", `"Fir Wood"`)
+  tab.store(
+    :local,
+    "unfinished",
+    `{"aims":{"Fir Wood":[{"place":81,"angle":-20,"push":87}]},`
+      + `"later_aims":{"Fir Wood":[{"place":30,"angle":0,"push":60}]}}`,
+  )
+  tab.reload()
+  expect tab.texts(css(".balls b")) == ["135"]
+  expect remembered_count(tab) == 1 and aim_of(tab) == Aim(30, 0, 60, 10)
+}
+
+test "a throw's size is kept with the attempt" {
+  set_time_limit(240s)
+  (size, base, plan) =
+    each((60, "143 base", "Shape 97%, 326 cm tall"), (10, "134 base", "Shape 88%, 317 cm tall"))
+  tab = open_game()
+  choose(tab, "Molehills")
+  playing.roll(tab, [Aim(32, 14, 33), Aim(87, -12, 89, size), Aim(24, 25, 74)])
+  for _ in 0..2 {
+    expect balls_of(tab) == ["108 body", base, "75 head"] and plan_of(tab) == plan
+    tab.reload()
+  }
 }
 
 type Sequel = build | start_over | leave | reload
