@@ -1,5 +1,5 @@
 #!/usr/bin/env node
-// Plays a hill to its end and takes throws back. The picture then has to match, pixel by pixel, one in
+// Plays a hill and takes throws back. The picture then has to match, pixel by pixel, one in
 // which only the remaining throws were made.
 import assert from "node:assert/strict"
 import { withBrowser } from "./support/chromium.mjs"
@@ -14,6 +14,11 @@ const attempts = [
   {
     hill: "The Knoll",
     aims: [[45, 0, 100], [55, 0, 100], [0, 45, 100], [100, -45, 100], [0, -60, 100], [100, 0, 100]],
+    kept: 0,
+  },
+  {
+    hill: "Home Slope",
+    aims: [[10, 13, 93, 50], [61, -21, 12, 30], [91, -33, 11, 20], [0, 0, 50, 40], [100, 0, 50, 60]],
     kept: 0,
   },
 ]

@@ -29,7 +29,9 @@ view Page() {
     <div id="stage" class="stage">
       <Stage/>
       <p class="news" role="status">
-        if play.attempt.game.balls.is_empty() {
+        if play.lacks_snow {
+          <strong>"Too little snow here for {play.aim.size} cm. "</strong>
+        } else if play.attempt.game.balls.is_empty() {
           <strong>"Drag downhill, and let go to roll. "</strong>
         }
         {if play.is_over { last_word(play.planned) } else { news(play.attempt.game) }}

@@ -40,7 +40,13 @@ pub view ThrowControls() {
       on.slide={play.set_aim(Aim { ..play.aim, size: value })}
     />
     <div class="row">
-      <button class="primary" disabled={not play.can_throw} on.click={play.throw()}>"Roll"</button>
+      <button
+        class="primary"
+        disabled={not play.can_throw or play.lacks_snow}
+        on.click={play.throw()}
+      >
+        "Roll"
+      </button>
       <button disabled={not play.can_take_back} on.click={play.take_back()}>"Take back"</button>
     </div>
     <div class="throws">

@@ -1,6 +1,6 @@
 import test_tabs { BrowserTab, becomes_true, css, wait }
 import ./playing {
-  aim_of, balls_of, choose, open_game, plan_of, remembered_count, roll, set_aim, snow_of,
+  aim_of, balls_of, choose, open_game, plan_of, remembered_count, roll, set_aim, snow_of, zoom,
 }
 import ./rules/samples { three_star_throws }
 
@@ -136,4 +136,40 @@ test "each throw's size is remembered, through take-backs and a reload, until st
   expect balls_of(tab) == ["143 base", "111 body", "71 head"]
   tab.click("Start over")
   expect aim_of(tab) == Aim(50, 0, 50, 10)
+}
+
+test "with too little snow for its size, the page says so, and nothing rolls until that's mended" {
+  set_time_limit(180s)
+  tab = open_game()
+  notice = "Too little snow here for 60 cm."
+  roll(tab, [Aim(10, 13, 93, 60)])
+  snow = snow_of(tab)
+  expect tab.has_text(css(".news"), notice) and tab.has_text(css(".news"), "Ball 1 stopped")
+  expect tab.is_disabled("Roll")
+  tab.press("r")
+  tab.finger_down(css("canvas"), 265.0 * zoom(tab), 220.0)
+  tab.finger_move(css("canvas"), 265.0 * zoom(tab), 400.0)
+  tab.finger_up()
+  expect aim_of(tab).angle == 0 and tab.has_text(css(".news"), notice)
+  expect tab.is_visible("7 throws before the wind") and snow_of(tab) == snow
+
+  (slider, level, ball) = each(("Size", "30", "30 …"), ("Stand", "50", "60 …"))
+  tab.type(slider, level)
+  expect not tab.has_text(css(".news"), "Too little snow")
+  tab.click("Roll")
+  expect balls_of(tab)[1] == ball
+}
+
+test "a remembered aim that a mended throw has left no snow for is refused, and kept as it was" {
+  set_time_limit(180s)
+  tab = open_game()
+  roll(tab, [Aim(10, 13, 93), Aim(12, 0, 50, 60)])
+  for key in ["u", "u"] { tab.press(key) }
+  roll(tab, [Aim(10, 13, 93, 60)])
+  for _ in 0..2 {
+    tab.press("r")
+    expect tab.is_disabled("Roll") and balls_of(tab) == ["145 in"]
+    expect aim_of(tab) == Aim(12, 0, 50, 60) and remembered_count(tab) == 1
+    tab.reload()
+  }
 }

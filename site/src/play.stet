@@ -47,6 +47,7 @@ pub var seconds_since_end = 0.0
 var spare_seconds = 0.0
 
 pub live can_throw = @attempt.game.can_throw() and not @is_over
+pub live lacks_snow = @can_throw and not @attempt.game.has_snow_for(@aim)
 pub live can_build = @planned is not none and not @attempt.game.is_rolling() and not @is_over
 pub live can_take_back = not @attempt.aims.is_empty()
 pub live can_start_over = @can_take_back or not @attempt.later_aims.is_empty()
@@ -121,7 +122,7 @@ pub fn set_aim(chosen: Aim) {
 }
 
 pub fn throw() {
-  if not @can_throw { return }
+  if not @can_throw or @lacks_snow { return }
   sounds.wake()
   @attempt.throw(@aim)
   keep_attempt()

@@ -112,6 +112,15 @@ test "of two tabs' attempts, the one with the latest throw or take-back is kept"
   expect aim_of(third) == Aim(91, -33, 11) and remembered_count(third) == 1
 }
 
+test "a throw that's refused for want of snow doesn't replace another tab's attempt" {
+  set_time_limit(180s)
+  first = open_game()
+  playing.roll(first, [Aim(10, 13, 93, 60)])
+  playing.roll(open_game(), [three_star_throws[1]])
+  first.press("r")
+  expect balls_of(open_game()).size == 2
+}
+
 // Four throws on Home Slope, as they were saved before there was Take back.
 const old_save = `{"aims":{"Home Slope":[{"place":10,"angle":13,"push":93},`
   + `{"place":61,"angle":-21,"push":12},{"place":91,"angle":-33,"push":11},`

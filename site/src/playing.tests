@@ -33,8 +33,9 @@ pub fn roll(tab: BrowserTab, aims: [Aim]) {
 
 // What the sliders read.
 pub fn aim_of(tab: BrowserTab) -> Aim {
-  [place, angle, push, size] = ["Stand", "Aim", "Push", "Size"].filter_map(name => tab.value(name).to_int())
-    else panic("each slider has a number")
+  [place, angle, push, size] = ["Stand", "Aim", "Push", "Size"].filter_map(
+    name => tab.value(name).to_int()
+  ) else panic("each slider has a number")
   Aim(place, angle, push, size)
 }
 

@@ -82,10 +82,10 @@
       await settle()
     },
 
-    // Sets the sliders to an aim, which is [Stand, Aim, Push].
-    async aim(aim) {
-      for (const [n, name] of ["Stand", "Aim", "Push"].entries()) {
-        control(name).value = aim[n]
+    // Sets the sliders to an aim, which is [Stand, Aim, Push], with a Size if that isn't 10.
+    async aim([Stand, Aim, Push, Size = 10]) {
+      for (const [name, level] of Object.entries({ Stand, Aim, Push, Size })) {
+        control(name).value = level
         control(name).dispatchEvent(new Event("input", { bubbles: true }))
         await settle()
       }

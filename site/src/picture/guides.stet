@@ -8,18 +8,18 @@ import ./pen { Pen, disc, line, placed, polygon }
 import ./tags { Pill, pill_around }
 
 pub const ink = "#27386e"
-const path_blue = "#1877e6"
+pub const path_blue = "#1877e6"
 
 // Dots mark the start of the ball's path. They're evenly spaced in time, so they spread with speed.
 pub fn draw_path(pen: Pen, hill: Hill, path: [Vector]) {
   points = path.map(position => to_picture(hill, position))
   line(pen, "rgb(24 119 230 / 0.16)", 14.0, points.map(point => (point.x, point.y)))
-  for tick in 0..path.size by 15 {
+  for tick in 15..path.size by 15 {
     point = points[tick]
     along = F64(tick) / F64(path.size)
     pen.global_alpha = min(1.0, 3.0 * (1.0 - along))
     disc(pen, "white", point.x, point.y, 4.6 + 2.0 * along)
-    if tick > 0 { disc(pen, path_blue, point.x, point.y, 2.8 + 2.0 * along) }
+    disc(pen, path_blue, point.x, point.y, 2.8 + 2.0 * along)
   }
 
   pen.global_alpha = 1

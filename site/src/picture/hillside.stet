@@ -1,19 +1,21 @@
 // Everything that lies or stands on the hill.
 import browser
 import ../rules/aim { Aim }
+import ../rules/ball { Ball }
 import ../rules/finds { Find, keepsakes }
 import ../rules/game { Game }
 import ../rules/hill { Hill, reach }
 import ../rules/vector { Vector }
 import ./camera { scale_at, to_picture }
-import ./pen { Pen, oval, placed }
+import ./guides { path_blue }
+import ./pen { Pen, disc, oval, placed }
 import ./people { Child, draw_child }
 import ./ring { draw_ring }
 import ./scenery { draw_fir }
 import ./snowball { draw_ball }
 import ./things { draw_loose }
 
-type Figure = tree | child(Child, cheer: F64) | ball(Int)
+type Figure = tree | child(Child, cheer: F64) | ball(Int) | next_ball
 
 // The builder's ring and the loose finds, which are all flat on the ground.
 pub fn draw_ground_things(pen: Pen, game: Game, seconds: F64) {
@@ -40,12 +42,23 @@ pub fn draw_figures(pen: Pen, game: Game, aim: Aim, builder_cheer: F64) {
   )
   figures.push((game.hill.site + Vector(reach + 6.0, 6.0), :child(:builder, builder_cheer)))
   for i, ball in game.balls { figures.push((ball.position, :ball(i))) }
+  if game.can_throw() { figures.push((aim.start(), :next_ball)) }
 
   for (position, figure) in figures.sorted_by(((position, _)) => position.y) {
     placed(pen, to_picture(game.hill, position), scale_at(position.y), () => match figure {
       :tree => draw_fir(pen)
       :child(child, cheer) => draw_child(pen, child, cheer)
       :ball(i) => draw_ball(pen, game.balls[i], game.carried_by(i))
+      :next_ball => draw_next_ball(pen, aim, game.has_snow_for(aim))
     })
   }
+}
+
+// The ball at the thrower's feet is at its true size, so that every step of Size shows. A rim in
+// the color of its dots sets it off from the snow.
+fn draw_next_ball(pen: Pen, aim: Aim, has_snow: Bool) {
+  if not has_snow { pen.global_alpha = 0.3 }
+  ball = Ball { position: aim.start(), velocity: Vector {}, width: aim.size }
+  disc(pen, path_blue, 0.0, -0.7 * ball.radius(), ball.radius() + 0.25)
+  draw_ball(pen, ball, [], least_radius: 0.0)
 }

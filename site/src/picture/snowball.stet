@@ -27,10 +27,10 @@ fn outline_at(angle: F64, turned: F64) -> (F64, F64) {
   (radius * angle.cos(), radius * angle.sin())
 }
 
-// Draws a ball that rests on the origin, measured in cells.
-pub fn draw_ball(pen: Pen, ball: Ball, finds: [Find]) {
-  // A fistful would be too small to follow at its true size.
-  radius = max(ball.radius(), 0.9)
+// Draws a ball that rests on the origin, measured in cells. Once it's thrown, a fistful would be
+// too small to follow at its true size.
+pub fn draw_ball(pen: Pen, ball: Ball, finds: [Find], least_radius: F64 = 0.9) {
+  radius = max(ball.radius(), least_radius)
   oval(pen, "rgb(30 45 100 / 0.3)", radius * 0.35, radius * 0.1, radius * 1.1, radius * 0.45)
   placed(pen, Vector(0.0, -0.7 * radius), radius, () => {
     draw_sphere(pen, ball.turned)
