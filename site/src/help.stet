@@ -2,6 +2,7 @@ import icons { Icon }
 import widgets/dialog
 import widgets/shortcuts
 import ./keys
+import ./rules/aim { largest_size, smallest_size }
 import ./rules/builder { poorest_shape, smallest_head }
 
 pub view Help() {
@@ -24,6 +25,11 @@ pub view Help() {
         </li>
         <li>
           "A ball takes all the snow in its path. Drifts make it huge, and bare ground adds nothing."
+        </li>
+        <li>
+          "Size packs a bigger ball, from {smallest_size} to {largest_size} cm, and it still costs one "
+          "throw. It's scraped from the snow within a meter of you. If there's too little, move or "
+          "choose a smaller size."
         </li>
         <li>"Sunny patches melt between throws."</li>
         <li>"A ball can knock another into the ring, or out of it."</li>

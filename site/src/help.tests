@@ -24,3 +24,11 @@ test "the help explains taking back" with test_tabs {
     expect tab.has_text(role(:dialog), words)
   }
 }
+
+test "the help explains Size, and lists its keys" with test_tabs {
+  tab = open_game()
+  tab.click("How to play")
+  for words in ["from 10 to 60 cm", "within a meter", "too little", "Bigger ball", "Smaller ball"] {
+    expect tab.has_text(role(:dialog), words)
+  }
+}
