@@ -1,16 +1,14 @@
 // One attempt at a hill: the throws, the snow that they gather, and the thaws between them.
-import ./aim { Aim, smallest_size }
+import ./aim { Aim }
 import ./ball { Ball, collide, ticks_per_second }
 import ./builder { Offer }
 import ./finds { Find, Kind, strew }
 import ./grid
 import ./hill { Hill, reach }
-import ./snow { Snow, Units, fistful }
+import ./packing { is_from_nearby, is_to_hand }
+import ./snow { Snow, Units }
 import ./vector { Vector }
 import ./width { units_for, width_of }
-
-// How far the thrower will reach for a new ball's snow, in cells, which is a meter.
-const arms_length = 10.0
 
 // Balls stop by themselves long before this. It's here so that no throw can go on forever.
 const most_ticks = 30 * ticks_per_second
@@ -134,11 +132,8 @@ spec fn melt_due(tenths: Int, thaw: Int) -> Int {
   (tenths * thaw).floor_div(10) - (tenths * (thaw - 1)).floor_div(10)
 }
 
-// A fistful has to come from one cell, but a bigger ball is scraped from as many as it takes.
 pub fn Game.has_snow_for(self, aim: Aim) -> Bool {
-  cells = grid.cells_near(aim.start(), arms_length)
-  if aim.size == smallest_size { return cells.any(cell => @snow.ground[cell] >= fistful) }
-  @snow.total_on(cells) >= units_for(aim.size)
+  packing.has_enough(@snow, aim.start(), aim.size)
 }
 
 // Packs a ball from the snow nearest the thrower, and sets it rolling.
@@ -150,35 +145,28 @@ pub fn Game.throw(edit self, aim: Aim) {
   // A throw is made just when one is left, no other is under way, and there's snow to hand.
   spec is_made = old @balls.size < old @hill.throws
     and not old @is_rolling()
-    and any cell in grid.cells_near(aim.start(), arms_length) {
-      0 <= cell < grid.cell_count and old @snow.ground[cell] >= fistful
-    }
+    and is_to_hand(old @snow, aim.start(), aim.size)
 
   claim if is_made {
-    @is_rolling() and @snow.balls == old @snow.balls + [fistful]
+    @is_rolling() and @snow.balls == old @snow.balls + [units_for(aim.size)]
   } else {
     identical(self, old self)
   }
 
-  // The new ball is fist-sized and sets off as it was aimed, and the others are left where they
-  // lie.
+  // The new ball is the size that was chosen and sets off as it was aimed, and the others are left
+  // where they lie.
   claim if is_made {
-    thrown = Ball { position: aim.start(), velocity: aim.velocity(), width: 10 }
+    thrown = Ball { position: aim.start(), velocity: aim.velocity(), width: aim.size }
     identical(@balls, old @balls + [thrown])
+  }
+
+  claim if is_made {
+    is_from_nearby(@snow.ground, old @snow.ground, aim.start(), aim.size)
   }
 
   if not @can_throw() or not @has_snow_for(aim) { return }
   start = aim.start()
-  cells = grid.cells_near(start, arms_length)
-  if aim.size == smallest_size {
-    deep_cells = cells.filter(cell => @snow.ground[cell] >= fistful)
-    nearest = deep_cells.min_by(cell => grid.center_of(cell).distance_to(start))
-    @snow.pack(nearest else panic("there's a fistful to hand"))
-  } else {
-    nearest_first = cells.sorted_by(cell => grid.center_of(cell).distance_to(start))
-    @snow.scrape(nearest_first, units_for(aim.size))
-  }
-
+  packing.pack(edit @snow, start, aim.size)
   @balls.push(Ball { position: start, velocity: aim.velocity(), width: aim.size })
   @ticks_left = most_ticks
 }
@@ -332,14 +320,41 @@ fn heat_of(tenths: Units, thaw: Int) -> Units {
   tenths * thaw / 10 - tenths * (thaw - 1) / 10
 }
 
+// Only claims use this: the game some ticks after a throw.
+fn played_on(take game: Game, aim: Aim, ticks: Int) -> Game {
+  if ticks <= 0 {
+    game.throw(aim)
+    return game
+  }
+
+  var later = played_on(game, aim, ticks - 1)
+  later.tick()
+  later
+}
+
 // Where a throw would take its ball at each tick, until it stops or has rolled `distance` cells. A
 // throw that can't be made has no path.
 pub fn Game.foresee(self, aim: Aim, distance: F64) -> List<Vector> {
+  claim result.is_empty() == not (@can_throw() and is_to_hand(@snow, aim.start(), aim.size))
+  claim every tick, position in result {
+    if played_on(self, aim, tick) returns later {
+      identical(later.balls.get(@balls.size)?.position, some(position))
+    }
+  }
+
   var trial = copy self, path = [aim.start()].list(), rolled = 0.0
   trial.throw(aim)
   thrown = @balls.size
   if trial.balls.size == thrown { return [] }
   while rolled < distance and trial.balls.get(thrown)?.is_moving() == true and trial.is_rolling() {
+    invariant path.size >= 1
+    invariant if played_on(self, aim, path.size - 1) returns later { identical(trial, later) }
+    invariant every tick, position in path {
+      if played_on(self, aim, tick) returns later {
+        identical(later.balls.get(thrown)?.position, some(position))
+      }
+    }
+
     from = trial.balls[thrown].position
     trial.tick()
     path.push(trial.balls[thrown].position)

@@ -2,6 +2,7 @@ import ./aim { BallSize, Place }
 import ./hill { Patch }
 import ./hills { hills }
 import ./samples { played, smooth_hill, three_star_throws }
+import ./snow { fistful }
 
 expect [1, 2, 3, 4].map(thaw => heat_of(15, thaw)) == [1, 2, 1, 2]
 expect [1, 2, 3, 4].map(thaw => heat_of(3, thaw)) == [0, 0, 0, 1]

@@ -23,15 +23,43 @@ pub fn center_of(cell: Int) -> Vector {
 
 // The cells whose centers are within `radius` of a position.
 pub fn cells_near(position: Vector, radius: F64) -> List<Int> {
+  claim result.all_distinct(cell => cell)
+  claim every cell in result {
+    0 <= cell < cell_count and center_of(cell).distance_to(position) <= radius
+  }
+
   var cells = List<Int>()
   for row in row_at(position.y - radius)..=row_at(position.y + radius) {
+    invariant cells.all_distinct(cell => cell)
+    invariant every cell in cells {
+      0 <= cell < row * columns and center_of(cell).distance_to(position) <= radius
+    }
+
     for column in column_at(position.x - radius)..=column_at(position.x + radius) {
+      invariant cells.all_distinct(cell => cell)
+      invariant every cell in cells {
+        0 <= cell < row * columns + column and center_of(cell).distance_to(position) <= radius
+      }
+
       cell = row * columns + column
       if center_of(cell).distance_to(position) <= radius { cells.push(cell) }
     }
   }
 
   cells
+}
+
+// The same cells, from the nearest to the furthest.
+pub fn cells_outward(position: Vector, radius: F64) -> List<Int> {
+  claim is_permutation(result, cells_near(position, radius))
+  claim every later in 0..result.size {
+    every earlier in 0..later {
+      center_of(result[earlier]).distance_to(position)
+        <= center_of(result[later]).distance_to(position)
+    }
+  }
+
+  cells_near(position, radius).sorted_by(cell => center_of(cell).distance_to(position))
 }
 
 fn column_at(x: F64) -> Int { x.to_int_clamped(0, columns - 1) }

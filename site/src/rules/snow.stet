@@ -38,10 +38,28 @@ pub fn Snow.total_on(self, cells: [Int]) -> Int { cells.sum(cell => @ground[cell
 
 // Scrapes a new ball together from these cells in turn, until it has `units`.
 pub fn Snow.scrape(edit self, cells: [Int], units: Units) {
+  proved require cells.all_distinct(cell => cell)
   require @total_on(cells) >= units
+  claim @balls == old @balls + [units]
+  claim @melted == old @melted and @fallen == old @fallen
+  claim @ground.size == old @ground.size
+  claim every cell in 0..@ground.size {
+    @ground[cell] == old @ground[cell] or (@ground[cell] < old @ground[cell] and cells.has(cell))
+  }
+
+  // No cell is touched until those before it are bare.
+  claim every later in 0..cells.size {
+    every earlier in 0..later {
+      @ground[cells[later]] == old @ground[cells[later]] or @ground[cells[earlier]] == 0
+    }
+  }
 
   var gathered = 0
-  for cell in cells {
+  for at, cell in cells {
+    invariant gathered == min(units, cells[..at].sum(done => old @ground[done]))
+    invariant every later in at..cells.size { @ground[cells[later]] == old @ground[cells[later]] }
+    invariant gathered == units or every done in 0..at { @ground[cells[done]] == 0 }
+
     taken = min(@ground[cell], units - gathered)
     @ground[cell] -= taken
     gathered += taken
