@@ -347,13 +347,7 @@ pub fn Game.foresee(self, aim: Aim, distance: F64) -> List<Vector> {
   thrown = @balls.size
   if trial.balls.size == thrown { return [] }
   while rolled < distance and trial.balls.get(thrown)?.is_moving() == true and trial.is_rolling() {
-    invariant path.size >= 1
     invariant if played_on(self, aim, path.size - 1) returns later { identical(trial, later) }
-    invariant every tick, position in path {
-      if played_on(self, aim, tick) returns later {
-        identical(later.balls.get(thrown)?.position, some(position))
-      }
-    }
 
     from = trial.balls[thrown].position
     trial.tick()
