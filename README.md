@@ -113,8 +113,10 @@ out a panic.
 
 | What's proved | Where the proof stops, and tests take over |
 |-|-|
-| Snow is in whole units, and those on the ground, in balls and melted always add up to what fell. Even a new ball's fistful comes off the ground. | How deep the snow first lies. |
-| A throw makes one new ball, just when a throw is left, no other is under way and there's a fistful of snow to hand. That ball sets off as aimed, and the others are left where they lie. The throw lasts until every ball has stopped, or its time is up. | That the controls pass the throw on to the game, and how an aim becomes a place and a speed. That the five hills always have snow to hand, and that balls stop in time. |
+| Snow is in whole units, and those on the ground, in balls and melted always add up to what fell. Even a new ball's snow comes off the ground. | How deep the snow first lies. |
+| A throw makes one new ball, just when a throw is left, no other is under way and there's enough snow within a meter for its size. That ball sets off as aimed, at just the chosen width, and the others are left where they lie. The throw lasts until every ball has stopped, or its time is up. | That the controls pass the throw on to the game, and how an aim becomes a place and a speed. That the five hills always have a fistful to hand if only fistfuls are thrown, and that balls stop in time. |
+| A new ball has the fewest units that make its width, all from within a meter. A fistful comes from the nearest cell that has one. A bigger ball takes nothing from a cell while a nearer one has snow left. | Measuring a distance, and that no cell within a meter is overlooked. Drawing the scraped patch. |
+| At any size, the path that's foreseen has the places that the ball then takes, tick by tick from its start. There's no path just when the throw can't be made. | How far ahead it looks, that the page passes it the sliders' aim, and drawing the dots. |
 | Every moving ball, thrown or knocked, leaves the cells that it passes over bare, and gains exactly what they lose. Bare ground adds nothing. No cell ever gets deeper, so a stripped path stays bare. | How balls roll, slow, bounce and stop, and which cells are under one. The claims share that code with the game. |
 | A ball's width follows from the snow in it, and no ball loses snow. | |
 | Snow melts only between throws. After every throw but the last, each cell loses just what the sun's strength there calls for, and a cell with no sun loses nothing. | Where the sun falls, and how strongly. |
@@ -141,8 +143,13 @@ These are only tested, too:
   back after a reload or a visit to another hill.
 - The page: dragging and its interruptions, the keys, the figures in the panel, and pixels of the
   tracks, the thaw, the dots and each thing on the snowman.
+- Size on the page: the slider and its keys, that a drag leaves it alone, the ball at the thrower's
+  feet, the notice of too little snow, and that it's remembered, traced and kept.
+- That known throws at 10 cm give the figures that they did before there was a Size, and that saves
+  from then still open.
+- That the whole panel fits a desktop window 800 pixels high.
 - That taking back never lowers a record, and that a throw taken back while it rolls earns nothing.
-- That a hill is drawn the same after taking back. test/take_back.mjs compares two hills, pixel by
+- That a hill is drawn the same after taking back. test/take_back.mjs compares three hills, pixel by
   pixel, with ones where only the remaining throws were made.
 - That tags are clear of each other and of the dots, for generated throws, in windows down to 320
   pixels wide. That no tag's line runs under another tag is tested only for five crowded hills. Whether
@@ -160,8 +167,8 @@ These are only tested, too:
 ## The code
 
 - site/src/rules/ has the rules and their claims, with no vars or views. Begin with snow.stet,
-  builder.stet and game.stet. attempt.stet ties the builder's plan to the game and takes throws back,
-  and hills.stet has the five hills.
+  builder.stet and game.stet. packing.stet says where a new ball's snow comes from, attempt.stet ties
+  the builder's plan to the game and takes throws back, and hills.stet has the five hills.
 - site/src/picture/ draws on the canvas.
 - site/src/play.stet holds the attempt and times it, and the files beside it have the views and input.
 - test/ has scripts that play the built page in Chromium, for what a page test can't reach.
