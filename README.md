@@ -108,33 +108,42 @@ it undoes only the building, and after the wind it takes back the last throw.
 
 ## The rules that it keeps
 
-These are proved, for any hill and any throws. The proofs are about calls that return, and don't rule
-out a panic.
+The rules in the table are proved, for any hill and any throws. In them, a cell is a 10 cm square of
+ground, and the plan is the snowman that the builder would make from the balls as they lie.
 
-| What's proved | Where the proof stops, and tests take over |
+The proofs don't rule out a crash, and they leave these to the tests:
+
+- **The page.** That the controls pass on what you chose, that what's shown and drawn matches the
+  game, and that the right attempt or result is saved at the right time.
+- **The hills.** How deep the snow first lies, where the sun falls and how strongly, where loose things
+  lie, and the ring's size.
+- **Movement.** How an aim becomes a place and a speed, and how balls roll, slow, bounce and stop.
+- **Distances.** Measuring them, and finding all the cells under a ball, or within a meter of its start.
+
+| What's proved | What else is only tested |
 |-|-|
-| Snow is in whole units, and those on the ground, in balls and melted always add up to what fell. Even a new ball's snow comes off the ground. | How deep the snow first lies. |
-| A throw makes one new ball, just when a throw is left, no other is under way and there's enough snow within a meter for its size. That ball sets off as aimed, at just the chosen width, and the others are left where they lie. The throw lasts until every ball has stopped, or its time is up. | That the controls pass the throw on to the game, and how an aim becomes a place and a speed. That the five hills always have a fistful to hand if only fistfuls are thrown, and that balls stop in time. |
-| A new ball has the fewest units that make its width, all from within a meter. A fistful comes from the nearest cell that has one. A bigger ball takes nothing from a cell while a nearer one has snow left. | Measuring a distance, and that no cell within a meter is overlooked. Drawing the scraped patch. |
-| At any size, the path that's foreseen has the places that the ball then takes, tick by tick from its start. There's no path just when the throw can't be made. | How far ahead it looks, that the page passes it the sliders' aim, and drawing the dots. |
-| Every moving ball, thrown or knocked, leaves the cells that it passes over bare, and gains exactly what they lose. Bare ground adds nothing. No cell ever gets deeper, so a stripped path stays bare. | How balls roll, slow, bounce and stop, and which cells are under one. The claims share that code with the game. |
+| Snow is in whole units. Those on the ground, in balls and melted always add up to what fell. | |
+| You can throw just when a throw is left, no other is under way, and there's enough snow within a meter. For a fistful, enough means 4 units in one cell. | That the five hills always have a fistful to hand, if only fistfuls are thrown. |
+| A throw makes one new ball, which sets off as aimed, at just the chosen width. Making it moves no other ball. | |
+| A new ball has the fewest units that make its width, all from within a meter. A fistful comes from the nearest cell that has one, and a bigger ball empties nearer cells first. | |
+| At any size, the path that's worked out for the dots is the start of the one that the ball takes. There's a path just when the throw can be made. | How far ahead it goes. |
+| A throw lasts until every ball has stopped, or its time is up. | That balls stop before then. Nothing checks that the limit is 30 seconds. |
+| Every moving ball, thrown or knocked, strips the cells that it passes over, and gains exactly what they lose. Bare ground adds nothing, and a stripped path stays bare. | |
 | A ball's width follows from the snow in it, and no ball loses snow. | |
-| Snow melts only between throws. After every throw but the last, each cell loses just what the sun's strength there calls for, and a cell with no sun loses nothing. | Where the sun falls, and how strongly. |
-| A loose thing goes to a moving ball that touches it, and is left lying only if there's none. A ball keeps what it carries, and nothing appears or vanishes. | Where things are strewn, and how near counts as touching. |
-| A larger ball is never on a smaller one. | That they're drawn in that order. |
-| Every shape score is the one described above. Only exactly 4 : 3 : 2 scores 100%, and widths that are nearer to it never score less. | |
-| The snowman is three different balls, all within reach and of suitable sizes. If there's any such trio, the builder finds one. No other is nearer to 4 : 3 : 2, by however little. None that's just as near would earn more stars, and any tie that's left is settled as described above. | The ring's size, and measuring a distance. |
-| Between throws and at the end, the page's plan is that choice, made from the balls as they then lie. Nothing is built during a throw, and no throw or tick changes a finished attempt. | Showing the plan, and when the page ends the attempt. |
-| Taking back a throw, however far it has got, puts back the snow, balls, loose things, throws left and plan exactly as they were before it, and the earlier throws can still be taken back. After Build it now, only the building is undone. Either way the attempt is unfinished. | That the page says which way the attempt ended, that a reload gives the same hill, and drawing it. |
-| A throw replaces only the aim remembered for that throw, and taking back forgets none. Keeping or forgetting one hill's attempt leaves the other hills' alone. | Moving the sliders, and when the page keeps or forgets an attempt. |
-| A throw that's taken back leaves a trace just if it had ended. The trace has its ball as it then lay, and whether it was in the ring. There's no trace during a throw, at the end, or on a hill that's just been opened. | The trace's path, and drawing it. |
-| With three balls of 20 cm or more in the ring, the builder doesn't ask for three, and says that they don't suit just when it has no plan. | The widths that it suggests, and showing its advice. |
-| The portrait's list of trimmings is exactly what the three balls picked up. Each is somewhere that its kind belongs, or in the ball that brought it. No two that the builder moves share a spot. | That the builder does move the hat and the rest, where each lands in the picture, and drawing them. |
-| A snowman gets one star, another for a shape of 90% or better, and another for all three keepsakes. | Showing them. |
-| The saved picture is drawn as of a moment when building is over. | What's drawn then, and saving it. |
-| Adding a result keeps the better of it and the hill's record, by stars and then by shape, and leaves the other hills alone. | That the page adds the right result, and saves it. |
-
-`Attempt.finish` requires that no ball is rolling. The page's calls to it are checked at run time.
+| Snow melts only between throws. After every throw but the last, each cell loses just what the sun there calls for, and a cell with no sun loses nothing. | |
+| A moving ball picks up each loose thing that it touches, and keeps it. Nothing appears or vanishes. | How near counts as touching. |
+| A wider ball is never on a narrower one. Widths are whole centimeters, so of two that are equally wide, the one with more snow may be on top. | |
+| Shape is scored as described above. Only exactly 4 : 3 : 2 scores 100%, and widths that are nearer to it never score less. | |
+| A snowman is three different balls, in the ring and of suitable sizes. If there's any such trio, the builder takes the one that's nearest to 4 : 3 : 2. It settles ties as described above, so a tie never costs a star. | |
+| Between throws and at the end, the plan is up to date. No throw changes a finished attempt. | When the attempt ends. That nothing is built while a ball rolls is checked on every call. |
+| Taking back a throw, however far it has got, puts back the snow, balls, loose things, throws left and plan exactly as they were. You can play on, or take back more. After Build it now, only the building is undone. | That Build it now is told apart from the wind, and that a reload gives the same hill. |
+| A throw replaces only its own remembered aim, and taking back forgets none. Keeping or forgetting one hill's attempt leaves the other hills alone. | |
+| A throw that's taken back leaves a trace just if it had ended. The trace has its ball as it then lay, and whether it was in the ring. There's no trace during a throw, at the end, or on a hill that's just been opened. | The trace's path. |
+| With three balls of 20 cm or more in the ring, the builder doesn't ask for three, and says that they don't suit just when it has no plan. | The widths that it suggests. |
+| The portrait is given exactly what the three balls picked up. Each thing is somewhere that its kind belongs, or in the ball that brought it. No two that the builder moves share a spot. | That the builder does move the hat and the rest. |
+| A snowman gets one star, another for a shape of 90% or better, and another for the carrot, scarf and hat. | |
+| The saved picture is drawn as of a moment after the building should be over. | That the snowman is whole by then. |
+| A hill keeps the better of its record and a new result, by stars and then by shape. The other hills' records are left alone. | |
 
 These are only tested, too:
 
