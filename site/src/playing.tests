@@ -1,7 +1,10 @@
 // Steps that the page tests share.
-import test_tabs { BrowserTab, TestColor, css, open_tab, wait }
+import json
+import test_tabs { BrowserTab, TestColor, css, open_blank_tab, open_tab, wait }
 import ./picture/camera
 import ./rules/aim { Aim }
+import ./rules/unfinished { Unfinished }
+import ./rules/vector { Vector }
 
 // A desktop's window, and a phone's.
 pub const screens: List<(Int, Int)> = [(1500, 1000), (390, 800)]
@@ -55,3 +58,49 @@ pub fn color_at(tab: BrowserTab, x: F64, y: F64) -> TestColor {
 }
 
 pub const carrot_orange = TestColor { r: 245, g: 124, b: 28, a: 255 }
+
+// A window's size, and whether it's pressed with a finger.
+pub data Device { width: Int, height: Int, is_touched: Bool }
+
+pub fn desktop(width: Int, height: Int) -> Device { Device { width, height, is_touched: false } }
+pub fn phone(width: Int, height: Int) -> Device { Device { width, height, is_touched: true } }
+
+// Opens the game on a saved attempt, which is much quicker than playing its throws.
+pub fn open_on(device: Device, aims: [Aim] = [], hill: Str = "Home Slope") -> BrowserTab {
+  var saved = Unfinished {}
+  saved.keep(hill, aims, [])
+  tab = open_blank_tab()
+  if device.is_touched { tab.add_touch_screen() }
+  tab.resize(device.width, device.height)
+  tab.store(:local, "hill", json.encode(hill))
+  tab.store(:local, "unfinished", json.encode(saved))
+  tab.visit("/")
+  tab.set_frame_rate(4)
+  wait(500ms)
+  tab
+}
+
+// A spot on the screen, in pixels from the window's top left corner.
+pub fn middle_of(tab: BrowserTab, target: Str) -> Vector {
+  box = tab.bounding_box(target)
+  Vector(box.x + box.width / 2.0, box.y + box.height / 2.0)
+}
+
+pub fn scrolled(tab: BrowserTab) -> F64 { -tab.bounding_box(css("html")).y }
+
+// Presses whatever is at a spot on the screen.
+pub fn press_at(tab: BrowserTab, device: Device, spot: Vector) {
+  if device.is_touched {
+    tab.finger_down(css("html"), spot.x, spot.y + scrolled(tab))
+    tab.finger_up()
+  } else {
+    tab.point_at(css("html"), spot.x, spot.y + scrolled(tab))
+    tab.pointer_down()
+    tab.pointer_up()
+  }
+}
+
+// The balls' widths, in the order thrown.
+pub fn widths_of(tab: BrowserTab) -> List<Int> {
+  tab.texts(css(".balls b")).filter_map(text => text.to_int())
+}

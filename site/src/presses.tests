@@ -1,0 +1,87 @@
+// Presses at a spot on the screen, which go to whatever is there.
+import test_tabs { BrowserTab, becomes_true, css, wait }
+import ./playing {
+  aim_of, desktop, middle_of, open_on, phone, plan_of, press_at, remembered_count, roll, snow_of,
+  widths_of,
+}
+import ./rules/aim { Aim }
+import ./rules/samples { three_star_throws, tied_throws }
+
+with test_tabs
+
+const stray = Aim(100, 0, 100)
+const laptop = desktop(1280, 800)
+
+test "four clicks on Take back's spot undo the building and three throws, at any pace" {
+  set_time_limit(120s)
+  pause = each(100ms, 5s)
+  tab = open_on(laptop, three_star_throws)
+  tab.click("Build it now")
+  spot = middle_of(tab, "Take back")
+  for left in [3, 2, 1, 0] {
+    press_at(tab, laptop, spot)
+    wait(pause)
+    expect widths_of(tab) == [137, 109, 70][..left]
+    expect aim_of(tab) == three_star_throws[min(left, 2)] and remembered_count(tab) == 3 - left
+  }
+
+  expect snow_of(tab) == "146,811 / 0 / 0"
+}
+
+test "on a phone, two taps on Take back's spot take back two throws, which roll as they did" {
+  set_time_limit(120s)
+  device = phone(390, 800)
+  tab = open_on(device, tied_throws[..6], "Molehills")
+  roll(tab, tied_throws[6..])
+  expect tab.is_visible("A fine last snowman") and plan_of(tab) == "Shape 70%, 250 cm tall"
+  spot = middle_of(tab, "Take back")
+  for _ in 0..2 { press_at(tab, device, spot) }
+  expect widths_of(tab) == [117, 128, 128, 72, 110]
+  expect aim_of(tab) == Aim(46, 15, 68, 10) and remembered_count(tab) == 2
+
+  for _ in 0..2 {
+    tab.tap("Roll")
+    wait(9s)
+  }
+
+  expect tab.is_visible("A fine last snowman") and plan_of(tab) == "Shape 70%, 250 cm tall"
+}
+
+fn press_twice(tab: BrowserTab, button: Str) {
+  spot = middle_of(tab, button)
+  for _ in 0..2 { press_at(tab, laptop, spot) }
+}
+
+test "Take back works twice from a puddle, and a double click on Try again is one click" {
+  set_time_limit(120s)
+  tab = open_on(laptop, List.filled(8, stray))
+  press_twice(tab, "Take back")
+  expect widths_of(tab).size == 6 and tab.is_visible("2 throws before the wind")
+  expect aim_of(tab) == stray
+
+  roll(tab, [stray, stray])
+  press_twice(tab, "Try again")
+  expect snow_of(tab) == "146,811 / 0 / 0" and aim_of(tab) == Aim(50, 0, 50, 10)
+}
+
+test "a double click on Next hill is one click" {
+  tab = open_on(laptop, three_star_throws)
+  tab.click("Build it now")
+  press_twice(tab, "Next hill")
+  expect tab.texts(css(".hills [aria-pressed=true]")) == ["Molehills ☆☆☆"]
+  expect widths_of(tab).is_empty() and aim_of(tab) == Aim(50, 0, 50, 10)
+}
+
+test "after the last gust, Roll's spot does nothing and Take back's takes back" {
+  set_time_limit(120s)
+  tab = open_on(laptop, three_star_throws + List.filled(4, stray))
+  (roll_spot, take_back_spot) = (middle_of(tab, "Roll"), middle_of(tab, "Take back"))
+  roll(tab, [stray])
+  press_at(tab, laptop, roll_spot)
+  expect tab.is_visible("The last snowman of the winter stands 316 cm tall.")
+
+  press_at(tab, laptop, take_back_spot)
+  expect not becomes_true(2s, () => not tab.downloads().is_empty())
+  expect widths_of(tab).size == 7 and tab.is_visible("1 throw before the wind")
+  expect remembered_count(tab) == 1
+}
