@@ -1,8 +1,8 @@
 // Presses at a spot on the screen, which go to whatever is there.
-import test_tabs { BrowserTab, becomes_true, css, wait }
+import test_tabs { BoundingBox, BrowserTab, becomes_true, css, wait }
 import ./playing {
-  aim_of, desktop, middle_of, open_on, phone, plan_of, press_at, remembered_count, roll, snow_of,
-  widths_of,
+  aim_of, desktop, middle_of, open_on, phone, plan_of, press_at, remembered_count, roll, set_aim,
+  snow_of, widths_of,
 }
 import ./rules/aim { Aim }
 import ./rules/samples { three_star_throws, tied_throws }
@@ -84,4 +84,66 @@ test "after the last gust, Roll's spot does nothing and Take back's takes back" 
   expect not becomes_true(2s, () => not tab.downloads().is_empty())
   expect widths_of(tab).size == 7 and tab.is_visible("1 throw before the wind")
   expect remembered_count(tab) == 1
+}
+
+// Each control that's shown, by its name, and where it is on the screen.
+fn controls_of(tab: BrowserTab) -> List<(Text, BoundingBox)> {
+  buttons = css("button")
+  names = tab.texts(buttons).map(text => text.words().list().first() else "an icon")
+  var controls = List<(Text, BoundingBox)>()
+  for i, box in tab.bounding_boxes(buttons) { controls.push((names[i], box)) }
+  if tab.is_visible(css("input")) {
+    for box in tab.bounding_boxes(css("input")) { controls.push(("a slider", box)) }
+  }
+
+  controls
+}
+
+// Wherever two screens both have a control, it's the same one, and Take back hasn't moved.
+fn expect_same_spots(before: [(Text, BoundingBox)], after: [(Text, BoundingBox)]) {
+  for (name, box) in before {
+    for (other_name, other_box) in after {
+      if box.overlaps(other_box) { expect name == other_name }
+      if name == "Take" and other_name == "Take" { expect box == other_box }
+    }
+  }
+}
+
+// The results have different buttons: for a snowman, for a puddle, and for the last hill.
+const endings: List<(Text, List<Aim>)> = [
+  ("Home Slope", three_star_throws + List.filled(5, stray)),
+  ("Home Slope", List.filled(8, stray)),
+  ("South Face", [Aim(90, -26, 77), Aim(27, 37, 22), Aim(46, -6, 61), Aim(11, 23, 28), stray]),
+]
+
+test "no control takes another's spot as the wind brings a result, or as the player leaves it" {
+  set_time_limit(480s)
+  device = each(laptop, phone(390, 664), phone(320, 568), phone(640, 360))
+  (hill, aims) = each(endings)
+  tab = open_on(device, aims[..aims.size - 1], hill)
+  set_aim(tab, stray)
+  tab.click("Roll")
+  tab.scroll_by(css("canvas"), 0.0, 100.0)
+  wait(500ms)
+  in_play = controls_of(tab)
+
+  expect becomes_true(15s, () => tab.is_visible("Try again"))
+  at_result = controls_of(tab)
+  expect_same_spots(in_play, at_result)
+
+  tab.press("u")
+  expect_same_spots(at_result, controls_of(tab))
+}
+
+test "no control takes another's spot as the player builds, and then goes on" {
+  set_time_limit(240s)
+  device = each(laptop, phone(390, 1400))
+  tab = open_on(device, three_star_throws)
+  in_play = controls_of(tab)
+  tab.click("Build it now")
+  at_result = controls_of(tab)
+  expect_same_spots(in_play, at_result)
+
+  tab.click(each("Try again", "Next hill", css(".hills button", showing: "Fir Wood")))
+  expect_same_spots(at_result, controls_of(tab))
 }
