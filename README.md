@@ -85,6 +85,14 @@ it undoes only the building, and after the wind it takes back the last throw.
 - The sky's color eases back over a few seconds, as it does after Start over, and a sound that has
   begun plays out.
 
+## Stray presses
+
+Your aims and your snowman change only when you press something that's meant to change them.
+
+- No control moves, or takes another's spot, as the result comes or goes. Take back stays where it is,
+  Roll stays beside it and is disabled, and the result's own buttons take the place of the pips.
+- Build it now scrolls the portrait into view. The wind doesn't, since you may be about to press something.
+
 ## What the brief left open
 
 - "The same spot" is a fixed ring, 3.4 m across. A ball is within reach if the spot where it rests

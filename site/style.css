@@ -82,18 +82,24 @@ canvas.portrait { cursor: auto; touch-action: auto; animation: sunset 0.7s ease-
 button:not(.primary, .ghost) { background: #34416b }
 button:not(.primary, :disabled):hover { background: var(--dim) }
 
-.outcome h2 { color: var(--gold); font: bold 1.25rem var(--font-heading) }
-.outcome .row { display: grid; grid-template-columns: 1fr 1fr }
-.outcome p { font-size: 0.9rem }
+/* Nothing in the panel changes its height as the result comes or goes, or other controls would move. */
+.throw { grid-template: var(--sliders-height, 6.3rem) 1fr 1fr / minmax(0, 1fr) }
+.vacant { visibility: hidden }
 
+.verdict { display: grid; align-content: center; gap: 0.3rem }
+.verdict h2 { color: var(--gold); font: bold 1.25rem var(--font-heading) }
+.verdict p { font-size: 0.9rem; line-height: 1.35 }
+.choices { flex-wrap: nowrap }
+.choices button { padding-inline: 0.3rem }
+
+.sliders { display: grid; align-content: space-between }
 .throw label { grid-template-columns: 2.8rem 1fr 3.9rem; align-items: center }
-.throw label + label { margin-top: -0.3rem }
 .throw label > * { grid-column: auto; grid-row: auto }
 .throw label span { color: var(--mist); font-size: 0.82rem; text-align: end }
 .throw input { min-width: 0; accent-color: var(--gold) }
-.throws { display: flex; justify-content: space-between; align-items: center; gap: 0.5rem; text-align: end }
-.throws p { display: grid; align-content: center; min-height: 2lh; line-height: 1rem }
-.pips { display: flex; gap: 5px }
+.throws { display: flex; justify-content: space-between; align-items: center; gap: 0.5rem; text-align: end; user-select: none }
+.throws p { display: grid; align-content: center; min-height: 2lh; line-height: 1rem; white-space: nowrap }
+.pips { display: flex; gap: min(5px, 1vw); min-width: 0 }
 .pips span { width: 13px; height: 13px; border-radius: 50%; background: white; transition: 0.5s }
 .pips .remembered { border-radius: 2px; background: var(--gold); rotate: 45deg; scale: 0.9 }
 .pips .spent { background: var(--dim); scale: 0.6 }
@@ -150,7 +156,7 @@ button:not(.primary, :disabled):hover { background: var(--dim) }
 .help h2 { outline: none; font: bold 1.4rem var(--font-heading) }
 
 @media (pointer: coarse) {
-  .throw label + label { margin-top: 0 }
+  .throw { --sliders-height: 7.2rem }
   .hills button { min-height: 2.6rem }
 }
 

@@ -2,10 +2,9 @@
 import icons { Icon }
 import ./sounds
 import ./commentary { last_word, news }
-import ./outcome { Outcome }
 import ./play
 import ./workshop { Workshop }
-import ./controls { ThrowControls }
+import ./controls { Controls }
 import ./help { Help }
 import ./hill_list { HillList }
 import ./keys
@@ -38,7 +37,7 @@ view Page() {
       </p>
     </div>
     <div class="panel">
-      if play.is_over { <Outcome/> } else { <ThrowControls/> }
+      <Controls/>
       <Workshop/>
       <Ledger/>
       <HillList/>

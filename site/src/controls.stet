@@ -1,12 +1,29 @@
-// The controls for a throw.
+// The controls for a throw, and the result that takes their place.
+import ./outcome { Choices, Verdict }
 import ./play
 import ./rules/aim { Aim, Angle, largest_size, smallest_size, widest_angle }
 
-pub view ThrowControls() {
-  live left = play.attempt.game.throws_left()
-  live remembered = play.attempt.later_aims.size
+// A press may land just after the result comes or goes. So Roll and Take back stay where they are,
+// and above and below them, controls change places only with words.
+pub view Controls() {
+  <section class="throw" aria-label={if play.is_over { "Result" } else { "Throw" }}>
+    if play.is_over { <Verdict/> } else { <Sliders/> }
+    <div class="row">
+      <button
+        class="primary"
+        disabled={not play.can_throw or play.lacks_snow}
+        on.click={play.throw()}
+      >
+        "Roll"
+      </button>
+      <button disabled={not play.can_take_back} on.click={play.take_back()}>"Take back"</button>
+    </div>
+    if play.is_over { <Choices/> } else { <ThrowsLeft/> }
+  </section>
+}
 
-  <section class="throw" aria-label="Throw">
+view Sliders() {
+  <div class="sliders">
     <Slider
       label="Stand"
       low={0}
@@ -39,28 +56,24 @@ pub view ThrowControls() {
       reading="{play.aim.size} cm"
       on.slide={play.set_aim(Aim { ..play.aim, size: value })}
     />
-    <div class="row">
-      <button
-        class="primary"
-        disabled={not play.can_throw or play.lacks_snow}
-        on.click={play.throw()}
-      >
-        "Roll"
-      </button>
-      <button disabled={not play.can_take_back} on.click={play.take_back()}>"Take back"</button>
+  </div>
+}
+
+view ThrowsLeft() {
+  live left = play.attempt.game.throws_left()
+  live remembered = play.attempt.later_aims.size
+
+  <div class="throws">
+    <div class="pips" aria-hidden="true">
+      for n in 0..play.attempt.game.hill.throws {
+        <span class.remembered={n < @remembered} class.spent={n >= @left}></span>
+      }
     </div>
-    <div class="throws">
-      <div class="pips" aria-hidden="true">
-        for n in 0..play.attempt.game.hill.throws {
-          <span class.remembered={n < @remembered} class.spent={n >= @left}></span>
-        }
-      </div>
-      <p>
-        <small id="throws-left">"{@left.with_noun("throw", "throws")} before the wind"</small>
-        if @remembered > 0 { <small id="remembered">{reminder(@remembered)}</small> }
-      </p>
-    </div>
-  </section>
+    <p>
+      <small id="throws-left">"{@left.with_noun("throw", "throws")} before the wind"</small>
+      if @remembered > 0 { <small id="remembered">{reminder(@remembered)}</small> }
+    </p>
+  </div>
 }
 
 view Slider(label: Str, low: Int, high: Int, level: Int, reading: Str, on.slide: Int) {

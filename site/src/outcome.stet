@@ -19,13 +19,14 @@ action save_picture() {
   Files.download(file)
 }
 
-pub view Outcome() {
-  live can_go_on = play.planned is not none and play.hill_number + 1 < hills.size
+pub view Verdict() {
+  // On a phone, the picture may have been scrolled away to reach the builder's button. The wind
+  // comes unasked, so it mustn't move the page under a press.
+  task show_portrait {
+    if play.attempt.ending == :asked { Window.scroll_into_view("stage") }
+  }
 
-  // On a phone, the picture may have been scrolled away to reach the builder's button.
-  task show_portrait { Window.scroll_into_view("stage") }
-
-  <section class="outcome" aria-label="Result">
+  <div class="verdict">
     if play.planned is some(snowman) {
       <h2>{praise(snowman.stars())}</h2>
       <p id="collected">"Stuck in it: {describe(snowman.finds())}."</p>
@@ -35,19 +36,24 @@ pub view Outcome() {
         "The builder needed three balls in the ring: a big one, a middling one and a small one."
       </p>
     }
-    // Take back comes second, as it does beside Roll. So a press that's meant for it, just as the
-    // result comes or goes, doesn't start over or roll.
-    <div class="row">
-      if @can_go_on {
-        <button class="primary" autofocus on.click={play.go_to(play.hill_number + 1)}>
-          "Next hill"
-        </button>
-      } else {
-        <button class="primary" autofocus on.click={play.start()}>"Try again"</button>
-      }
-      <button on.click={play.take_back()}>"Take back"</button>
-      if @can_go_on { <button on.click={play.start()}>"Try again"</button> }
-      if play.planned is not none { <button on.click={save_picture()}>"Save picture"</button> }
-    </div>
-  </section>
+  </div>
+}
+
+// `autofocus` would scroll to the button, and so move the page under a press.
+fn focus_in_place(button: HTMLElement) { button.focus(prevent_scroll: true) }
+
+pub view Choices() {
+  live can_go_on = play.planned is not none and play.hill_number + 1 < hills.size
+
+  <div class="row choices">
+    if @can_go_on {
+      <button class="primary" on.mount={focus_in_place(element)} on.click={play.go_to(play.hill_number + 1)}>
+        "Next hill"
+      </button>
+      <button on.click={play.start()}>"Try again"</button>
+    } else {
+      <button class="primary" on.mount={focus_in_place(element)} on.click={play.start()}>"Try again"</button>
+    }
+    if play.planned is not none { <button on.click={save_picture()}>"Save picture"</button> }
+  </div>
 }

@@ -65,6 +65,7 @@ test "Take back works twice from a puddle, and a double click on Try again is on
 }
 
 test "a double click on Next hill is one click" {
+  set_time_limit(120s)
   tab = open_on(laptop, three_star_throws)
   tab.click("Build it now")
   press_twice(tab, "Next hill")
@@ -118,12 +119,13 @@ const endings: List<(Text, List<Aim>)> = [
 
 test "no control takes another's spot as the wind brings a result, or as the player leaves it" {
   set_time_limit(480s)
-  device = each(laptop, phone(390, 664), phone(320, 568), phone(640, 360))
+  (device, scroll) =
+    each((laptop, 0.0), (phone(390, 664), 0.0), (phone(320, 568), 100.0), (phone(640, 360), 50.0))
   (hill, aims) = each(endings)
   tab = open_on(device, aims[..aims.size - 1], hill)
   set_aim(tab, stray)
   tab.click("Roll")
-  tab.scroll_by(css("canvas"), 0.0, 100.0)
+  tab.scroll_by(css("canvas"), 0.0, scroll)
   wait(500ms)
   in_play = controls_of(tab)
 

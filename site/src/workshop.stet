@@ -29,20 +29,14 @@ pub view Workshop() {
         <li class="unthrown" aria-hidden="true"><i></i></li>
       }
     </ol>
-    if not play.is_over { <p id="wish">{play.builders_wish}</p> }
+    <p id="wish" class.vacant={play.is_over}>{play.builders_wish}</p>
     <Goals snowman={play.planned}/>
-    if not play.is_over {
-      <div class="row">
-        <button
-          class.primary={play.can_build}
-          disabled={not play.can_build}
-          on.click={play.build_now()}
-        >
-          "Build it now"
-        </button>
-        <button disabled={not play.can_start_over} on.click={play.start()}>"Start over"</button>
-      </div>
-    }
+    <div class="row" class.vacant={play.is_over}>
+      <button class.primary={play.can_build} disabled={not play.can_build} on.click={play.build_now()}>
+        "Build it now"
+      </button>
+      <button disabled={not play.can_start_over} on.click={play.start()}>"Start over"</button>
+    </div>
   </section>
 }
 
