@@ -1,8 +1,8 @@
 // Presses at a spot on the screen, which go to whatever is there.
-import test_tabs { BoundingBox, BrowserTab, becomes_true, css, wait }
+import test_tabs { BoundingBox, BrowserTab, becomes_true, css, role, wait }
 import ./playing {
-  aim_of, desktop, middle_of, open_on, phone, plan_of, press_at, remembered_count, roll, set_aim,
-  snow_of, widths_of,
+  Device, aim_of, desktop, middle_of, open_on, phone, plan_of, press_at, remembered_count, roll,
+  scrolled, set_aim, snow_of, widths_of,
 }
 import ./rules/aim { Aim }
 import ./rules/samples { three_star_throws, tied_throws }
@@ -11,6 +11,11 @@ with test_tabs
 
 const stray = Aim(100, 0, 100)
 const laptop = desktop(1280, 800)
+
+fn press_twice(tab: BrowserTab, device: Device, button: Str) {
+  spot = middle_of(tab, button)
+  for _ in 0..2 { press_at(tab, device, spot) }
+}
 
 test "four clicks on Take back's spot undo the building and three throws, at any pace" {
   set_time_limit(120s)
@@ -34,8 +39,7 @@ test "on a phone, two taps on Take back's spot take back two throws, which roll 
   tab = open_on(device, tied_throws[..6], "Molehills")
   roll(tab, tied_throws[6..])
   expect tab.is_visible("A fine last snowman") and plan_of(tab) == "Shape 70%, 250 cm tall"
-  spot = middle_of(tab, "Take back")
-  for _ in 0..2 { press_at(tab, device, spot) }
+  press_twice(tab, device, "Take back")
   expect widths_of(tab) == [117, 128, 128, 72, 110]
   expect aim_of(tab) == Aim(46, 15, 68, 10) and remembered_count(tab) == 2
 
@@ -47,20 +51,15 @@ test "on a phone, two taps on Take back's spot take back two throws, which roll 
   expect tab.is_visible("A fine last snowman") and plan_of(tab) == "Shape 70%, 250 cm tall"
 }
 
-fn press_twice(tab: BrowserTab, button: Str) {
-  spot = middle_of(tab, button)
-  for _ in 0..2 { press_at(tab, laptop, spot) }
-}
-
 test "Take back works twice from a puddle, and a double click on Try again is one click" {
   set_time_limit(120s)
   tab = open_on(laptop, List.filled(8, stray))
-  press_twice(tab, "Take back")
+  press_twice(tab, laptop, "Take back")
   expect widths_of(tab).size == 6 and tab.is_visible("2 throws before the wind")
   expect aim_of(tab) == stray
 
   roll(tab, [stray, stray])
-  press_twice(tab, "Try again")
+  press_twice(tab, laptop, "Try again")
   expect snow_of(tab) == "146,811 / 0 / 0" and aim_of(tab) == Aim(50, 0, 50, 10)
 }
 
@@ -68,7 +67,7 @@ test "a double click on Next hill is one click" {
   set_time_limit(120s)
   tab = open_on(laptop, three_star_throws)
   tab.click("Build it now")
-  press_twice(tab, "Next hill")
+  press_twice(tab, laptop, "Next hill")
   expect tab.texts(css(".hills [aria-pressed=true]")) == ["Molehills ☆☆☆"]
   expect widths_of(tab).is_empty() and aim_of(tab) == Aim(50, 0, 50, 10)
 }
@@ -148,4 +147,36 @@ test "no control takes another's spot as the player builds, and then goes on" {
 
   tab.click(each("Try again", "Next hill", css(".hills button", showing: "Fir Wood")))
   expect_same_spots(at_result, controls_of(tab))
+}
+
+// The page scrolls up to the portrait, which could bring any button under the finger. Stet then
+// drops the second tap, as it does whenever the first has put another button in its place.
+test "a double tap on Build it now only builds, wherever the page has been scrolled to" {
+  set_time_limit(120s)
+  device = phone(390, 800)
+  tab = open_on(device, three_star_throws)
+  for scroll in 240..=440 by 40 {
+    tab.scroll_by(css(".workshop"), 0.0, F64(scroll) - scrolled(tab))
+    press_twice(tab, device, "Build it now")
+    expect tab.is_visible("One to remember all summer") and tab.bounding_box(css("canvas")).y > -1.0
+    wait(1s)
+    tab.tap("Take back")
+  }
+}
+
+test "a double click that closes the help doesn't reach the hill or a slider behind it" {
+  set_time_limit(120s)
+  device = each(laptop, phone(390, 664))
+  tab = open_on(device, [Aim(10, 13, 93)])
+  tab.click("How to play")
+  tab.focus("Back to the hill")
+  spot = middle_of(tab, "Back to the hill")
+  if device.is_touched { tab.tap("Back to the hill") } else { tab.click("Back to the hill") }
+  press_at(tab, device, spot)
+  expect tab.count(role(:dialog)) == 0 and aim_of(tab) == Aim(10, 13, 93)
+
+  // A press that comes later is meant for what's there.
+  wait(1s)
+  press_at(tab, device, spot)
+  expect aim_of(tab) != Aim(10, 13, 93)
 }
