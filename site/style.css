@@ -154,6 +154,7 @@ button:not(.primary, :disabled):hover { background: var(--dim) }
 .help dl > div { border: none }
 .help kbd { color: var(--gold); font-size: 0.9rem }
 .help h2 { outline: none; font: bold 1.4rem var(--font-heading) }
+.shield { position: fixed; z-index: 1; width: 4rem; height: 4rem; translate: -50% -50% }
 
 @media (pointer: coarse) {
   .throw { --sliders-height: 7.2rem }

@@ -5,14 +5,27 @@ import ./keys
 import ./rules/aim { largest_size, smallest_size }
 import ./rules/builder { poorest_shape, smallest_head }
 
+const double_press_time = 500ms
+
 pub view Help() {
   var is_open = false
 
+  // If a press closes the help, the rest of a double press mustn't reach the hill or a slider.
+  var shielded: (F64, F64)? = none
+  action shield(x: F64, y: F64) {
+    restart if running
+
+    @shielded = (x, y)
+    await sleep(double_press_time)
+    @shielded = none
+  }
+
+  if @shielded is some((x, y)) { <div class="shield" style.left="{x}px" style.top="{y}px"></div> }
   <button class="ghost icon" aria-label="How to play" on.click={@is_open = true}>
     <Icon name={icons.info}/>
   </button>
   if @is_open {
-    <dialog.Dialog class="help" aria-label="Rules" on.close={@is_open = false}>
+    <dialog.Dialog class="help" aria-label="Rules" on.close={@is_open = false} on.pointerup={shield(event.client_x, event.client_y)}>
       <h2 tabindex="-1" autofocus>"A warm wind is coming"</h2>
       <p>"There's snow for one more snowman. Stop three balls in the ring."</p>
       <ul>
