@@ -39,3 +39,39 @@ test "in a short window, the first hint shows, and then why Roll is disabled" {
 
   expect_readable(tab, device.width, device.height)
 }
+
+// From the smallest windows up, with sizes on both sides of each change of layout.
+fn windows() -> List<(Int, Int)> {
+  upright_phones = [(320, 480), (360, 560), (390, 664), (430, 740)]
+  upright_phones + [640, 740, 844, 1050, 1051, 1366].flat_map(width => {
+    [360, 500, 620, 621, 800, width, 1400].map(height => (width, height))
+  })
+}
+
+// Checks each window, and returns how far down it Take back is.
+fn check_windows(tab: BrowserTab) -> List<F64> {
+  windows().map(((width, height)) => {
+    tab.resize(width, height)
+    expect_readable(tab, width, height)
+    tab.bounding_box("Take back").y
+  })
+}
+
+// A search of each hill's first throws found none with longer news than this one.
+const wordy_throw = Aim(20, 48, 100, 60)
+
+test "in every window, the news can be read however long it is, and doesn't move the controls" {
+  set_time_limit(240s)
+  device = each(desktop(1280, 800), phone(390, 664))
+  tab = open_on(device, [wordy_throw], "Molehills")
+  expect tab.texts(css(".news")) == [
+    "Too little snow here for 60 cm. Ball 1 stopped off to the side, 136 cm wide, with 1 hat, "
+      + "1 carrot, 3 lumps of coal, 2 twigs, 2 pine cones, 2 sprigs of holly, 13 leaves.",
+  ]
+  places = check_windows(tab)
+
+  tab.press("u")
+  expect tab.has_text(css(".news"), "Drag downhill") and check_windows(tab) == places
+  tab.press("r")
+  expect tab.is_visible("Rolling…") and check_windows(tab) == places
+}
