@@ -30,6 +30,10 @@ take-back.
 Mounds turn a ball aside. Each shows under snow, in the sun and on bare ground, and one is labeled
 until the first throw.
 
+The first hint and each ball's news are in the sky, or under the picture if that's small. The picture
+then shrinks to leave them room, so that both show without scrolling in any window of 640 by 360 or
+more, and on an upright phone.
+
 Mute silences every sound at once, in every tab. A sound that it cut off doesn't come back.
 
 ## Size

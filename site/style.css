@@ -16,8 +16,10 @@ html, body, main { background: var(--night) }
 
 /* The picture is as large as fits the window, beside a panel of fixed width. */
 main {
+  --stage-height: calc(100dvh - 2rem);
+  --news-height: 0rem;
   display: grid;
-  grid-template: "stage header" auto "stage panel" 1fr / minmax(0, calc((100dvh - 2rem) * 1000 / 880)) 21rem;
+  grid-template: "stage header" auto "stage panel" 1fr / minmax(0, calc(var(--stage-height) * 1000 / 880)) 21rem;
   justify-content: center;
   gap: 0.6rem 1.1rem;
   max-width: none;
@@ -27,11 +29,13 @@ main {
 main > header { grid-area: header; display: flex; align-items: center }
 h1 { margin: 0 auto 0 0; font-size: 1.65rem; white-space: nowrap }
 
-.stage { grid-area: stage; position: sticky; top: 1rem; align-self: start }
+.stage { grid-area: stage; position: sticky; top: 1rem; align-self: start; container-type: inline-size }
 
 canvas {
   display: block;
   width: 100%;
+  max-width: max(15rem, (var(--stage-height) - var(--news-height)) * 1000 / 880);
+  margin-inline: auto;
   aspect-ratio: 1000 / 880;
   cursor: crosshair;
   touch-action: none;
@@ -44,7 +48,7 @@ canvas.portrait { cursor: auto; touch-action: auto; animation: sunset 0.7s ease-
 
 .news {
   position: absolute;
-  inset: 0.8rem 17% auto;
+  inset: 0.6rem min(17%, 50% - 19rem) auto;
   width: fit-content;
   margin: 0 auto;
   padding: 0.45rem 1rem;
@@ -52,12 +56,13 @@ canvas.portrait { cursor: auto; touch-action: auto; animation: sunset 0.7s ease-
   background: rgb(21 28 51 / 0.72);
   color: white;
   font-size: 0.9rem;
+  line-height: 1.25;
   text-align: center;
   text-wrap: balance;
   pointer-events: none;
 }
 
-.news strong { display: block; color: var(--gold); font-size: 1rem }
+.news strong { display: block; color: var(--gold); font-size: 1.11em }
 
 .panel { grid-area: panel; display: flex; flex-direction: column; gap: 0.5rem }
 
@@ -162,11 +167,25 @@ button:not(.primary, :disabled):hover { background: var(--dim) }
 }
 
 @media (max-width: 620px), (max-aspect-ratio: 1) {
-  main { grid-template: "header" "stage" "panel" / minmax(0, 46rem); padding: 0.5rem }
-  .stage { position: static }
+  main {
+    --stage-height: calc(100svh - 4.5rem);
+    grid-template: "header" "stage" "panel" / minmax(0, 46rem);
+    padding: 0.5rem;
+  }
+
+  .stage { position: relative; top: 0 }
 }
 
-/* A small picture has too little sky to hold the news. */
+/* A small picture has too little sky to hold the news, so it leaves room below for the longest.
+   That's four lines, or five in the smallest type. */
 @media (max-width: 1050px), (max-height: 620px) {
-  .news { position: static; min-height: 4.6rem; padding-bottom: 0; background: none }
+  main { --news-height: 5.1rem }
+
+  .news {
+    position: static;
+    min-height: var(--news-height);
+    padding: 0.3rem 0 0;
+    background: none;
+    font-size: clamp(0.75rem, 3.7cqw, 0.9rem);
+  }
 }
