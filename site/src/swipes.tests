@@ -1,0 +1,44 @@
+// A finger on the sliders.
+import test_tabs { BrowserTab, css, wait }
+import ./playing { aim_of, middle_of, open_on, phone, plan_of, scrolled, widths_of }
+import ./rules/aim { Aim }
+import ./rules/samples { three_star_throws }
+import ./rules/vector { Vector }
+
+with test_tabs
+
+const sliders: List<Text> = ["Stand", "Aim", "Push", "Size"]
+const remembered = Aim(91, -33, 11, 10)
+
+fn open_with_remembered_aim() -> BrowserTab {
+  tab = open_on(phone(390, 664), three_star_throws)
+  tab.tap("Take back")
+  tab
+}
+
+// `along` says where on the slider the finger lands, from 0 to 1.
+fn swipe(tab: BrowserTab, slider: Str, along: F64, stroke: Vector) {
+  box = tab.bounding_box(slider)
+  (x, y) = (box.width * along, box.height / 2.0)
+  tab.finger_down(slider, x, y)
+  tab.finger_move(slider, x + stroke.x, y + stroke.y)
+  tab.finger_up()
+}
+
+fn scroll_to_top(tab: BrowserTab) { tab.scroll_by(css(".throws"), 0.0, -2000.0) }
+
+test "swipes up from each slider scroll the page, and the remembered aim then rolls as it did" {
+  set_time_limit(120s)
+  tab = open_with_remembered_aim()
+  for slider in sliders {
+    scroll_to_top(tab)
+    swipe(tab, slider, 0.5, Vector(0.0, -150.0))
+    expect scrolled(tab) > 50.0 and aim_of(tab) == remembered
+  }
+
+  tab.tap("Roll")
+  wait(9s)
+  expect widths_of(tab) == [137, 109, 70] and plan_of(tab) == "Shape 94%, 316 cm tall"
+  swipe(tab, "Size", 0.05, Vector(230.0, 0.0))
+  expect aim_of(tab) == Aim(91, -33, 11, 60)
+}
