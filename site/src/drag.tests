@@ -1,5 +1,5 @@
 import test_tabs { BrowserTab, TestColor, css, wait }
-import ./playing { color_at, open_game, roll, zoom }
+import ./playing { color_at, open_game, readings, roll, zoom }
 import ./rules/game { Game }
 import ./rules/hills { hills }
 
@@ -16,7 +16,6 @@ fn pull(tab: BrowserTab) {
   point_at(tab, 442.0, 340.0)
 }
 
-fn readings(tab: BrowserTab) -> List<Text> { tab.texts(css(".throw label span")) }
 fn has_thrown(tab: BrowserTab) -> Bool { not tab.has_text(css("#throws-left"), "8 throws") }
 
 test "a drag sets the place, the aim and the push, and letting go throws" {

@@ -42,6 +42,7 @@ pub fn aim_of(tab: BrowserTab) -> Aim {
   Aim(place, angle, push, size)
 }
 
+pub fn readings(tab: BrowserTab) -> List<Text> { tab.texts(css(".throw label span")) }
 pub fn remembered_count(tab: BrowserTab) -> Int { tab.count(css(".pips .remembered")) }
 pub fn balls_of(tab: BrowserTab) -> List<Text> { tab.texts(css(".balls li:not(.unthrown)")) }
 pub fn plan_of(tab: BrowserTab) -> Text { tab.texts(css("#plan")).join("") }
