@@ -46,7 +46,7 @@ test "swipes up from each slider scroll the page, and the remembered aim then ro
 // The diagonals matter, since the page and the slider may each take one for its own.
 const strokes: List<Vector> = [
   Vector(0.0, -80.0), Vector(0.0, 80.0), Vector(30.0, -80.0), Vector(-60.0, 70.0),
-  Vector(64.0, -64.0), Vector(-64.0, 64.0), Vector(70.0, -60.0), Vector(-70.0, 20.0),
+  Vector(64.0, -64.0), Vector(-64.0, 64.0), Vector(70.0, -60.0), Vector(-50.0, 20.0),
   Vector(70.0, 0.0), Vector(0.0, 0.0),
 ]
 
