@@ -1,5 +1,5 @@
-import test_tabs { BrowserTab, css, wait }
-import ./playing { choose, color_at, open_game, roll }
+import test_tabs { BrowserTab, becomes_true, css, wait }
+import ./playing { choose, color_at, desktop, open_game, open_on, roll, widths_of }
 import ./rules/aim { Aim }
 import ./rules/samples { three_star_throws }
 
@@ -67,4 +67,17 @@ test "saved records that make no sense are ignored" {
   tab.store(:local, "records", `{"best":{"Home Slope":{"stars":9,"shape":91}}}`)
   tab.reload()
   expect rows(tab)[0] == "Home Slope ☆☆☆"
+}
+
+test "choosing the hill that the snowman is on keeps it" {
+  set_time_limit(120s)
+  tab = open_on(desktop(1280, 800), three_star_throws)
+  tab.click("Build it now")
+  choose(tab, "Home Slope")
+  expect tab.name_of(css("canvas")) == "The snowman, in a green meadow at sunset"
+  tab.click("Save picture")
+  expect becomes_true(5s, () => tab.downloads().size == 1)
+
+  tab.press("u")
+  expect widths_of(tab) == [137, 109, 70] and tab.is_visible("5 throws before the wind")
 }
