@@ -6,6 +6,7 @@ import ./playing {
 }
 import ./rules/aim { Aim }
 import ./rules/samples { three_star_throws, tied_throws }
+import ./rules/vector { Vector }
 
 with test_tabs
 
@@ -179,4 +180,40 @@ test "a double click that closes the help doesn't reach the hill or a slider beh
   wait(1s)
   press_at(tab, device, spot)
   expect aim_of(tab) != Aim(10, 13, 93)
+}
+
+type Phase = aiming | rolling | built | snowman_by_wind | puddle
+
+fn open_in(phase: Phase) -> BrowserTab {
+  tab = open_on(laptop, match phase {
+    :aiming | :rolling | :built => three_star_throws + [stray]
+    :snowman_by_wind => three_star_throws + List.filled(5, stray)
+    :puddle => List.filled(8, stray)
+  })
+
+  if phase is :aiming | :rolling | :built { tab.click("Take back") }
+  if phase == :rolling { tab.click("Roll") }
+  if phase == :built { tab.click("Build it now") }
+  tab
+}
+
+// The buttons that are meant to change the attempt, or to leave it.
+const deliberate: List<Text> = [
+  "Roll", "Take back", "Build it now", "Start over", "Try again", "Next hill", "Molehills",
+  "Fir Wood", "The Knoll", "South Face",
+]
+
+test "in each phase, every other button leaves the aims and the snowman alone" {
+  set_time_limit(240s)
+  tab = open_in(each(Phase.all))
+  (before, saved) = (tab.texts(css("main")), tab.stored(:local, "unfinished"))
+  boxes = tab.bounding_boxes(css("button"))
+  for i, name in tab.texts(css("button")) {
+    if deliberate.any(start => name.starts_with(start)) { continue }
+    press_at(tab, laptop, Vector(boxes[i].x + 10.0, boxes[i].y + 10.0))
+
+    // One of them opens the help.
+    tab.press("escape")
+    expect tab.texts(css("main")) == before and tab.stored(:local, "unfinished") == saved
+  }
 }
