@@ -96,6 +96,7 @@ Your aims and your snowman change only when you press something that's meant to 
 - No control moves, or takes another's spot, as the result comes or goes. Take back stays where it is,
   Roll stays beside it and is disabled, and the result's own buttons take the place of the pips.
 - Build it now scrolls the portrait into view. The wind doesn't, since you may be about to press something.
+- Pressing the hill that you're on does nothing, in play or at the result.
 - A double click that closes the help doesn't reach what was behind it.
 - A swipe that scrolls the page leaves the sliders as they were. One may move as the finger lands, and
   goes back when the scrolling begins. A tap or a sideways drag sets it.

@@ -59,9 +59,9 @@ tested claim if @planned is some(snowman) and not @can_throw and not @attempt.ga
     and (best.stars, best.shape) >= (snowman.stars(), snowman.shape())
 }
 
-// Choosing the hill that's being played doesn't interrupt a throw.
+// Choosing the hill that's being played neither interrupts a throw nor discards a result.
 pub fn go_to(number: Int) {
-  if number == @hill_number and not @is_over { return }
+  if number == @hill_number { return }
   @hill_number = number
   @latest_hill.set(hills[number].name)
   resume()
