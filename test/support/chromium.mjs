@@ -11,8 +11,8 @@ import { setTimeout as sleep } from "node:timers/promises"
 const contentTypes = { ".html": "text/html", ".js": "text/javascript", ".css": "text/css" }
 const timeLimitMs = 300_000
 
-// Calls `check` with a browser, and closes it afterward.
-export async function withBrowser(check) {
+// Calls `check` with a browser that's started with any extra `flags`, and closes it afterward.
+export async function withBrowser(check, flags = []) {
   const server = await serve(process.env.SITE)
   const origin = `http://127.0.0.1:${server.address().port}`
   const folder = await mkdtemp(join(tmpdir(), "snowman-"))
@@ -23,6 +23,7 @@ export async function withBrowser(check) {
       "--remote-debugging-pipe",
       "--disable-background-networking",
       `--user-data-dir=${folder}`,
+      ...flags,
       // Chromium keeps its sandbox unless stet has been told to go without.
       ...(process.env.STET_NO_BROWSER_SANDBOX === "1" ? ["--no-sandbox"] : []),
     ],
@@ -34,23 +35,28 @@ export async function withBrowser(check) {
   const player = await readFile(new URL("player.js", import.meta.url), "utf8")
 
   // A tab stays open until the next is needed, so that it can finish a download.
-  let targetId
+  let targetId, sessionId
+  const tell = (method, params) => send(method, params, sessionId)
 
   // Runs `steps` inside a new tab that has nothing saved, and returns its result. It's passed the
   // player from player.js and then `args`, and can't use anything else from the calling file.
   async function play(steps, ...args) {
     if (targetId) await send("Target.closeTarget", { targetId })
     targetId = (await send("Target.createTarget", { url: "about:blank" })).targetId
-    const { sessionId } = await send("Target.attachToTarget", { targetId, flatten: true })
-    const tell = (method, params) => send(method, params, sessionId)
+    sessionId = (await send("Target.attachToTarget", { targetId, flatten: true })).sessionId
     await tell("Storage.clearDataForOrigin", { origin, storageTypes: "local_storage" })
     await tell("Page.enable")
     await tell("Page.addScriptToEvaluateOnNewDocument", { source: player })
     await tell("Page.navigate", { url: origin })
     while (!(await tell("Runtime.evaluate", { expression: "'player' in window" })).result.value) {}
+    await playOn(player => player.open())
+    return playOn(steps, ...args)
+  }
 
+  // The same, in the tab that's already open.
+  async function playOn(steps, ...args) {
     const { result, exceptionDetails } = await tell("Runtime.evaluate", {
-      expression: `player.open().then(() => (${steps})(player, ...${JSON.stringify(args)}))`,
+      expression: `(${steps})(player, ...${JSON.stringify(args)})`,
       awaitPromise: true,
       returnByValue: true,
     })
@@ -68,7 +74,7 @@ export async function withBrowser(check) {
 
   try {
     await send("Browser.setDownloadBehavior", { behavior: "allow", downloadPath: folder })
-    await check({ play, downloaded })
+    await check({ play, playOn, downloaded, crashGpu: () => send("Browser.crashGpuProcess") })
   } finally {
     chromium.kill()
     await closed

@@ -12,6 +12,15 @@
 
   window.requestAnimationFrame = callback => frameRequests.push(callback)
 
+  // Every canvas that the page has drawn on, whether or not it's on the page.
+  const pens = new Set()
+  const { getContext } = HTMLCanvasElement.prototype
+  HTMLCanvasElement.prototype.getContext = function (...options) {
+    const pen = getContext.apply(this, options)
+    pens.add(pen)
+    return pen
+  }
+
   // The browser's own Web Audio, with a buffer in place of the loudspeakers.
   window.AudioContext = class extends OfflineAudioContext {
     startMs = nowMs
@@ -43,6 +52,14 @@
 
   window.player = {
     now: () => nowMs,
+    pens: () => [...pens],
+
+    // Draws a frame with no time passing, and returns the picture.
+    async picture() {
+      for (const callback of frameRequests.splice(0)) callback(nowMs)
+      await settle()
+      return document.querySelector("canvas").toDataURL()
+    },
 
     async open() {
       while (!control("Roll") || frameRequests.length === 0) await settle()
