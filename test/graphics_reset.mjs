@@ -14,6 +14,14 @@ const gpuFlags = [
 await test("the hill and the portrait come back after the GPU crashes", () =>
   withBrowser(surviveCrashes, gpuFlags))
 
+await test("the picture comes back whichever canvas is wiped, on any hill that's been opened", () =>
+  withBrowser(async browser => {
+    for (const moves of [[], ["Molehills", [2, 24, 74]], ["Fir Wood", "Home Slope", [10, 13, 93]]]) {
+      const missed = await browser.play(wipeEachCanvas, moves)
+      assert.equal(missed, null, `after ${JSON.stringify(moves)}, ${missed} isn't painted again`)
+    }
+  }))
+
 async function surviveCrashes(browser) {
   const picture = () => browser.playOn(player => player.picture())
 
@@ -47,4 +55,30 @@ async function resetGraphics(browser) {
 
   await browser.crashGpu()
   await browser.playOn(() => window.restored)
+}
+
+// A browser may lose just one canvas, such as a layer that isn't on the page. This wipes each as the
+// browser would, and names the first that spoils the picture. Any throw is still rolling.
+async function wipeEachCanvas(player, moves) {
+  for (const move of moves) {
+    await player.make(move)
+    await player.wait(2000)
+  }
+
+  const before = await player.picture()
+  async function comesBack(pen) {
+    pen.canvas.dispatchEvent(new Event("contextlost"))
+    pen.reset()
+    pen.canvas.dispatchEvent(new Event("contextrestored"))
+    return (await player.picture()) === before
+  }
+
+  // The page's own canvas is the first. Painting again may make new layers, so those are counted
+  // back from the newest.
+  if (!(await comesBack(player.pens()[0]))) return "the page's canvas"
+  for (let age = 1, count = player.pens().length; age < count; age++) {
+    if (!(await comesBack(player.pens().at(-age)))) return `layer ${age} from the newest`
+  }
+
+  return null
 }
