@@ -20,12 +20,19 @@ pub view Help() {
     @shielded = none
   }
 
-  if @shielded is some((x, y)) { <div class="shield" style.left="{x}px" style.top="{y}px"></div> }
+  if @shielded is some((x, y)) {
+    <div class="shield" style.left="{x}px" style.top="{y}px"></div>
+  }
   <button class="ghost icon" aria-label="How to play" on.click={@is_open = true}>
     <Icon name={icons.info}/>
   </button>
   if @is_open {
-    <dialog.Dialog class="help" aria-label="Rules" on.close={@is_open = false} on.pointerup={shield(event.client_x, event.client_y)}>
+    <dialog.Dialog
+      class="help"
+      aria-label="Rules"
+      on.close={@is_open = false}
+      on.pointerup={shield(event.client_x, event.client_y)}
+    >
       <h2 tabindex="-1" autofocus>"A warm wind is coming"</h2>
       <p>"There's snow for one more snowman. Stop three balls in the ring."</p>
       <ul>

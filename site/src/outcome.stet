@@ -47,12 +47,18 @@ pub view Choices() {
 
   <div class="row choices">
     if @can_go_on {
-      <button class="primary" on.mount={focus_in_place(element)} on.click={play.go_to(play.hill_number + 1)}>
+      <button
+        class="primary"
+        on.mount={focus_in_place(element)}
+        on.click={play.go_to(play.hill_number + 1)}
+      >
         "Next hill"
       </button>
       <button on.click={play.start()}>"Try again"</button>
     } else {
-      <button class="primary" on.mount={focus_in_place(element)} on.click={play.start()}>"Try again"</button>
+      <button class="primary" on.mount={focus_in_place(element)} on.click={play.start()}>
+        "Try again"
+      </button>
     }
     if play.planned is not none { <button on.click={save_picture()}>"Save picture"</button> }
   </div>

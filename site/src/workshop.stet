@@ -32,7 +32,11 @@ pub view Workshop() {
     <p id="wish" class.vacant={play.is_over}>{play.builders_wish}</p>
     <Goals snowman={play.planned}/>
     <div class="row" class.vacant={play.is_over}>
-      <button class.primary={play.can_build} disabled={not play.can_build} on.click={play.build_now()}>
+      <button
+        class.primary={play.can_build}
+        disabled={not play.can_build}
+        on.click={play.build_now()}
+      >
         "Build it now"
       </button>
       <button disabled={not play.can_start_over} on.click={play.start()}>"Start over"</button>
