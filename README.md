@@ -34,6 +34,8 @@ The first hint and each ball's news are in the sky, or under the picture if that
 then shrinks to leave them room, so that both show without scrolling in any window of 640 by 360 or
 more, and on an upright phone.
 
+If the browser resets its graphics, the picture is drawn again as soon as they're back.
+
 Mute silences every sound at once, in every tab. A sound that it cut off doesn't come back.
 
 ## Size

@@ -36,15 +36,8 @@ async function buildAndSave(player) {
 
 // The clouds, the children's arms and the scarf's end keep moving, so this goes by the pixels that
 // are the same in all the portraits. It leaves out the saved picture's caption.
-async function compare(_player, saved, portraits) {
-  async function pixelsOf(png) {
-    const bytes = Uint8Array.from(atob(png), letter => letter.charCodeAt(0))
-    const bitmap = await createImageBitmap(new Blob([bytes]))
-    const pen = new OffscreenCanvas(bitmap.width, bitmap.height).getContext("2d")
-    pen.drawImage(bitmap, 0, 0)
-    return new Uint32Array(pen.getImageData(0, 0, bitmap.width, bitmap.height).data.buffer)
-  }
-
+async function compare(player, saved, portraits) {
+  const pixelsOf = async png => new Uint32Array((await player.pixelsOf(png)).buffer)
   const [file, first, ...later] = await Promise.all([saved, ...portraits].map(pixelsOf))
   const counts = { compared: 0, still: 0, wrong: 0 }
   for (const [at, pixel] of first.entries()) {

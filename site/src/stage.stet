@@ -25,6 +25,16 @@ live text_size = max(15.0, 10.0 * camera.width / F64(max(1, @shown_width)))
 // Keeping the tags apart is too slow to do at every frame.
 live ball_marks = BallMarks(play.attempt.game, play.attempt.trace, @text_size)
 
+// The landscape's layers are painted once, and the browser wipes them when it resets its graphics.
+var layers: List<Pen> = []
+var is_wiped = false
+
+task notice_wiping {
+  restart on @layers
+
+  for layer in @layers { layer.canvas.on_contextrestored(_ => @is_wiped = true) }
+}
+
 pub view Stage() {
   <canvas
     role="img"
@@ -59,11 +69,11 @@ fn point_of(event: PointerEvent) -> Vector {
 fn animate(canvas: HTMLCanvasElement) {
   pen = canvas.get_context("2d") else return
   fit(canvas, pen)
-  var landscape = Landscape(play.attempt.game, canvas.width), warmth = 0.0
+  var landscape = paint_landscape(canvas), warmth = 0.0
   var last_frame = await Window.next_frame()
   loop {
-    if landscape.hill_name != play.attempt.game.hill.name {
-      landscape = Landscape(play.attempt.game, canvas.width)
+    if @is_wiped or landscape.hill_name != play.attempt.game.hill.name {
+      landscape = paint_landscape(canvas)
     }
 
     landscape.update(play.attempt.game, (grid.width * (play.gust else 1.0)).to_int_clamped())
@@ -82,6 +92,13 @@ fn animate(canvas: HTMLCanvasElement) {
     thrown = F64(play.attempt.game.balls.size) / F64(play.attempt.game.hill.throws)
     warmth += (thrown - warmth) * seconds
   }
+}
+
+fn paint_landscape(canvas: HTMLCanvasElement) -> Landscape {
+  landscape = Landscape(play.attempt.game, canvas.width)
+  @layers = landscape.layers()
+  @is_wiped = false
+  landscape
 }
 
 // Gives the canvas a pixel for each of the screen's, and scales the pen to the picture's units.

@@ -61,6 +61,15 @@
       return document.querySelector("canvas").toDataURL()
     },
 
+    // Four bytes for each pixel of a PNG that's in base 64.
+    async pixelsOf(png) {
+      const bytes = Uint8Array.from(atob(png), letter => letter.charCodeAt(0))
+      const bitmap = await createImageBitmap(new Blob([bytes]))
+      const pen = new OffscreenCanvas(bitmap.width, bitmap.height).getContext("2d")
+      pen.drawImage(bitmap, 0, 0)
+      return pen.getImageData(0, 0, bitmap.width, bitmap.height).data
+    },
+
     async open() {
       while (!control("Roll") || frameRequests.length === 0) await settle()
       await this.wait(500)

@@ -33,6 +33,8 @@ fn sharp_layer(sharpness: F64) -> Pen {
   layer
 }
 
+pub fn Landscape.layers(self) -> List<Pen> { [@grass, @snow.layer, @woods] }
+
 pub fn Landscape.update(edit self, game: Game, front: Int) {
   @snow.update(game.hill, game.snow.ground, front)
 }

@@ -17,7 +17,7 @@ const tile_rows = 110
 expect F64(tile_columns * tile_size) == camera.width and F64(tile_rows * tile_size) == camera.height
 
 // `corners` has a spot for each corner of a tile, and `shown` has the depths that are painted now.
-pub type SnowCover { layer: Pen, corners: List<Spot>, shown: List<Units> }
+pub type SnowCover { pub readonly layer: Pen, corners: List<Spot>, shown: List<Units> }
 
 pub fn SnowCover.new(hill: Hill, ground: [Units]) -> SnowCover {
   var corners = List<Spot>()
