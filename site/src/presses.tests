@@ -1,8 +1,8 @@
 // Presses at a spot on the screen, which go to whatever is there.
 import test_tabs { BoundingBox, BrowserTab, becomes_true, css, role, wait }
 import ./playing {
-  Device, aim_of, desktop, middle_of, open_on, phone, plan_of, press_at, remembered_count, roll,
-  scrolled, set_aim, snow_of, widths_of,
+  Device, aim_of, choose, desktop, middle_of, open_on, phone, plan_of, press_at, remembered_count,
+  roll, scrolled, set_aim, snow_of, widths_of,
 }
 import ./rules/aim { Aim }
 import ./rules/samples { three_star_throws, tied_throws }
@@ -216,4 +216,17 @@ test "in each phase, every other button leaves the aims and the snowman alone" {
     tab.press("escape")
     expect tab.texts(css("main")) == before and tab.stored(:local, "unfinished") == saved
   }
+}
+
+// A hill that was left during its last throw opens at its result, with a Next hill of its own.
+test "a double click on Next hill stops at a hill that opens at its result" {
+  set_time_limit(120s)
+  tab = open_on(laptop, tied_throws[..6], "Molehills")
+  set_aim(tab, tied_throws[6])
+  tab.click("Roll")
+  choose(tab, "Home Slope")
+  roll(tab, three_star_throws)
+  tab.click("Build it now")
+  tab.double_click("Next hill")
+  expect tab.is_visible("The last snowman of the winter stands 250 cm tall.")
 }
