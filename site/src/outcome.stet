@@ -42,16 +42,17 @@ pub view Verdict() {
 // `autofocus` would scroll to the button, and so move the page under a press.
 fn focus_in_place(button: HTMLElement) { button.focus(prevent_scroll: true) }
 
+// The next hill may open at its own result, where the rest of a double click would go on again.
+fn go_on(click: PointerEvent) {
+  if click.click_count < 2 { play.go_to(play.hill_number + 1) }
+}
+
 pub view Choices() {
   live can_go_on = play.planned is not none and play.hill_number + 1 < hills.size
 
   <div class="row choices">
     if @can_go_on {
-      <button
-        class="primary"
-        on.mount={focus_in_place(element)}
-        on.click={play.go_to(play.hill_number + 1)}
-      >
+      <button class="primary" on.mount={focus_in_place(element)} on.click={go_on(event)}>
         "Next hill"
       </button>
       <button on.click={play.start()}>"Try again"</button>
