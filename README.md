@@ -6,7 +6,7 @@ can use, and the sunny patches melt between throws. The snowman is drawn with ev
 three balls picked up.
 
 It's a game on a 2D canvas, written in Stet. Stet's pages are experimental, and this one has been
-tried only in Chromium.
+tried only in Chromium. High contrast isn't supported.
 
     stet run --watch    # serves the page, with Node 22.15 or later
     stet test           # needs Chromium for the page tests
@@ -41,8 +41,8 @@ Mute silences every sound at once, in every tab. A sound that it cut off doesn't
 ## Size
 
 Size is how wide the ball is when it sets off, from a fistful of 10 cm up to 60. W adds 2 cm and S
-takes 2 off. A drag leaves it alone, even one that's called off. The ball at the thrower's feet is
-drawn at that size, and the dots show that ball's path.
+takes 2 off. A drag leaves it alone, and W and S count during one, even if it's called off. The ball at
+the thrower's feet is drawn at that size, and the dots show that ball's path.
 
 - Any size costs one throw, and sets off from the same spot at the same speed.
 - A fistful is 4 units, from the nearest cell within a meter that has that many. A bigger ball is
@@ -51,9 +51,6 @@ drawn at that size, and the dots show that ball's path.
 - Size is part of a throw's aim, so it stays after a throw, and is remembered, taken back, traced and
   kept with the rest. Start over and Try again put it back to 10. Throws that were saved before there
   was a Size open as 10 cm.
-
-The ticket left these open:
-
 - There may be too little snow within a meter, as there is after one 60 cm ball from the same spot.
   Then there's no throw, and trying costs none. The page says so, Roll is disabled, the ball is drawn
   faintly and there are no dots, until you move or choose a smaller size. A remembered aim is treated
@@ -97,7 +94,9 @@ Your aims and your snowman change only when you press something that's meant to 
 
 - No control moves, or takes another's spot, as the result comes or goes. Take back stays where it is,
   Roll stays beside it and is disabled, and the result's own buttons take the place of the pips.
-- Build it now scrolls the portrait into view. The wind doesn't, since you may be about to press something.
+- Build it now scrolls the portrait into view. The wind doesn't, since you may be about to press
+  something. So on a short phone, you may have to scroll to the result's buttons.
+- The result gives the keyboard's focus to Next hill, or else to Try again, so Enter presses that.
 - Pressing the hill that you're on does nothing, in play or at the result.
 - A double click that closes the help doesn't reach what was behind it.
 - A swipe that scrolls the page leaves the sliders as they were. One may move as the finger lands, and
@@ -174,6 +173,12 @@ These are only tested, too:
   feet, the notice of too little snow, and that it's remembered, traced and kept.
 - That known throws at 10 cm give the figures that they did before there was a Size, and that saves
   from then still open.
+- Stray presses: that no control takes another's spot as the result comes or goes, in four windows,
+  that double clicks and swipes do no harm, and that the other buttons leave an attempt alone.
+- That the hill and the news are in view, and the news covers only sky, in 46 windows. That's with the
+  test machine's fonts, and much wider ones could need another line.
+- That the picture comes back after a graphics reset. test/graphics_reset.mjs crashes Chromium's GPU
+  process, and also wipes each canvas by itself.
 - That the whole panel fits a desktop window 800 pixels high.
 - That taking back never lowers a record, and that a throw taken back while it rolls earns nothing.
 - That a hill is drawn the same after taking back. test/take_back.mjs compares three hills, pixel by
