@@ -2,7 +2,7 @@ import test_tabs { BrowserTab, becomes_true, css, wait }
 import ./playing {
   aim_of, balls_of, choose, open_game, plan_of, remembered_count, roll, set_aim, snow_of, zoom,
 }
-import ./rules/samples { three_star_throws }
+import ./rules/samples { three_star_throws, wrecking_throw }
 
 with test_tabs
 
@@ -16,14 +16,14 @@ fn expect_good_three(tab: BrowserTab) {
 test "a throw that wrecked the plan is taken back, and goes the same way again" {
   set_time_limit(180s)
   tab = open_game()
-  roll(tab, three_star_throws + [Aim(70, -10, 80)])
+  roll(tab, three_star_throws + [wrecking_throw])
   expect balls_of(tab)[2] == "80 out" and plan_of(tab) == ""
   expect snow_of(tab) == "97,721 / 19,942 / 29,148"
 
   set_aim(tab, Aim {})
   tab.click("Take back")
   expect_good_three(tab)
-  expect aim_of(tab) == Aim(70, -10, 80)
+  expect aim_of(tab) == wrecking_throw
 
   tab.click("Roll")
   wait(9s)

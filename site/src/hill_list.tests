@@ -1,7 +1,7 @@
 import test_tabs { BrowserTab, becomes_true, css, wait }
 import ./playing { choose, color_at, desktop, open_game, open_on, roll, widths_of }
 import ./rules/aim { Aim }
-import ./rules/samples { three_star_throws }
+import ./rules/samples { south_face_throws, three_star_throws }
 
 with test_tabs
 
@@ -40,7 +40,7 @@ test "the builder builds without being asked once the throws run out" {
   set_time_limit(120s)
   tab = open_game()
   choose(tab, "South Face")
-  roll(tab, [Aim(90, -26, 77), Aim(27, 37, 22), Aim(46, -6, 61), Aim(11, 23, 28), Aim(0, 0, 0)])
+  roll(tab, south_face_throws + [Aim(0, 0, 0)])
   wait(3s)
   expect rows(tab)[4].ends_with("★★★") and rows(tab)[0] == "Home Slope ☆☆☆"
   expect tab.is_focused("Try again") and not tab.is_visible("Next hill")

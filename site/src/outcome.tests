@@ -7,7 +7,7 @@ import ./playing {
 }
 import ./rules/aim { Aim }
 import ./rules/hills { hills }
-import ./rules/samples { played, three_star_throws, tied_throws }
+import ./rules/samples { played, puddle_throws, three_star_throws, tied_throws }
 import ./rules/snowman { build }
 
 with test_tabs
@@ -71,7 +71,7 @@ test "nothing is built without three balls, or while one is rolling" {
 test "when the throws run out with no trio, there's only a puddle" {
   set_time_limit(120s)
   tab = open_game()
-  roll(tab, List.filled(8, Aim(100, 0, 100)))
+  roll(tab, puddle_throws)
   expect tab.is_visible("Only a puddle")
   expect tab.name_of(css("canvas")) == "A puddle, in a green meadow at sunset"
   tab.click("Try again")
@@ -170,7 +170,7 @@ test "in the last gust, taking back holds off the wind, and can undo just a buil
 test "a puddle's last throw can be taken back, and starting over forgets every aim" {
   set_time_limit(240s)
   tab = open_game()
-  roll(tab, List.filled(8, Aim(100, 0, 100)))
+  roll(tab, puddle_throws)
   expect tab.is_visible("Only a puddle")
   tab.click("Take back")
   expect balls_of(tab).size == 7 and snow_of(tab) == "106,350 / 6,757 / 33,704"

@@ -1,13 +1,8 @@
 import test_tabs { BrowserTab, becomes_true, css, wait }
 import ./playing { aim_of, balls_of, choose, open_game, plan_of, remembered_count }
-import ./rules/samples { played, three_star_throws }
+import ./rules/samples { played, south_face_throws, three_star_throws, wrecking_throw }
 
 with test_tabs
-
-// These leave a three-star trio in the ring on South Face, with one throw to go.
-const south_face_throws: List<Aim> = [
-  Aim(90, -26, 77), Aim(27, 37, 22), Aim(46, -6, 61), Aim(11, 23, 28),
-]
 
 test "a snowman's stars are won as soon as the last ball stops" {
   set_time_limit(120s)
@@ -212,5 +207,5 @@ test "an attempt that has ended keeps its remembered aims only if it's taken bac
   }
 
   expect (balls_of(tab).size, remembered_count(tab), aim_of(tab))
-    == if afterward == :take_back { (3, 1, Aim(70, -10, 80)) } else { (0, 0, Aim {}) }
+    == if afterward == :take_back { (3, 1, wrecking_throw) } else { (0, 0, Aim {}) }
 }

@@ -5,12 +5,13 @@ import ./playing {
   roll, scrolled, set_aim, snow_of, widths_of,
 }
 import ./rules/aim { Aim }
-import ./rules/samples { three_star_throws, tied_throws }
+import ./rules/samples {
+  puddle_throws, south_face_throws, three_star_throws, tied_throws, wasted_throw,
+}
 import ./rules/vector { Vector }
 
 with test_tabs
 
-const stray = Aim(100, 0, 100)
 const laptop = desktop(1280, 800)
 
 fn press_twice(tab: BrowserTab, device: Device, button: Str) {
@@ -54,12 +55,12 @@ test "on a phone, two taps on Take back's spot take back two throws, which roll 
 
 test "Take back works twice from a puddle, and a double click on Try again is one click" {
   set_time_limit(120s)
-  tab = open_on(laptop, List.filled(8, stray))
+  tab = open_on(laptop, puddle_throws)
   press_twice(tab, laptop, "Take back")
   expect widths_of(tab).size == 6 and tab.is_visible("2 throws before the wind")
-  expect aim_of(tab) == stray
+  expect aim_of(tab) == wasted_throw
 
-  roll(tab, [stray, stray])
+  roll(tab, [wasted_throw, wasted_throw])
   press_twice(tab, laptop, "Try again")
   expect snow_of(tab) == "146,811 / 0 / 0" and aim_of(tab) == Aim(50, 0, 50, 10)
 }
@@ -75,9 +76,9 @@ test "a double click on Next hill is one click" {
 
 test "after the last gust, Roll's spot does nothing and Take back's takes back" {
   set_time_limit(120s)
-  tab = open_on(laptop, three_star_throws + List.filled(4, stray))
+  tab = open_on(laptop, three_star_throws + List.filled(4, wasted_throw))
   (roll_spot, take_back_spot) = (middle_of(tab, "Roll"), middle_of(tab, "Take back"))
-  roll(tab, [stray])
+  roll(tab, [wasted_throw])
   press_at(tab, laptop, roll_spot)
   expect tab.is_visible("The last snowman of the winter stands 316 cm tall.")
 
@@ -112,9 +113,9 @@ fn expect_same_spots(before: [(Text, BoundingBox)], after: [(Text, BoundingBox)]
 
 // The results have different buttons: for a snowman, for a puddle, and for the last hill.
 const endings: List<(Text, List<Aim>)> = [
-  ("Home Slope", three_star_throws + List.filled(5, stray)),
-  ("Home Slope", List.filled(8, stray)),
-  ("South Face", [Aim(90, -26, 77), Aim(27, 37, 22), Aim(46, -6, 61), Aim(11, 23, 28), stray]),
+  ("Home Slope", three_star_throws + List.filled(5, wasted_throw)),
+  ("Home Slope", puddle_throws),
+  ("South Face", south_face_throws + [wasted_throw]),
 ]
 
 test "no control takes another's spot as the wind brings a result, or as the player leaves it" {
@@ -123,7 +124,7 @@ test "no control takes another's spot as the wind brings a result, or as the pla
     each((laptop, 0.0), (phone(390, 664), 0.0), (phone(320, 568), 100.0), (phone(640, 360), 50.0))
   (hill, aims) = each(endings)
   tab = open_on(device, aims[..aims.size - 1], hill)
-  set_aim(tab, stray)
+  set_aim(tab, wasted_throw)
   tab.click("Roll")
   tab.scroll_by(css("canvas"), 0.0, scroll)
   wait(500ms)
@@ -186,9 +187,9 @@ type Phase = aiming | rolling | built | snowman_by_wind | puddle
 
 fn open_in(phase: Phase) -> BrowserTab {
   tab = open_on(laptop, match phase {
-    :aiming | :rolling | :built => three_star_throws + [stray]
-    :snowman_by_wind => three_star_throws + List.filled(5, stray)
-    :puddle => List.filled(8, stray)
+    :aiming | :rolling | :built => three_star_throws + [wasted_throw]
+    :snowman_by_wind => three_star_throws + List.filled(5, wasted_throw)
+    :puddle => puddle_throws
   })
 
   if phase is :aiming | :rolling | :built { tab.click("Take back") }

@@ -4,7 +4,7 @@ import ./playing { choose, color_at, balls_of, open_game, plan_of, roll, screens
 import ./rules/aim { Aim }
 import ./rules/hill { Hill }
 import ./rules/hills { hills }
-import ./rules/samples { crowded_throws, played, three_star_throws }
+import ./rules/samples { crowded_throws, played, three_star_throws, wrecking_throw }
 
 with test_tabs
 
@@ -96,11 +96,10 @@ fn has_trace(tab: BrowserTab) -> Bool { tab.name_of(css("canvas")).contains("tra
 
 test "a trace shows its whole path on snow and grass, and its end, until the next throw" {
   set_time_limit(240s)
-  stray = Aim(70, -10, 80)
   before = played(hills[0], three_star_throws)
-  trace = Trace(before, stray, played(hills[0], three_star_throws + [stray]))
+  trace = Trace(before, wrecking_throw, played(hills[0], three_star_throws + [wrecking_throw]))
   tab = open_game()
-  roll(tab, three_star_throws + [stray])
+  roll(tab, three_star_throws + [wrecking_throw])
   tab.click("Take back")
   expect tab.name_of(css("canvas")).ends_with("ended at 82 cm, out of the ring")
 

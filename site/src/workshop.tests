@@ -1,7 +1,7 @@
 import test_tabs { BrowserTab, css, wait }
 import ./playing { choose, open_game, roll }
 import ./rules/aim { Aim }
-import ./rules/samples { three_star_throws, tied_throws }
+import ./rules/samples { three_star_throws, tied_throws, wrecking_throw }
 
 with test_tabs
 
@@ -62,7 +62,7 @@ test "the plan is given up when one of its balls is knocked out of the ring" {
   roll(tab, three_star_throws)
   expect tab.count(css("#plan")) == 1 and tab.is_enabled("Build it now")
 
-  roll(tab, [Aim(70, -10, 80)])
+  roll(tab, [wrecking_throw])
   expect tab.texts(css(".balls li:not(.unthrown)")) == ["137 in", "109 in", "80 out", "82 out"]
   expect tab.count(css("#plan")) == 0 and tab.count(css(".goals .earned")) == 0
   tab.press("b")

@@ -1,7 +1,9 @@
 import ../rules/aim { Aim }
 import ../rules/attempt { Attempt }
 import ../rules/hills { hills }
-import ../rules/samples { crowded_throws, played, three_star_throws, tied_throws, within_means }
+import ../rules/samples {
+  HillNumber, crowded_throws, played, three_star_throws, tied_throws, wasted_throw, within_means,
+}
 import ../rules/vector { Vector }
 
 // The size of words on a desktop, on a phone, and on a phone that's only 320 pixels wide.
@@ -41,8 +43,6 @@ fn expect_one_readable(tag: Tag, others: [Tag], dots: [Dot]) {
   expect tag.is_tied or (tag.pill.center.x == top.x and covers(tag.pill, top, margin: 5.0))
 }
 
-type HillNumber = Int where 0 <= it < 5
-
 // Throws that are nearly alike leave their balls in a heap.
 type Nudge = Int where -8 <= it <= 8
 
@@ -70,7 +70,7 @@ test "in a crowded ring or corner, no tag's line runs under another tag" {
     (1, tied_throws),
     (0, three_star_throws + List.filled(4, Aim(50, 0, 100))),
     (0, List.filled(7, Aim {})),
-    (0, List.filled(7, Aim(100, 0, 100))),
+    (0, List.filled(7, wasted_throw)),
   )
   marks = BallMarks(played(hills[number], aims), none, each(text_sizes))
   expect_readable(marks.tags, marks.dots)

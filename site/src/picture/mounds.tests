@@ -3,7 +3,7 @@ import ../playing { choose, color_at, open_game, roll, screens }
 import ../rules/aim { Aim }
 import ../rules/hill { Patch }
 import ../rules/hills { hills }
-import ../rules/samples { tied_throws }
+import ../rules/samples { south_face_throws, tied_throws }
 
 with test_tabs
 
@@ -58,8 +58,7 @@ test "the knoll shows, even with a track over it" {
 
 test "South Face's mound shows in the sun, and on the grass" {
   set_time_limit(120s)
-  aims = [Aim(90, -26, 77), Aim(27, 37, 22), Aim(46, -6, 61), Aim(11, 23, 28)]
-  expect_mounds_to_outlast(hills[4], aims, hills[4].mounds)
+  expect_mounds_to_outlast(hills[4], south_face_throws, hills[4].mounds)
 }
 
 test "a mound has a sign until the first throw" {

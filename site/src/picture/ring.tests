@@ -1,6 +1,6 @@
 import ../rules/hills { hills }
+import ../rules/samples { HillNumber }
 
-type HillNumber = Int where 0 <= it < 5
 type Degrees = Int where 0 <= it < 360
 
 // How far a ball rests beyond the ring's edge, from the middle of the ring to well outside it.

@@ -1,5 +1,5 @@
 import ./hills { hills }
-import ./samples { played, three_star_throws, within_means }
+import ./samples { played, three_star_throws, within_means, wrecking_throw }
 
 fn attempted(aims: [Aim]) -> Attempt { Attempt.replayed(hills[0], aims, []) }
 
@@ -10,7 +10,7 @@ test "the plan takes a better ball when one arrives" {
 
 test "the plan holds still during a throw, and goes if its base or head was knocked out" {
   var attempt = attempted(three_star_throws)
-  attempt.throw(each(Aim(20, 10, 100), Aim(70, -10, 80)))
+  attempt.throw(each(Aim(20, 10, 100), wrecking_throw))
   while attempt.game.is_rolling() {
     expect attempt.planned?.height() == 316
     attempt.tick()
@@ -27,7 +27,7 @@ test "an attempt plays out just as its game would, to the last throw" {
 
 test "taking back a throw brings back the snow, the knocked ball and the plan" {
   var attempt = attempted(three_star_throws)
-  attempt.throw(Aim(70, -10, 80))
+  attempt.throw(wrecking_throw)
   for _ in 0..each(0, 200, 3000) { attempt.tick() }
   attempt.take_back()
   expect attempt.game == played(hills[0], three_star_throws) and attempt.aims == three_star_throws
@@ -37,7 +37,7 @@ test "taking back a throw brings back the snow, the knocked ball and the plan" {
 type Choice = Int where 0 <= it < 5
 type Move = throw(Choice) | roll_a_little | settle | take_back | build | reload
 
-const choices: List<Aim> = three_star_throws + [Aim(70, -10, 80), Aim(10, 13, 93, 20)]
+const choices: List<Aim> = three_star_throws + [wrecking_throw, Aim(10, 13, 93, 20)]
 
 // The ticket's rules. `latest` has the latest aim thrown as each throw, and `made` of them remain.
 data Model {

@@ -1,7 +1,7 @@
 import ./aim { BallSize, Place }
 import ./hill { Patch }
 import ./hills { hills }
-import ./samples { played, smooth_hill, three_star_throws }
+import ./samples { played, smooth_hill, three_star_throws, wrecking_throw }
 import ./snow { fistful }
 
 expect [1, 2, 3, 4].map(thaw => heat_of(15, thaw)) == [1, 2, 1, 2]
@@ -41,7 +41,7 @@ test "a ball picks up only what lies in its way" {
 test "a ball that's knocked on strips snow and picks things up, just as a thrown one does" {
   hill = Hill { ..hills[0], hat: Vector(76.0, 163.0) }
   before = played(hill, three_star_throws)
-  after = played(hill, three_star_throws + [Aim(70, -10, 80)])
+  after = played(hill, three_star_throws + [wrecking_throw])
   expect before.finds.any(find => find.kind == :hat and find.carrier is none)
   expect after.carried_by(2).any(find => find.kind == :hat)
 

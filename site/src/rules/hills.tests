@@ -2,17 +2,15 @@ import ./aim { Aim }
 import ./ball { ticks_per_second }
 import ./game { Game }
 import ./grid
-import ./samples { played }
+import ./samples { HillNumber, played, south_face_throws, three_star_throws }
 import ./snowman { build }
 
-type HillNumber = Int where 0 <= it < 5
-
 const solutions: List<List<Aim>> = [
-  [Aim(10, 13, 93), Aim(61, -21, 12), Aim(91, -33, 11)],
+  three_star_throws,
   [Aim(95, -20, 89), Aim(56, 6, 52), Aim(69, -6, 27)],
   [Aim(81, -20, 87), Aim(58, -45, 17), Aim(0, 24, 47)],
   [Aim(93, -21, 94), Aim(19, 21, 28), Aim(0, 28, 59)],
-  [Aim(90, -26, 77), Aim(27, 37, 22), Aim(46, -6, 61), Aim(11, 23, 28)],
+  south_face_throws,
 ]
 
 expect hills.size == 5 and hills.all(hill => 5 <= hill.throws <= 8)

@@ -1,10 +1,13 @@
-// Hills, games and snowmen that several tests share.
+// Hills, throws, games and snowmen that several tests share.
 import ./aim { Aim }
 import ./finds { Find, Kind }
 import ./game { Game }
 import ./hill { Hill }
 import ./snowman { Snowman, Tier }
 import ./vector { Vector }
+
+// A position in `hills`, for a test to generate.
+pub type HillNumber = Int where 0 <= it < 5
 
 // A hill with no bumps, sun or trees. Its carrot lies straight above the site.
 pub fn smooth_hill() -> Hill {
@@ -52,6 +55,20 @@ pub fn snowman_with(base: [Kind], body: [Kind], head: [Kind]) -> Snowman {
 
 // On the first hill, these make balls of 137, 109 and 70 cm, which bring a keepsake each.
 pub const three_star_throws: List<Aim> = [Aim(10, 13, 93), Aim(61, -21, 12), Aim(91, -33, 11)]
+
+// After those three, this knocks the head out of the ring.
+pub const wrecking_throw = Aim(70, -10, 80)
+
+// This uses up a throw. It goes down the right edge, far from the ring.
+pub const wasted_throw = Aim(100, 0, 100)
+
+// On the first hill, these use up every throw, and leave nothing to build with.
+pub const puddle_throws: List<Aim> = List.filled(8, wasted_throw)
+
+// On South Face, these leave a three-star trio in the ring, with one throw to go.
+pub const south_face_throws: List<Aim> = [
+  Aim(90, -26, 77), Aim(27, 37, 22), Aim(46, -6, 61), Aim(11, 23, 28),
+]
 
 // On Molehills, these leave two balls of 128 cm in the ring, and the later one has the scarf.
 pub const tied_throws: List<Aim> = [
