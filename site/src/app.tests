@@ -1,6 +1,8 @@
 import test_tabs { BrowserTab, TestColor, css, wait }
+import ./page_tests/helpers {
+  carrot_orange, color_at, desktop, green, ground_color, open_game, resize, roll, snow_of,
+}
 import ./picture/camera { scale_at, to_picture }
-import ./playing { carrot_orange, color_at, open_game, roll }
 import ./rules/aim { Aim }
 import ./rules/hills { hills }
 import ./rules/samples { played, three_star_throws }
@@ -8,18 +10,9 @@ import ./rules/vector { Vector }
 
 with test_tabs
 
-fn ground_color(tab: BrowserTab, x: F64, y: F64) -> TestColor {
-  point = to_picture(hills[0], Vector(x, y))
-  color_at(tab, point.x, point.y)
-}
-
 fn is_grass(tab: BrowserTab, x: F64, y: F64) -> Bool {
-  color = ground_color(tab, x, y)
+  color = ground_color(tab, hills[0], Vector(x, y))
   color.g > color.r and color.g > color.b + 20 and color.b < 150
-}
-
-fn ledger(tab: BrowserTab) -> List<Int> {
-  tab.texts(css(".ledger dd")).filter_map(text => text.replace(",", "").to_int())
 }
 
 test "the hill is under snow, which is blue in the shade and warm in the sun" {
@@ -51,7 +44,9 @@ test "the ring's red dashes are drawn at the builder's reach" {
   tab = open_game()
   along_ring =
     [0.0, 0.05, 0.1, 0.15, 0.2, 0.25].map(angle => Vector(angle.cos(), angle.sin()) * 17.0)
-  expect along_ring.any(offset => ground_color(tab, 80.0 - offset.x, 143.0 + offset.y).g < 80)
+  expect along_ring.any(offset => {
+    ground_color(tab, hills[0], Vector(80.0 - offset.x, 143.0 + offset.y)).g < 80
+  })
 }
 
 test "a ball is drawn at its size, and its tag is green in the ring" {
@@ -63,7 +58,7 @@ test "a ball is drawn at its size, and its tag is green in the ring" {
 
   // Behind the ball is its own green track, and a sprig of holly covers part of its top.
   expect [-12.0, 12.0].any(aside => color_at(tab, foot.x + aside, top + 6.0).b > 230)
-  expect color_at(tab, foot.x + 18.0, top - 12.0) == TestColor { r: 23, g: 121, b: 79, a: 255 }
+  expect color_at(tab, foot.x + 18.0, top - 12.0) == green
 }
 
 test "the sunny patch turns green after two throws" {
@@ -76,15 +71,15 @@ test "the sunny patch turns green after two throws" {
 test "the snow's three figures are the game's, and always add up to the same" {
   tab = open_game()
   snow = played(hills[0], [Aim {}]).snow
-  expect ledger(tab) == [snow.fallen, 0, 0]
+  expect snow_of(tab) == [snow.fallen, 0, 0] and tab.is_visible("146,811")
   expect tab.is_visible("{snow.fallen.with_commas()} units of snow")
   tab.click("Roll")
   for _ in 0..8 {
     wait(1s)
-    expect ledger(tab).sum() == snow.fallen
+    expect snow_of(tab).sum() == snow.fallen
   }
 
-  expect ledger(tab) == [snow.ground.sum(), snow.balls[0], snow.melted]
+  expect snow_of(tab) == [snow.ground.sum(), snow.balls[0], snow.melted]
 }
 
 test "a second ball has to wait for the first, which waits while the tab is hidden" {
@@ -102,7 +97,7 @@ test "a second ball has to wait for the first, which waits while the tab is hidd
 
 test "the page fits a phone, with the picture and Roll both in sight" {
   tab = open_game()
-  tab.resize(360, 680)
+  resize(tab, desktop(360, 680))
   expect not tab.overflows_horizontally(css("html"))
   button = tab.bounding_box("Roll")
   expect button.y + button.height < 680.0
@@ -117,8 +112,7 @@ fn expect_no_scrolling(tab: BrowserTab) {
 
 test "the whole panel fits a desktop window that's 800 pixels high" {
   set_time_limit(180s)
-  tab = open_game()
-  tab.resize(1280, 800)
+  tab = open_game(desktop(1280, 800))
   expect_no_scrolling(tab)
   roll(tab, three_star_throws + [Aim(50, 0, 100, 60)])
   expect_no_scrolling(tab)

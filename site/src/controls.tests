@@ -1,6 +1,7 @@
 import test_tabs { BrowserTab, becomes_true, css, wait }
-import ./playing {
-  aim_of, balls_of, choose, open_game, plan_of, remembered_count, roll, set_aim, snow_of, zoom,
+import ./page_tests/helpers {
+  aim_of, balls_of, choose, open_game, plan_of, record_of, remembered_count, roll, set_aim, snow_of,
+  throw_time, wait_for_throw, zoom,
 }
 import ./rules/samples { three_star_throws, wrecking_throw }
 
@@ -9,7 +10,7 @@ with test_tabs
 fn expect_good_three(tab: BrowserTab) {
   expect balls_of(tab) == ["137 base", "109 body", "70 head"]
   expect plan_of(tab) == "Shape 94%, 316 cm tall"
-  expect snow_of(tab) == "103,888 / 17,025 / 25,898"
+  expect snow_of(tab) == [103_888, 17_025, 25_898]
   expect tab.is_visible("5 throws before the wind")
 }
 
@@ -18,7 +19,7 @@ test "a throw that wrecked the plan is taken back, and goes the same way again" 
   tab = open_game()
   roll(tab, three_star_throws + [wrecking_throw])
   expect balls_of(tab)[2] == "80 out" and plan_of(tab) == ""
-  expect snow_of(tab) == "97,721 / 19,942 / 29,148"
+  expect snow_of(tab) == [97_721, 19_942, 29_148]
 
   set_aim(tab, Aim {})
   tab.click("Take back")
@@ -26,8 +27,8 @@ test "a throw that wrecked the plan is taken back, and goes the same way again" 
   expect aim_of(tab) == wrecking_throw
 
   tab.click("Roll")
-  wait(9s)
-  expect snow_of(tab) == "97,721 / 19,942 / 29,148"
+  wait_for_throw()
+  expect snow_of(tab) == [97_721, 19_942, 29_148]
 }
 
 test "a throw is taken back at once, while it rolls or in its gust" {
@@ -42,7 +43,7 @@ test "a throw is taken back at once, while it rolls or in its gust" {
   expect_good_three(tab)
 
   tab.click("Roll")
-  expect becomes_true(9s, () => tab.has_text(css(".news"), "Ball 4 stopped"))
+  expect becomes_true(throw_time, () => tab.has_text(css(".news"), "Ball 4 stopped"))
   tab.press("u")
   wait(2s)
   expect_good_three(tab)
@@ -55,7 +56,7 @@ test "every throw is taken back, the first is mended, and the rest are rolled as
   roll(tab, three_star_throws)
   for _ in 0..3 { tab.click("Take back") }
   tab.press("u")
-  expect snow_of(tab) == "146,811 / 0 / 0" and tab.is_disabled("Take back")
+  expect snow_of(tab) == [146_811, 0, 0] and tab.is_disabled("Take back")
   expect tab.has_text(css("#wish"), "Stop three balls")
 
   tab.reload()
@@ -68,7 +69,7 @@ test "every throw is taken back, the first is mended, and the rest are rolled as
     tab.click("Roll")
     wait(1s)
     expect aim_of(tab) == thrown
-    wait(8s)
+    wait(throw_time - 1s)
     expect aim_of(tab) == next and remembered_count(tab) == remembered
     expect tab.is_visible("Next aim remembered") == (remembered == 1)
   }
@@ -86,7 +87,7 @@ test "a head is rolled again at a bigger size, which its take-back and its trace
   tab.type("Size", "40")
   tab.click("Roll")
   expect balls_of(tab)[2] == "40 …"
-  wait(9s)
+  wait_for_throw()
   expect tab.has_text(css(".news"), "Ball 3 stopped in the ring, 76 cm wide, with 1 hat")
   expect plan_of(tab) == "Shape 89%, 322 cm tall"
 
@@ -107,11 +108,11 @@ test "a bigger head on the same path earns a star, and Try again goes back to a 
   tab.click("Take back")
   tab.type("Size", "50")
   tab.click("Roll")
-  wait(9s)
+  wait_for_throw()
   expect balls_of(tab) == ["131 base", "106 body", "65 head"]
   expect plan_of(tab) == "Shape 93%, 302 cm tall"
   tab.click("Build it now")
-  expect tab.texts(css(".hills [aria-pressed=true]")) == ["Fir Wood 93% ★★☆"]
+  expect record_of(tab) == "Fir Wood 93% ★★☆"
   tab.click("Try again")
   expect aim_of(tab) == Aim(50, 0, 50, 10)
 }
@@ -124,13 +125,13 @@ test "each throw's size is remembered, through take-backs and a reload, until st
   expect balls_of(tab) == ["143 base", "111 body", "71 head"]
   expect plan_of(tab) == "Shape 97%, 325 cm tall"
   for _ in aims { tab.click("Take back") }
-  expect snow_of(tab) == "146,811 / 0 / 0"
+  expect snow_of(tab) == [146_811, 0, 0]
 
   tab.reload()
   for aim in aims {
     expect aim_of(tab) == aim
     tab.click("Roll")
-    wait(9s)
+    wait_for_throw()
   }
 
   expect balls_of(tab) == ["143 base", "111 body", "71 head"]

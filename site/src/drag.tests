@@ -1,5 +1,5 @@
 import test_tabs { BrowserTab, TestColor, css, wait }
-import ./playing { color_at, open_game, readings, roll, zoom }
+import ./page_tests/helpers { color_at, open_game, readings, roll, wait_for_throw, widths_of, zoom }
 import ./rules/game { Game }
 import ./rules/hills { hills }
 
@@ -108,7 +108,7 @@ test "the keys aim and throw, but a slider with the focus keeps the arrows" {
 test "the arrows still aim after a throw that was made from a slider" {
   tab = open_game()
   tab.press_in(each("Stand", "Size"), "r")
-  wait(9s)
+  wait_for_throw()
   tab.press("left")
   expect readings(tab) == ["50", "2° left", "50%", "10 cm"]
 }
@@ -119,7 +119,7 @@ test "every key for aiming works after a throw, whichever control had the focus"
   tab = open_game()
   for n, control in ["Stand", "Aim", "Push", "Roll", "Start over", "Mute", "How to play"] {
     tab.press_in(control, "r")
-    wait(9s)
+    wait_for_throw()
     expect tab.has_text(css("#throws-left"), "{7 - n} throw")
     for key in ["a", "left", "up", "w"] { tab.press(key) }
     expect readings(tab) == ["48", "2° left", "52%", "12 cm"]
@@ -150,7 +150,7 @@ test "W and S change the size and stop at the ends, and it outlasts a drag and a
 
   tab.click("Roll")
   tab.press("s")
-  wait(9s)
+  wait_for_throw()
   expect tab.has_text(css(".news"), "Ball 1 stopped in the ring, 145 cm wide, with 1 scarf")
   expect readings(tab) == ["10", "13° right", "93%", "60 cm"]
 }
@@ -166,5 +166,5 @@ test "a size that's chosen during a drag stays, whether that's thrown or called 
   if is_called_off { tab.press("escape") }
   tab.pointer_up()
   expect readings(tab)[3] == "33 cm"
-  expect tab.texts(css(".balls b")) == if is_called_off { List<Text>() } else { ["33"] }
+  expect widths_of(tab) == if is_called_off { List<Int>() } else { [33] }
 }

@@ -1,5 +1,5 @@
 import test_tabs { role }
-import ./playing { open_game }
+import ./page_tests/helpers { open_game }
 
 test "the help says which part of a ball has to be in the ring" with test_tabs {
   tab = open_game()

@@ -1,11 +1,11 @@
-import test_tabs { BrowserTab, becomes_true, css, wait }
-import ./playing { choose, color_at, desktop, open_game, open_on, roll, widths_of }
+import test_tabs { becomes_true, css, wait }
+import ./page_tests/helpers {
+  choose, color_at, open_game, plan_of, record_of, records_of, roll, widths_of,
+}
 import ./rules/aim { Aim }
 import ./rules/samples { south_face_throws, three_star_throws }
 
 with test_tabs
-
-fn rows(tab: BrowserTab) -> List<Text> { tab.texts(css(".hills button")) }
 
 test "a snowman leads on to the next hill, and its stars outlast a reload" {
   set_time_limit(120s)
@@ -13,10 +13,10 @@ test "a snowman leads on to the next hill, and its stars outlast a reload" {
   roll(tab, three_star_throws)
   tab.click("Build it now")
   tab.click("Next hill")
-  expect tab.texts(css(".hills [aria-pressed=true]")) == ["Molehills ☆☆☆"]
+  expect record_of(tab) == "Molehills ☆☆☆"
   expect tab.is_visible("7 throws before the wind") and tab.is_disabled("Build it now")
   tab.reload()
-  expect rows(tab)[..2] == ["Home Slope 94% ★★★", "Molehills ☆☆☆"]
+  expect records_of(tab)[..2] == ["Home Slope 94% ★★★", "Molehills ☆☆☆"]
 }
 
 test "a worse snowman leaves every record alone, and trying again clears the plan" {
@@ -29,11 +29,11 @@ test "a worse snowman leaves every record alone, and trying again clears the pla
   )
   roll(tab, three_star_throws)
   tab.click("Build it now")
-  expect tab.texts(css("#plan")) == ["Shape 94%, 316 cm tall"]
-  expect rows(tab)[..2] == ["Home Slope 95% ★★★", "Molehills 60% ★☆☆"]
+  expect plan_of(tab) == "Shape 94%, 316 cm tall"
+  expect records_of(tab)[..2] == ["Home Slope 95% ★★★", "Molehills 60% ★☆☆"]
 
   tab.click("Try again")
-  expect tab.count(css("#plan")) == 0 and tab.has_text(css("#wish"), "Stop three balls")
+  expect plan_of(tab) == "" and tab.has_text(css("#wish"), "Stop three balls")
 }
 
 test "the builder builds without being asked once the throws run out" {
@@ -42,7 +42,7 @@ test "the builder builds without being asked once the throws run out" {
   choose(tab, "South Face")
   roll(tab, south_face_throws + [Aim(0, 0, 0)])
   wait(3s)
-  expect rows(tab)[4].ends_with("★★★") and rows(tab)[0] == "Home Slope ☆☆☆"
+  expect records_of(tab)[4].ends_with("★★★") and records_of(tab)[0] == "Home Slope ☆☆☆"
   expect tab.is_focused("Try again") and not tab.is_visible("Next hill")
 }
 
@@ -63,15 +63,15 @@ test "choosing the same hill keeps the attempt, and choosing another paints that
 test "saved records that make no sense are ignored" {
   tab = open_game()
   tab.store(:local, "records", `{"best":{"Home Slope":{"stars":2,"shape":91}}}`)
-  expect rows(tab)[0] == "Home Slope 91% ★★☆"
+  expect records_of(tab)[0] == "Home Slope 91% ★★☆"
   tab.store(:local, "records", `{"best":{"Home Slope":{"stars":9,"shape":91}}}`)
   tab.reload()
-  expect rows(tab)[0] == "Home Slope ☆☆☆"
+  expect records_of(tab)[0] == "Home Slope ☆☆☆"
 }
 
 test "choosing the hill that the snowman is on keeps it" {
   set_time_limit(120s)
-  tab = open_on(desktop(1280, 800), three_star_throws)
+  tab = open_game(thrown: three_star_throws)
   tab.click("Build it now")
   choose(tab, "Home Slope")
   expect tab.name_of(css("canvas")) == "The snowman, in a green meadow at sunset"

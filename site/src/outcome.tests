@@ -1,10 +1,10 @@
 import test_tabs { BrowserTab, TestColor, becomes_true, css, wait }
+import ./page_tests/helpers {
+  aim_of, balls_of, carrot_orange, choose, color_at, open_game, plan_of, record_of,
+  remembered_count, roll, set_aim, snow_of, wait_for_throw,
+}
 import ./picture/camera { to_picture }
 import ./picture/pose { Pose, arrange }
-import ./playing {
-  aim_of, balls_of, carrot_orange, choose, color_at, open_game, plan_of, remembered_count, roll,
-  set_aim, snow_of,
-}
 import ./rules/aim { Aim }
 import ./rules/hills { hills }
 import ./rules/samples { played, puddle_throws, three_star_throws, tied_throws }
@@ -51,7 +51,7 @@ test "the snowman is drawn with everything that its balls collected" {
 
   // Five throws were left, but the snowman is final.
   tab.press("r")
-  expect tab.count(css(".balls b")) == 3
+  expect balls_of(tab).size == 3
 }
 
 test "nothing is built without three balls, or while one is rolling" {
@@ -63,7 +63,7 @@ test "nothing is built without three balls, or while one is rolling" {
   tab.click("Roll")
   tab.press("b")
   expect tab.is_disabled("Build it now")
-  wait(9s)
+  wait_for_throw()
   tab.press("b")
   expect tab.is_visible("Try again")
 }
@@ -86,10 +86,8 @@ test "starting over in the middle of a throw brings back all the snow" {
   tab.click("Start over")
   wait(3s)
   expect is_snow(color_at(tab, 500.0, 600.0))
-  expect tab.texts(css(".ledger dd"))[1..] == ["0", "0"] and tab.is_enabled("Roll")
+  expect snow_of(tab)[1..] == [0, 0] and tab.is_enabled("Roll")
 }
-
-fn record_of(tab: BrowserTab) -> Text { tab.texts(css(".hills [aria-pressed=true]")).join("") }
 
 fn is_hat_on_hill(tab: BrowserTab) -> Bool {
   wait(500ms)
@@ -116,7 +114,7 @@ test "after Build it now, taking back undoes only the building, and the record s
 
   tab.click("Take back")
   expect is_hat_on_hill(tab) and plan_of(tab) == ""
-  expect snow_of(tab) == "110,942 / 15,643 / 20,226"
+  expect snow_of(tab) == [110_942, 15_643, 20_226]
   expect record_of(tab) == "Home Slope 94% ★★★"
 }
 
@@ -127,13 +125,13 @@ test "after the wind, the last throw is taken back, and the record only ever ris
   roll(tab, tied_throws[..6] + [Aim(0, 0, 0)])
   expect tab.is_visible("Well, it stands") and record_of(tab) == "Molehills 64% ★☆☆"
   tab.click("Take back")
-  expect tab.is_visible("1 throw before the wind") and snow_of(tab) == "83,050 / 30,886 / 30,231"
+  expect tab.is_visible("1 throw before the wind") and snow_of(tab) == [83_050, 30_886, 30_231]
 
   set_aim(tab, Aim(64, 2, 26))
   tab.click("Roll")
   wait(3s)
   tab.click("Take back")
-  wait(9s)
+  wait_for_throw()
   expect tab.is_enabled("Roll") and record_of(tab) == "Molehills 64% ★☆☆"
 
   tab.click("Roll")
@@ -173,7 +171,7 @@ test "a puddle's last throw can be taken back, and starting over forgets every a
   roll(tab, puddle_throws)
   expect tab.is_visible("Only a puddle")
   tab.click("Take back")
-  expect balls_of(tab).size == 7 and snow_of(tab) == "106,350 / 6,757 / 33,704"
+  expect balls_of(tab).size == 7 and snow_of(tab) == [106_350, 6_757, 33_704]
 
   tab.click("Start over")
   roll(tab, [Aim(10, 13, 93)])

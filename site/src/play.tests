@@ -1,5 +1,8 @@
 import test_tabs { BrowserTab, becomes_true, css, wait }
-import ./playing { aim_of, balls_of, choose, open_game, plan_of, remembered_count }
+import ./page_tests/helpers {
+  aim_of, balls_of, choose, open_game, plan_of, records_of, remembered_count, snow_of, throw_time,
+  widths_of,
+}
 import ./rules/samples { played, south_face_throws, three_star_throws, wrecking_throw }
 
 with test_tabs
@@ -8,24 +11,24 @@ test "a snowman's stars are won as soon as the last ball stops" {
   set_time_limit(120s)
   tab = open_game()
   choose(tab, "South Face")
-  playing.roll(tab, south_face_throws)
-  playing.set_aim(tab, Aim(0, 0, 0))
+  helpers.roll(tab, south_face_throws)
+  helpers.set_aim(tab, Aim(0, 0, 0))
   tab.click("Roll")
   expect becomes_true(15s, () => tab.has_text(css(".news"), "Ball 5 stopped"))
   choose(tab, "Molehills")
-  expect tab.texts(css(".hills button"))[4].ends_with("★★★")
+  expect records_of(tab)[4].ends_with("★★★")
 }
 
 test "a trio that's ready to build outlasts a look at another hill, and a reload" {
   set_time_limit(120s)
   tab = open_game()
-  playing.roll(tab, three_star_throws)
+  helpers.roll(tab, three_star_throws)
   choose(tab, "Molehills")
   choose(tab, "Home Slope")
-  expect tab.texts(css("#plan")) == ["Shape 94%, 316 cm tall"]
+  expect plan_of(tab) == "Shape 94%, 316 cm tall"
   tab.reload()
   tab.click("Build it now")
-  expect tab.texts(css(".hills button"))[0] == "Home Slope 94% ★★★"
+  expect records_of(tab)[0] == "Home Slope 94% ★★★"
 
   // Once it's built, the hill is fresh again.
   tab.reload()
@@ -52,16 +55,15 @@ test "however and whenever a hill is left, its attempt goes on as if it hadn't b
   tab = open_game()
   choose(tab, "South Face")
   aims = south_face_throws + [Aim(0, 0, 0)]
-  for n, delay in [0s, 2s, 6s, 9s, 1s] {
-    playing.set_aim(tab, aims[n])
+  for n, delay in [0s, 2s, 6s, throw_time, 1s] {
+    helpers.set_aim(tab, aims[n])
     tab.click("Roll")
     wait(delay)
     leave_and_return(tab, detour)
 
     game = played(hills[4], aims[..=n])
-    units = [game.snow.ground.sum(), game.snow.balls.sum(), game.snow.melted]
-    expect tab.texts(css(".balls b")) == game.balls.map(ball => "{ball.width}")
-    expect tab.texts(css(".ledger dd")) == units.map(count => count.with_commas())
+    expect widths_of(tab) == game.balls.map(ball => ball.width)
+    expect snow_of(tab) == [game.snow.ground.sum(), game.snow.balls.sum(), game.snow.melted]
   }
 
   expect tab.is_visible("One to remember all summer")
@@ -71,11 +73,11 @@ test "starting over forgets an attempt, but not one that another tab has kept si
   set_time_limit(120s)
   (first, second) = (open_game(), open_game())
   first.click("Roll")
-  playing.set_aim(second, three_star_throws[0])
+  helpers.set_aim(second, three_star_throws[0])
   second.click("Roll")
   first.click("Start over")
   second.reload()
-  expect second.texts(css(".balls b")) == ["137"] and first.count(css(".balls b")) == 0
+  expect widths_of(second) == [137] and balls_of(first).is_empty()
   expect second.has_text(css("#wish"), "A 137 cm base") and second.value("Push") == "93"
 
   second.click("Start over")
@@ -98,8 +100,8 @@ test "a saved attempt or hill that makes no sense is ignored" {
 test "of two tabs' attempts, the one with the latest throw or take-back is kept" {
   set_time_limit(180s)
   first = open_game()
-  playing.roll(first, three_star_throws)
-  playing.roll(open_game(), [Aim(50, 0, 100)])
+  helpers.roll(first, three_star_throws)
+  helpers.roll(open_game(), [Aim(50, 0, 100)])
   first.click("Take back")
 
   third = open_game()
@@ -110,8 +112,8 @@ test "of two tabs' attempts, the one with the latest throw or take-back is kept"
 test "a throw that's refused for want of snow doesn't replace another tab's attempt" {
   set_time_limit(180s)
   first = open_game()
-  playing.roll(first, [Aim(10, 13, 93, 60)])
-  playing.roll(open_game(), [three_star_throws[1]])
+  helpers.roll(first, [Aim(10, 13, 93, 60)])
+  helpers.roll(open_game(), [three_star_throws[1]])
   first.press("r")
   expect balls_of(open_game()).size == 2
 }
@@ -154,7 +156,7 @@ test "throws that were saved before there was a Size open as fistfuls" {
       + `"later_aims":{"Fir Wood":[{"place":30,"angle":0,"push":60}]}}`,
   )
   tab.reload()
-  expect tab.texts(css(".balls b")) == ["135"]
+  expect widths_of(tab) == [135]
   expect remembered_count(tab) == 1 and aim_of(tab) == Aim(30, 0, 60, 10)
 }
 
@@ -164,7 +166,7 @@ test "a throw's size is kept with the attempt" {
     each((60, "143 base", "Shape 97%, 326 cm tall"), (10, "134 base", "Shape 88%, 317 cm tall"))
   tab = open_game()
   choose(tab, "Molehills")
-  playing.roll(tab, [Aim(32, 14, 33), Aim(87, -12, 89, size), Aim(24, 25, 74)])
+  helpers.roll(tab, [Aim(32, 14, 33), Aim(87, -12, 89, size), Aim(24, 25, 74)])
   for _ in 0..2 {
     expect balls_of(tab) == ["108 body", base, "75 head"] and plan_of(tab) == plan
     tab.reload()

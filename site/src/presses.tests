@@ -1,8 +1,8 @@
 // Presses at a spot on the screen, which go to whatever is there.
 import test_tabs { BoundingBox, BrowserTab, becomes_true, css, role, wait }
-import ./playing {
-  Device, aim_of, choose, desktop, middle_of, open_on, phone, plan_of, press_at, remembered_count,
-  roll, scrolled, set_aim, snow_of, widths_of,
+import ./page_tests/helpers {
+  Device, aim_of, choose, laptop, middle_of, open_game, phone, plan_of, press_at, record_of,
+  remembered_count, roll, scrolled, set_aim, snow_of, wait_for_throw, widths_of,
 }
 import ./rules/aim { Aim }
 import ./rules/samples {
@@ -12,8 +12,6 @@ import ./rules/vector { Vector }
 
 with test_tabs
 
-const laptop = desktop(1280, 800)
-
 fn press_twice(tab: BrowserTab, device: Device, button: Str) {
   spot = middle_of(tab, button)
   for _ in 0..2 { press_at(tab, device, spot) }
@@ -22,7 +20,7 @@ fn press_twice(tab: BrowserTab, device: Device, button: Str) {
 test "four clicks on Take back's spot undo the building and three throws, at any pace" {
   set_time_limit(120s)
   pause = each(100ms, 5s)
-  tab = open_on(laptop, three_star_throws)
+  tab = open_game(thrown: three_star_throws)
   tab.click("Build it now")
   spot = middle_of(tab, "Take back")
   for left in [3, 2, 1, 0] {
@@ -32,13 +30,13 @@ test "four clicks on Take back's spot undo the building and three throws, at any
     expect aim_of(tab) == three_star_throws[min(left, 2)] and remembered_count(tab) == 3 - left
   }
 
-  expect snow_of(tab) == "146,811 / 0 / 0"
+  expect snow_of(tab) == [146_811, 0, 0]
 }
 
 test "on a phone, two taps on Take back's spot take back two throws, which roll as they did" {
   set_time_limit(120s)
   device = phone(390, 800)
-  tab = open_on(device, tied_throws[..6], "Molehills")
+  tab = open_game(device, hill: "Molehills", thrown: tied_throws[..6])
   roll(tab, tied_throws[6..])
   expect tab.is_visible("A fine last snowman") and plan_of(tab) == "Shape 70%, 250 cm tall"
   press_twice(tab, device, "Take back")
@@ -47,7 +45,7 @@ test "on a phone, two taps on Take back's spot take back two throws, which roll 
 
   for _ in 0..2 {
     tab.tap("Roll")
-    wait(9s)
+    wait_for_throw()
   }
 
   expect tab.is_visible("A fine last snowman") and plan_of(tab) == "Shape 70%, 250 cm tall"
@@ -55,28 +53,28 @@ test "on a phone, two taps on Take back's spot take back two throws, which roll 
 
 test "Take back works twice from a puddle, and a double click on Try again is one click" {
   set_time_limit(120s)
-  tab = open_on(laptop, puddle_throws)
+  tab = open_game(thrown: puddle_throws)
   press_twice(tab, laptop, "Take back")
   expect widths_of(tab).size == 6 and tab.is_visible("2 throws before the wind")
   expect aim_of(tab) == wasted_throw
 
   roll(tab, [wasted_throw, wasted_throw])
   press_twice(tab, laptop, "Try again")
-  expect snow_of(tab) == "146,811 / 0 / 0" and aim_of(tab) == Aim(50, 0, 50, 10)
+  expect snow_of(tab) == [146_811, 0, 0] and aim_of(tab) == Aim(50, 0, 50, 10)
 }
 
 test "a double click on Next hill is one click" {
   set_time_limit(120s)
-  tab = open_on(laptop, three_star_throws)
+  tab = open_game(thrown: three_star_throws)
   tab.click("Build it now")
   press_twice(tab, laptop, "Next hill")
-  expect tab.texts(css(".hills [aria-pressed=true]")) == ["Molehills ☆☆☆"]
+  expect record_of(tab) == "Molehills ☆☆☆"
   expect widths_of(tab).is_empty() and aim_of(tab) == Aim(50, 0, 50, 10)
 }
 
 test "after the last gust, Roll's spot does nothing and Take back's takes back" {
   set_time_limit(120s)
-  tab = open_on(laptop, three_star_throws + List.filled(4, wasted_throw))
+  tab = open_game(thrown: three_star_throws + List.filled(4, wasted_throw))
   (roll_spot, take_back_spot) = (middle_of(tab, "Roll"), middle_of(tab, "Take back"))
   roll(tab, [wasted_throw])
   press_at(tab, laptop, roll_spot)
@@ -123,7 +121,7 @@ test "no control takes another's spot as the wind brings a result, or as the pla
   (device, scroll) =
     each((laptop, 0.0), (phone(390, 664), 0.0), (phone(320, 568), 100.0), (phone(640, 360), 50.0))
   (hill, aims) = each(endings)
-  tab = open_on(device, aims[..aims.size - 1], hill)
+  tab = open_game(device, hill: hill, thrown: aims[..aims.size - 1])
   set_aim(tab, wasted_throw)
   tab.click("Roll")
   tab.scroll_by(css("canvas"), 0.0, scroll)
@@ -141,7 +139,7 @@ test "no control takes another's spot as the wind brings a result, or as the pla
 test "no control takes another's spot as the player builds, and then goes on" {
   set_time_limit(240s)
   device = each(laptop, phone(390, 1400))
-  tab = open_on(device, three_star_throws)
+  tab = open_game(device, thrown: three_star_throws)
   in_play = controls_of(tab)
   tab.click("Build it now")
   at_result = controls_of(tab)
@@ -156,7 +154,7 @@ test "no control takes another's spot as the player builds, and then goes on" {
 test "a double tap on Build it now only builds, wherever the page has been scrolled to" {
   set_time_limit(120s)
   device = phone(390, 800)
-  tab = open_on(device, three_star_throws)
+  tab = open_game(device, thrown: three_star_throws)
   for scroll in 240..=440 by 40 {
     tab.scroll_by(css(".workshop"), 0.0, F64(scroll) - scrolled(tab))
     press_twice(tab, device, "Build it now")
@@ -169,7 +167,7 @@ test "a double tap on Build it now only builds, wherever the page has been scrol
 test "a double click that closes the help doesn't reach the hill or a slider behind it" {
   set_time_limit(120s)
   device = each(laptop, phone(390, 664))
-  tab = open_on(device, [Aim(10, 13, 93)])
+  tab = open_game(device, thrown: [Aim(10, 13, 93)])
   tab.click("How to play")
   tab.focus("Back to the hill")
   spot = middle_of(tab, "Back to the hill")
@@ -186,7 +184,7 @@ test "a double click that closes the help doesn't reach the hill or a slider beh
 type Phase = aiming | rolling | built | snowman_by_wind | puddle
 
 fn open_in(phase: Phase) -> BrowserTab {
-  tab = open_on(laptop, match phase {
+  tab = open_game(thrown: match phase {
     :aiming | :rolling | :built => three_star_throws + [wasted_throw]
     :snowman_by_wind => three_star_throws + List.filled(5, wasted_throw)
     :puddle => puddle_throws
@@ -222,7 +220,7 @@ test "in each phase, every other button leaves the aims and the snowman alone" {
 // A hill that was left during its last throw opens at its result, with a Next hill of its own.
 test "a double click on Next hill stops at a hill that opens at its result" {
   set_time_limit(120s)
-  tab = open_on(laptop, tied_throws[..6], "Molehills")
+  tab = open_game(hill: "Molehills", thrown: tied_throws[..6])
   set_aim(tab, tied_throws[6])
   tab.click("Roll")
   choose(tab, "Home Slope")

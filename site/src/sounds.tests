@@ -1,5 +1,5 @@
 import test_tabs
-import ./playing { open_game }
+import ./page_tests/helpers { open_game }
 
 test "muting is remembered" with test_tabs {
   tab = open_game()

@@ -1,20 +1,15 @@
 import test_tabs { BrowserTab, TestColor, css, wait }
+import ./page_tests/helpers {
+  balls_of, choose, color_at, desktop, gray, green, ground_color, open_game, plan_of, resize, roll,
+  set_aim, wide_and_narrow, zoom,
+}
 import ./picture/camera { to_picture }
-import ./playing { choose, color_at, balls_of, open_game, plan_of, roll, screens, set_aim, zoom }
 import ./rules/aim { Aim }
 import ./rules/hill { Hill }
 import ./rules/hills { hills }
 import ./rules/samples { crowded_throws, played, three_star_throws, wrecking_throw }
 
 with test_tabs
-
-const green = TestColor { r: 23, g: 121, b: 79, a: 255 }
-const gray = TestColor { r: 104, g: 112, b: 136, a: 255 }
-
-fn ground_color(tab: BrowserTab, hill: Hill, position: Vector) -> TestColor {
-  point = to_picture(hill, position)
-  color_at(tab, point.x, point.y)
-}
 
 type Mark = dot_in | edge | dot_out
 
@@ -43,13 +38,12 @@ test "between throws, each ball's spot shows on its own side of the ring's edge"
   tab = open_game()
   choose(tab, "Fir Wood")
   roll(tab, crowded_throws)
-  expect tab.texts(css(".balls li:not(.unthrown)"))
-    == ["136 base", "79 out", "113 out", "66 head", "74 body"]
-  expect tab.texts(css("#plan")) == ["Shape 77%, 276 cm tall"]
+  expect balls_of(tab) == ["136 base", "79 out", "113 out", "66 head", "74 body"]
+  expect plan_of(tab) == "Shape 77%, 276 cm tall"
 
   spots = played(hills[2], crowded_throws).balls.map(ball => ball.position)
-  for (width, height) in screens {
-    tab.resize(width, height)
+  for device in wide_and_narrow {
+    resize(tab, device)
     wait(500ms)
     expect marks_outward(tab, hills[2], spots[2]) == [:edge, :dot_out]
     expect marks_outward(tab, hills[2], spots[0]) == [:dot_in, :edge]
@@ -64,7 +58,7 @@ test "between throws, each ball's spot shows on its own side of the ring's edge"
 test "on a phone, the tags of close balls are each drawn whole, and a take-back mends the plan" {
   set_time_limit(180s)
   tab = open_game()
-  tab.resize(390, 800)
+  resize(tab, desktop(390, 800))
   choose(tab, "Fir Wood")
   roll(tab, crowded_throws)
 
@@ -106,8 +100,8 @@ test "a trace shows its whole path on snow and grass, and its end, until the nex
   // The thrower steps aside, so that the aiming dots don't cover the path.
   tab.type("Stand", "0")
   along = [10, 50, 100, 150, 200].map(tick => trace.path[tick]) + [trace.ball.position]
-  for (width, height) in screens {
-    tab.resize(width, height, pixel_ratio: 2.0)
+  for device in wide_and_narrow {
+    resize(tab, device, pixel_ratio: 2.0)
     wait(500ms)
     for position in along { expect is_violet(ground_color(tab, hills[0], position)) }
 
@@ -141,7 +135,7 @@ fn is_aiming_blue(color: TestColor) -> Bool { color.b > color.r + 110 }
 test "the ball at the thrower's feet is drawn at its size, inside a blue rim" {
   set_time_limit(120s)
   tab = open_game()
-  tab.resize(1500, 1000, pixel_ratio: 2.0)
+  resize(tab, desktop(1500, 1000), pixel_ratio: 2.0)
   foot = to_picture(hills[0], Aim {}.start())
   for size in [10, 14, 40, 60] {
     tab.type("Size", "{size}")

@@ -1,6 +1,8 @@
 // A finger on the sliders.
-import test_tabs { BrowserTab, css, wait }
-import ./playing { aim_of, middle_of, open_on, phone, plan_of, readings, scrolled, widths_of }
+import test_tabs { BrowserTab, css }
+import ./page_tests/helpers {
+  aim_of, middle_of, open_game, phone, plan_of, readings, scrolled, wait_for_throw, widths_of,
+}
 import ./rules/aim { Aim }
 import ./rules/samples { three_star_throws }
 import ./rules/vector { Vector }
@@ -11,7 +13,7 @@ const sliders: List<Text> = ["Stand", "Aim", "Push", "Size"]
 const remembered = Aim(91, -33, 11, 10)
 
 fn open_with_remembered_aim() -> BrowserTab {
-  tab = open_on(phone(390, 664), three_star_throws)
+  tab = open_game(phone(390, 664), thrown: three_star_throws)
   tab.tap("Take back")
   tab
 }
@@ -37,7 +39,7 @@ test "swipes up from each slider scroll the page, and the remembered aim then ro
   }
 
   tab.tap("Roll")
-  wait(9s)
+  wait_for_throw()
   expect widths_of(tab) == [137, 109, 70] and plan_of(tab) == "Shape 94%, 316 cm tall"
   swipe(tab, "Size", 0.05, Vector(230.0, 0.0))
   expect aim_of(tab) == Aim(91, -33, 11, 60)
@@ -88,7 +90,7 @@ test "a swipe that begins while a ball rolls doesn't undo the aim that's remembe
   for key in ["u", "r"] { tab.press(key) }
   spot = middle_of(tab, "Stand")
   tab.finger_down(css("html"), spot.x, spot.y)
-  wait(9s)
+  wait_for_throw()
   tab.finger_move(css("html"), spot.x, spot.y - 150.0)
   tab.finger_up()
   expect scrolled(tab) > 50.0 and aim_of(tab) == remembered

@@ -1,5 +1,5 @@
 import test_tabs { BrowserTab, wait }
-import ../playing { choose, color_at, open_game, roll, screens }
+import ../page_tests/helpers { choose, color_at, open_game, resize, roll, wide_and_narrow }
 import ../rules/aim { Aim }
 import ../rules/hill { Patch }
 import ../rules/hills { hills }
@@ -28,8 +28,8 @@ fn contrast(tab: BrowserTab, hill: Hill, mound: Patch, pairs: [((F64, F64), (F64
 fn expect_mounds_to_show(tab: BrowserTab, hill: Hill, plain: [Patch]) {
   across_outline = [10, 12, 14, 16, 24, 26, 28].map(n => (crest(0.75)[n], crest(0.875)[n]))
   across_mound = [-0.2, -0.1, 0.0, 0.1, 0.2].map(y => ((-0.4, y - 0.2), (0.5, y + 0.1)))
-  for (width, height) in screens {
-    tab.resize(width, height)
+  for device in wide_and_narrow {
+    resize(tab, device)
     wait(500ms)
     for mound in hill.mounds { expect contrast(tab, hill, mound, across_outline) >= 25 }
     for mound in plain { expect contrast(tab, hill, mound, across_mound) >= 40 }
