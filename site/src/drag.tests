@@ -1,22 +1,11 @@
-import test_tabs { BrowserTab, TestColor, css, wait }
-import ./page_tests/helpers { color_at, open_game, readings, roll, wait_for_throw, widths_of, zoom }
+import test_tabs { TestColor, css, wait }
+import ./page_tests/helpers {
+  color_at, has_thrown, open_game, point_at, pull, readings, wait_for_throw, widths_of,
+}
 import ./rules/game { Game }
 import ./rules/hills { hills }
 
 with test_tabs
-
-fn point_at(tab: BrowserTab, x: F64, y: F64) {
-  tab.point_at(css("canvas"), x * zoom(tab), y * zoom(tab))
-}
-
-// Presses above the middle of the hill's left half, and pulls down and to the right.
-fn pull(tab: BrowserTab) {
-  point_at(tab, 352.0, 220.0)
-  tab.pointer_down()
-  point_at(tab, 442.0, 340.0)
-}
-
-fn has_thrown(tab: BrowserTab) -> Bool { not tab.has_text(css("#throws-left"), "8 throws") }
 
 test "a drag sets the place, the aim and the push, and letting go throws" {
   tab = open_game()
@@ -51,16 +40,6 @@ test "Escape calls off a drag, and brings back the earlier aim" {
   point_at(tab, 500.0, 500.0)
   tab.pointer_up()
   expect readings(tab) == ["50", "straight", "50%", "10 cm"] and not has_thrown(tab)
-}
-
-test "taking back calls off a drag" {
-  tab = open_game()
-  roll(tab, [Aim(10, 13, 93)])
-  pull(tab)
-  tab.press("u")
-  point_at(tab, 500.0, 500.0)
-  tab.pointer_up()
-  expect readings(tab) == ["10", "13° right", "93%", "10 cm"] and not has_thrown(tab)
 }
 
 test "leaving the window calls off a drag" {

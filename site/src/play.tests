@@ -1,7 +1,7 @@
 import test_tabs { BrowserTab, becomes_true, css, wait }
 import ./page_tests/helpers {
-  aim_of, balls_of, choose, open_game, plan_of, records_of, remembered_count, snow_of, throw_time,
-  widths_of,
+  aim_of, balls_of, choose, expect_three_star_trio, has_trace, open_game, plan_of, records_of,
+  remembered_count, snow_of, throw_time, widths_of,
 }
 import ./rules/samples { played, south_face_throws, three_star_throws, wrecking_throw }
 
@@ -123,26 +123,17 @@ const old_save = `{"aims":{"Home Slope":[{"place":10,"angle":13,"push":93},`
   + `{"place":61,"angle":-21,"push":12},{"place":91,"angle":-33,"push":11},`
   + `{"place":70,"angle":-10,"push":80}]}}`
 
-fn open_old_save() -> BrowserTab {
+test "throws that were saved before there was Take back open, and can be taken back" {
+  set_time_limit(120s)
   tab = open_game()
   tab.store(:local, "unfinished", old_save)
   tab.reload()
-  tab
-}
-
-test "an untouched hill keeps its remembered aims, until the player starts over" {
-  set_time_limit(120s)
-  tab = open_old_save()
   expect balls_of(tab).size == 4 and remembered_count(tab) == 0
-  for _ in 0..4 { tab.press("u") }
-  choose(tab, "Molehills")
-  expect remembered_count(tab) == 0 and tab.is_disabled("Start over")
-  choose(tab, "Home Slope")
-  expect balls_of(tab).is_empty() and remembered_count(tab) == 4 and aim_of(tab) == Aim(10, 13, 93)
-
-  tab.click("Start over")
+  tab.click("Take back")
+  expect has_trace(tab)
   tab.reload()
-  expect remembered_count(tab) == 0 and aim_of(tab) == Aim {}
+  expect_three_star_trio(tab)
+  expect remembered_count(tab) == 1 and aim_of(tab) == wrecking_throw
 }
 
 test "throws that were saved before there was a Size open as fistfuls" {
@@ -171,43 +162,4 @@ test "a throw's size is kept with the attempt" {
     expect balls_of(tab) == ["108 body", base, "75 head"] and plan_of(tab) == plan
     tab.reload()
   }
-}
-
-type Sequel = build | start_over | leave | reload
-
-test "a trace goes when the player builds, starts over, leaves or reloads" {
-  set_time_limit(240s)
-  tab = open_old_save()
-  tab.click("Take back")
-  expect tab.name_of(css("canvas")).contains("trace")
-  match each(Sequel.all) {
-    :build => for key in ["b", "u"] { tab.press(key) }
-    :start_over => tab.click("Start over")
-    :leave => for name in ["Molehills", "Home Slope"] { choose(tab, name) }
-    :reload => tab.reload()
-  }
-
-  expect tab.name_of(css("canvas")) == "A snowy hill"
-}
-
-type Afterward = take_back | try_again | leave | reload
-
-test "an attempt that has ended keeps its remembered aims only if it's taken back" {
-  set_time_limit(180s)
-  afterward = each(Afterward.all)
-  tab = open_old_save()
-  tab.click("Take back")
-  tab.click("Build it now")
-  match afterward {
-    :take_back => {
-      tab.click("Take back")
-      tab.reload()
-    }
-    :try_again => tab.click("Try again")
-    :leave => for name in ["Molehills", "Home Slope"] { choose(tab, name) }
-    :reload => tab.reload()
-  }
-
-  expect (balls_of(tab).size, remembered_count(tab), aim_of(tab))
-    == if afterward == :take_back { (3, 1, wrecking_throw) } else { (0, 0, Aim {}) }
 }

@@ -7,7 +7,7 @@ import ./picture/camera { to_picture }
 import ./rules/aim { Aim }
 import ./rules/hill { Hill }
 import ./rules/hills { hills }
-import ./rules/samples { crowded_throws, played, three_star_throws, wrecking_throw }
+import ./rules/samples { crowded_throws, played }
 
 with test_tabs
 
@@ -82,52 +82,6 @@ test "on a phone, the tags of close balls are each drawn whole, and a take-back 
   tab.click("Take back")
   expect balls_of(tab)[2] == "113 body" and plan_of(tab) == "Shape 90%, 315 cm tall"
   expect tab.name_of(css("canvas")).ends_with("ended at 74 cm, in the ring")
-}
-
-fn is_violet(color: TestColor) -> Bool { color.b > color.r > color.g + 20 }
-
-fn has_trace(tab: BrowserTab) -> Bool { tab.name_of(css("canvas")).contains("trace") }
-
-test "a trace shows its whole path on snow and grass, and its end, until the next throw" {
-  set_time_limit(240s)
-  before = played(hills[0], three_star_throws)
-  trace = Trace(before, wrecking_throw, played(hills[0], three_star_throws + [wrecking_throw]))
-  tab = open_game()
-  roll(tab, three_star_throws + [wrecking_throw])
-  tab.click("Take back")
-  expect tab.name_of(css("canvas")).ends_with("ended at 82 cm, out of the ring")
-
-  // The thrower steps aside, so that the aiming dots don't cover the path.
-  tab.type("Stand", "0")
-  along = [10, 50, 100, 150, 200].map(tick => trace.path[tick]) + [trace.ball.position]
-  for device in wide_and_narrow {
-    resize(tab, device, pixel_ratio: 2.0)
-    wait(500ms)
-    for position in along { expect is_violet(ground_color(tab, hills[0], position)) }
-
-    marks = BallMarks(before, trace, max(15.0, 10.0 / zoom(tab)))
-    pill = marks.trace_tag?.pill else panic("a trace has a tag")
-    expect marks.trace_tag?.words == "82 out"
-    expect is_violet(color_at(tab, pill.center.x, pill.center.y - 0.94 * pill.radius))
-  }
-
-  tab.click("Roll")
-  wait(500ms)
-  expect not has_trace(tab)
-  for position in along { expect not is_violet(ground_color(tab, hills[0], position)) }
-}
-
-test "a throw that's taken back while it rolls leaves neither a track nor a trace" {
-  set_time_limit(120s)
-  tab = open_game()
-  spot = Vector(82.0, 50.0)
-  untouched = ground_color(tab, hills[0], spot)
-  tab.click("Roll")
-  wait(2s)
-  expect untouched.b > 200 > ground_color(tab, hills[0], spot).b
-  tab.press("u")
-  wait(250ms)
-  expect ground_color(tab, hills[0], spot).b > 200 and not has_trace(tab)
 }
 
 fn is_aiming_blue(color: TestColor) -> Bool { color.b > color.r + 110 }

@@ -68,6 +68,18 @@ pub fn roll(tab: BrowserTab, aims: [Aim]) {
   }
 }
 
+// The point is in the picture's units.
+pub fn point_at(tab: BrowserTab, x: F64, y: F64) {
+  tab.point_at(css("canvas"), x * zoom(tab), y * zoom(tab))
+}
+
+// Presses above the middle of the hill's left half, and pulls down and to the right.
+pub fn pull(tab: BrowserTab) {
+  point_at(tab, 352.0, 220.0)
+  tab.pointer_down()
+  point_at(tab, 442.0, 340.0)
+}
+
 // A spot on the screen, in pixels from the window's top left corner.
 pub fn middle_of(tab: BrowserTab, target: Str) -> Vector {
   box = tab.bounding_box(target)
@@ -101,6 +113,7 @@ pub fn aim_of(tab: BrowserTab) -> Aim {
 // The words beside the sliders.
 pub fn readings(tab: BrowserTab) -> List<Text> { tab.texts(css(".throw label span")) }
 
+pub fn has_thrown(tab: BrowserTab) -> Bool { not tab.has_text(css("#throws-left"), "8 throws") }
 pub fn remembered_count(tab: BrowserTab) -> Int { tab.count(css(".pips .remembered")) }
 
 // Each ball's width and role, in the order thrown.
@@ -118,6 +131,14 @@ pub fn records_of(tab: BrowserTab) -> List<Text> { tab.texts(css(".hills button"
 // The same, for the hill that's being played.
 pub fn record_of(tab: BrowserTab) -> Text { tab.texts(css(".hills [aria-pressed=true]")).join("") }
 
+// The panel is as `three_star_throws` leave it.
+pub fn expect_three_star_trio(tab: BrowserTab) {
+  expect balls_of(tab) == ["137 base", "109 body", "70 head"]
+  expect plan_of(tab) == "Shape 94%, 316 cm tall"
+  expect snow_of(tab) == [103_888, 17_025, 25_898]
+  expect tab.is_visible("5 throws before the wind")
+}
+
 fn number_in(text: Text) -> Int {
   number = text.replace(",", "").to_int() else panic("{text} isn't a number")
   expect text == number.with_commas()
@@ -134,6 +155,8 @@ pub const gray = TestColor { r: 104, g: 112, b: 136, a: 255 }
 
 // How many of the screen's pixels there are to one of the picture's units.
 pub fn zoom(tab: BrowserTab) -> F64 { tab.bounding_box(css("canvas")).width / camera.width }
+
+pub fn has_trace(tab: BrowserTab) -> Bool { tab.name_of(css("canvas")).contains("trace") }
 
 // The point is in the picture's units.
 pub fn color_at(tab: BrowserTab, x: F64, y: F64) -> TestColor {
