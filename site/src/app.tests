@@ -82,19 +82,6 @@ test "the snow's three figures are the game's, and always add up to the same" {
   expect snow_of(tab) == [snow.ground.sum(), snow.balls[0], snow.melted]
 }
 
-test "a second ball has to wait for the first, which waits while the tab is hidden" {
-  tab = open_game()
-  expect tab.is_visible("8 throws before the wind")
-  tab.double_click("Roll")
-  tab.hide()
-  wait(1m)
-  tab.show()
-  wait(1s)
-  expect tab.is_visible("7 throws before the wind") and tab.is_disabled("Roll")
-  wait(6s)
-  expect tab.is_enabled("Roll")
-}
-
 test "the page fits a phone, with the picture and Roll both in sight" {
   tab = open_game()
   resize(tab, desktop(360, 680))

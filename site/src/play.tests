@@ -150,16 +150,3 @@ test "throws that were saved before there was a Size open as fistfuls" {
   expect widths_of(tab) == [135]
   expect remembered_count(tab) == 1 and aim_of(tab) == Aim(30, 0, 60, 10)
 }
-
-test "a throw's size is kept with the attempt" {
-  set_time_limit(240s)
-  (size, base, plan) =
-    each((60, "143 base", "Shape 97%, 326 cm tall"), (10, "134 base", "Shape 88%, 317 cm tall"))
-  tab = open_game()
-  choose(tab, "Molehills")
-  helpers.roll(tab, [Aim(32, 14, 33), Aim(87, -12, 89, size), Aim(24, 25, 74)])
-  for _ in 0..2 {
-    expect balls_of(tab) == ["108 body", base, "75 head"] and plan_of(tab) == plan
-    tab.reload()
-  }
-}

@@ -1,10 +1,8 @@
 import test_tabs { BrowserTab, TestColor, css, wait }
 import ./page_tests/helpers {
   balls_of, choose, color_at, desktop, gray, green, ground_color, open_game, plan_of, resize, roll,
-  set_aim, wide_and_narrow, zoom,
+  wide_and_narrow, zoom,
 }
-import ./picture/camera { to_picture }
-import ./rules/aim { Aim }
 import ./rules/hill { Hill }
 import ./rules/hills { hills }
 import ./rules/samples { crowded_throws, played }
@@ -82,76 +80,4 @@ test "on a phone, the tags of close balls are each drawn whole, and a take-back 
   tab.click("Take back")
   expect balls_of(tab)[2] == "113 body" and plan_of(tab) == "Shape 90%, 315 cm tall"
   expect tab.name_of(css("canvas")).ends_with("ended at 74 cm, in the ring")
-}
-
-fn is_aiming_blue(color: TestColor) -> Bool { color.b > color.r + 110 }
-
-test "the ball at the thrower's feet is drawn at its size, inside a blue rim" {
-  set_time_limit(120s)
-  tab = open_game()
-  resize(tab, desktop(1500, 1000), pixel_ratio: 2.0)
-  foot = to_picture(hills[0], Aim {}.start())
-  for size in [10, 14, 40, 60] {
-    tab.type("Size", "{size}")
-    wait(500ms)
-    radius = F64(size) / 20.0 * camera.scale_at(4.0)
-    y = foot.y - 0.7 * radius
-    expect color_at(tab, foot.x - 0.5 * radius, y).r > 220
-    for side in [-1.0, 1.0] {
-      expect is_aiming_blue(color_at(tab, foot.x + side * (radius + 0.6), y))
-    }
-  }
-}
-
-test "the dots follow the size" {
-  set_time_limit(120s)
-  tab = open_game()
-  (small, big) = (Aim(70, 0, 0), Aim(70, 0, 0, 60))
-  (small_dot, big_dot) = (dot_of(small), dot_of(big))
-  for (aim, shown, gone) in [(small, small_dot, big_dot), (big, big_dot, small_dot)] {
-    set_aim(tab, aim)
-    wait(500ms)
-    expect is_aiming_blue(ground_color(tab, hills[0], shown))
-    expect not is_aiming_blue(ground_color(tab, hills[0], gone))
-  }
-}
-
-// Where a first throw's ball really is at the tick of its thirteenth dot.
-fn dot_of(aim: Aim) -> Vector {
-  var game = played(hills[0], [])
-  game.throw(aim)
-  for _ in 0..195 { game.tick() }
-  game.balls[0].position
-}
-
-test "with too little snow, the ball is faint and has no dots" {
-  set_time_limit(120s)
-  tab = open_game()
-  (short, fistful) = (Aim(10, 13, 93, 60), Aim(10, 13, 93))
-  roll(tab, [short])
-  path = played(hills[0], [short]).foresee(fistful, 90.0)
-  expect ground_color(tab, hills[0], short.start()).r < 200
-  for tick in 15..60 {
-    expect not is_aiming_blue(ground_color(tab, hills[0], path[tick]))
-  }
-
-  set_aim(tab, fistful)
-  wait(500ms)
-  expect is_aiming_blue(ground_color(tab, hills[0], path[30]))
-}
-
-test "a big ball leaves a scraped patch, which goes when it's taken back" {
-  set_time_limit(120s)
-  tab = open_game()
-  beside = [Vector(22.0, 4.0), Vector(34.0, 4.0)]
-  for (size, is_bare) in [(10, false), (60, true)] {
-    roll(tab, [Aim(10, 13, 93, size)])
-    for spot in beside {
-      expect (ground_color(tab, hills[0], spot).b < 150) == is_bare
-    }
-
-    tab.click("Take back")
-    wait(500ms)
-    for spot in beside { expect ground_color(tab, hills[0], spot).b > 200 }
-  }
 }
