@@ -1,6 +1,6 @@
 #!/usr/bin/env node
 // Saves a snowman's picture as soon as building begins, and compares the downloaded file with the
-// finished portrait on the page. outcome.tests checks that the portrait has all that was collected.
+// finished portrait on the page. result.tests checks that the portrait has all that was collected.
 import assert from "node:assert/strict"
 import { withBrowser } from "./support/chromium.mjs"
 

@@ -153,6 +153,8 @@ pub const carrot_orange = TestColor { r: 245, g: 124, b: 28, a: 255 }
 pub const green = TestColor { r: 23, g: 121, b: 79, a: 255 }
 pub const gray = TestColor { r: 104, g: 112, b: 136, a: 255 }
 
+pub fn is_snow(color: TestColor) -> Bool { color.b > 215 and color.r > 150 }
+
 // How many of the screen's pixels there are to one of the picture's units.
 pub fn zoom(tab: BrowserTab) -> F64 { tab.bounding_box(css("canvas")).width / camera.width }
 

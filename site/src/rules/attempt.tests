@@ -39,7 +39,8 @@ type Move = throw(Choice) | roll_a_little | settle | take_back | build | reload
 
 const choices: List<Aim> = three_star_throws + [wrecking_throw, Aim(10, 13, 93, 20)]
 
-// The ticket's rules. `latest` has the latest aim thrown as each throw, and `made` of them remain.
+// A plain model of README.md's rules for taking back and remembered aims. `latest` has the latest
+// aim thrown as each throw, and `made` of them remain.
 data Model {
   latest: List<Aim> = [],
   made: Int = 0,

@@ -134,7 +134,8 @@ test "with too little snow within a meter, there's no throw and no path" {
   expect game.balls.size == 2
 }
 
-// The ticket's rule, a unit at a time. It gives the ground that's left, if the ball can be made.
+// A plain model of README.md's rules for Size, which packs a ball a unit at a time. It gives the
+// ground that's left, if the ball can be made.
 fn ground_after_packing(take ground: List<Units>, aim: Aim) -> List<Units>? {
   distances = List.filled_by(ground.size, cell => grid.center_of(cell).distance_to(aim.start()))
   near = List.filled_by(ground.size, cell => cell).filter(cell => distances[cell] <= 10.0)

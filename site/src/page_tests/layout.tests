@@ -1,11 +1,38 @@
-// Where the news is shown, in windows of different shapes.
+// What fits in windows of different shapes.
 import test_tabs { BoundingBox, BrowserTab, css }
-import ./page_tests/helpers {
-  Device, desktop, laptop, open_game, phone, resize, roll, scrolled, zoom,
-}
-import ./rules/aim { Aim }
+import ../rules/aim { Aim }
+import ../rules/samples { three_star_throws }
+import ./helpers { Device, desktop, laptop, open_game, phone, resize, roll, scrolled, zoom }
 
 with test_tabs
+
+test "the page fits a phone, with the picture and Roll both in sight" {
+  tab = open_game()
+  resize(tab, desktop(360, 680))
+  expect not tab.overflows_horizontally(css("html"))
+  button = tab.bounding_box("Roll")
+  expect button.y + button.height < 680.0
+}
+
+fn expect_no_scrolling(tab: BrowserTab) {
+  for part in ["main", ".hills"] {
+    box = tab.bounding_box(css(part))
+    expect box.y >= 0.0 and box.y + box.height <= 800.0
+  }
+}
+
+test "the whole panel fits a desktop window that's 800 pixels high" {
+  set_time_limit(180s)
+  tab = open_game(desktop(1280, 800))
+  expect_no_scrolling(tab)
+  roll(tab, three_star_throws + [Aim(50, 0, 100, 60)])
+  expect_no_scrolling(tab)
+  for (key, words) in [("u", "Next aim remembered"), ("b", "Save picture")] {
+    tab.press(key)
+    expect tab.is_visible(words)
+    expect_no_scrolling(tab)
+  }
+}
 
 // In the picture's units. On every hill, the thrower's hat stays below this, and so does the ring.
 const sky_height = 140.0

@@ -1,14 +1,14 @@
 // Presses at a spot on the screen, which go to whatever is there.
 import test_tabs { BoundingBox, BrowserTab, becomes_true, css, role, wait }
-import ./page_tests/helpers {
+import ../rules/aim { Aim }
+import ../rules/samples {
+  puddle_throws, south_face_throws, three_star_throws, tied_throws, wasted_throw,
+}
+import ../rules/vector { Vector }
+import ./helpers {
   Device, aim_of, choose, laptop, middle_of, open_game, phone, plan_of, press_at, record_of,
   remembered_count, roll, scrolled, set_aim, snow_of, wait_for_throw, widths_of,
 }
-import ./rules/aim { Aim }
-import ./rules/samples {
-  puddle_throws, south_face_throws, three_star_throws, tied_throws, wasted_throw,
-}
-import ./rules/vector { Vector }
 
 with test_tabs
 

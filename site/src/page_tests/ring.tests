@@ -1,13 +1,39 @@
+// The ring, and the dots and tags that say which balls are in it.
 import test_tabs { BrowserTab, TestColor, css, wait }
-import ./page_tests/helpers {
+import ../picture/ball_marks { BallMarks }
+import ../picture/camera { scale_at, to_picture }
+import ../rules/aim { Aim }
+import ../rules/hill { Hill }
+import ../rules/hills { hills }
+import ../rules/samples { crowded_throws, played }
+import ../rules/vector { Vector }
+import ./helpers {
   balls_of, choose, color_at, desktop, gray, green, ground_color, open_game, plan_of, resize, roll,
   wide_and_narrow, zoom,
 }
-import ./rules/hill { Hill }
-import ./rules/hills { hills }
-import ./rules/samples { crowded_throws, played }
 
 with test_tabs
+
+test "the ring's red dashes are drawn at the builder's reach" {
+  tab = open_game()
+  along_ring =
+    [0.0, 0.05, 0.1, 0.15, 0.2, 0.25].map(angle => Vector(angle.cos(), angle.sin()) * 17.0)
+  expect along_ring.any(offset => {
+    ground_color(tab, hills[0], Vector(80.0 - offset.x, 143.0 + offset.y)).g < 80
+  })
+}
+
+test "a ball is drawn at its size, and its tag is green in the ring" {
+  tab = open_game()
+  roll(tab, [Aim {}])
+  ball = played(hills[0], [Aim {}]).balls[0]
+  foot = to_picture(hills[0], ball.position)
+  top = foot.y - 1.7 * F64(ball.width) / 20.0 * scale_at(ball.position.y)
+
+  // Behind the ball is its own green track, and a sprig of holly covers part of its top.
+  expect [-12.0, 12.0].any(aside => color_at(tab, foot.x + aside, top + 6.0).b > 230)
+  expect color_at(tab, foot.x + 18.0, top - 12.0) == green
+}
 
 type Mark = dot_in | edge | dot_out
 

@@ -1,17 +1,20 @@
+// How an attempt ends, and where the player can go from there.
 import test_tabs { TestColor, becomes_true, css, wait }
-import ./page_tests/helpers {
-  balls_of, carrot_orange, color_at, open_game, roll, snow_of, wait_for_throw,
+import ../picture/pose { Pose, arrange }
+import ../rules/aim { Aim }
+import ../rules/finds { describe }
+import ../rules/hills { hills }
+import ../rules/samples { played, puddle_throws, south_face_throws, three_star_throws }
+import ../rules/snowman { build }
+import ./helpers {
+  balls_of, carrot_orange, choose, color_at, is_snow, open_game, records_of, roll, wait_for_throw,
 }
-import ./picture/pose { Pose, arrange }
-import ./rules/hills { hills }
-import ./rules/samples { played, puddle_throws, three_star_throws }
-import ./rules/snowman { build }
 
 with test_tabs
 
 const empty_eye = TestColor { r: 131, g: 147, b: 194, a: 255 }
 
-fn is_snow(color: TestColor) -> Bool { (color.b > 215 and color.r > 150) or color == empty_eye }
+fn is_bare(color: TestColor) -> Bool { is_snow(color) or color == empty_eye }
 
 test "the snowman is drawn with everything that its balls collected" {
   set_time_limit(120s)
@@ -30,7 +33,7 @@ test "the snowman is drawn with everything that its balls collected" {
   expect arrange(snowman).size == picked_up.size
   for (trimming, point) in arrange(snowman) {
     color = color_at(tab, point.x, point.y)
-    expect not is_snow(color) and (color == carrot_orange) == (trimming.spot == :nose)
+    expect not is_bare(color) and (color == carrot_orange) == (trimming.spot == :nose)
   }
 
   head = Pose(snowman).head
@@ -75,13 +78,12 @@ test "when the throws run out with no trio, there's only a puddle" {
   expect tab.is_visible("8 throws before the wind")
 }
 
-test "starting over in the middle of a throw brings back all the snow" {
+test "the builder builds without being asked once the throws run out" {
+  set_time_limit(120s)
   tab = open_game()
-  tab.click("Roll")
+  choose(tab, "South Face")
+  roll(tab, south_face_throws + [Aim(0, 0, 0)])
   wait(3s)
-  expect not is_snow(color_at(tab, 500.0, 600.0))
-  tab.click("Start over")
-  wait(3s)
-  expect is_snow(color_at(tab, 500.0, 600.0))
-  expect snow_of(tab)[1..] == [0, 0] and tab.is_enabled("Roll")
+  expect records_of(tab)[4].ends_with("★★★") and records_of(tab)[0] == "Home Slope ☆☆☆"
+  expect tab.is_focused("Try again") and not tab.is_visible("Next hill")
 }

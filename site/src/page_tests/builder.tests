@@ -1,7 +1,8 @@
-import test_tabs { BrowserTab, css, wait }
-import ./page_tests/helpers { balls_of, choose, open_game, plan_of, record_of, roll, widths_of }
-import ./rules/aim { Aim }
-import ./rules/samples { three_star_throws, tied_throws, wrecking_throw }
+// What the builder makes of the balls.
+import test_tabs { BrowserTab, css, role, wait }
+import ../rules/aim { Aim }
+import ../rules/samples { three_star_throws, tied_throws, wrecking_throw }
+import ./helpers { balls_of, choose, open_game, plan_of, record_of, roll, widths_of }
 
 with test_tabs
 

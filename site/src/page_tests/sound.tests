@@ -1,7 +1,10 @@
+// Mute. test/sound.mjs listens to the sounds themselves.
 import test_tabs
-import ./page_tests/helpers { open_game }
+import ./helpers { open_game }
 
-test "muting is remembered" with test_tabs {
+with test_tabs
+
+test "muting is remembered" {
   tab = open_game()
   expect tab.attribute("Mute", "aria-pressed") == "false"
   tab.click("Mute")
@@ -9,8 +12,8 @@ test "muting is remembered" with test_tabs {
   expect tab.attribute("Mute", "aria-pressed") == "true"
 }
 
-// The claim on the outlet is checked at each step. test/sound.mjs listens to the sound itself.
-test "Mute reaches every tab, even in the middle of a throw" with test_tabs {
+// The claim on the outlet is checked at each step.
+test "Mute reaches every tab, even in the middle of a throw" {
   set_time_limit(120s)
   (first, second) = (open_game(), open_game())
   first.click("Roll")

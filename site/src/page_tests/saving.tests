@@ -1,28 +1,19 @@
-import test_tabs { BrowserTab, becomes_true, css, wait }
-import ./page_tests/helpers {
+// What the browser keeps, across reloads, hills and tabs.
+import test_tabs { BrowserTab, css, wait }
+import ../rules/aim { Aim }
+import ../rules/hills { hills }
+import ../rules/samples { played, south_face_throws, three_star_throws, wrecking_throw }
+import ./helpers {
   aim_of, balls_of, choose, expect_three_star_trio, has_trace, open_game, plan_of, records_of,
-  remembered_count, snow_of, throw_time, widths_of,
+  remembered_count, roll, set_aim, snow_of, throw_time, widths_of,
 }
-import ./rules/samples { played, south_face_throws, three_star_throws, wrecking_throw }
 
 with test_tabs
-
-test "a snowman's stars are won as soon as the last ball stops" {
-  set_time_limit(120s)
-  tab = open_game()
-  choose(tab, "South Face")
-  helpers.roll(tab, south_face_throws)
-  helpers.set_aim(tab, Aim(0, 0, 0))
-  tab.click("Roll")
-  expect becomes_true(15s, () => tab.has_text(css(".news"), "Ball 5 stopped"))
-  choose(tab, "Molehills")
-  expect records_of(tab)[4].ends_with("★★★")
-}
 
 test "a trio that's ready to build outlasts a look at another hill, and a reload" {
   set_time_limit(120s)
   tab = open_game()
-  helpers.roll(tab, three_star_throws)
+  roll(tab, three_star_throws)
   choose(tab, "Molehills")
   choose(tab, "Home Slope")
   expect plan_of(tab) == "Shape 94%, 316 cm tall"
@@ -56,7 +47,7 @@ test "however and whenever a hill is left, its attempt goes on as if it hadn't b
   choose(tab, "South Face")
   aims = south_face_throws + [Aim(0, 0, 0)]
   for n, delay in [0s, 2s, 6s, throw_time, 1s] {
-    helpers.set_aim(tab, aims[n])
+    set_aim(tab, aims[n])
     tab.click("Roll")
     wait(delay)
     leave_and_return(tab, detour)
@@ -73,7 +64,7 @@ test "starting over forgets an attempt, but not one that another tab has kept si
   set_time_limit(120s)
   (first, second) = (open_game(), open_game())
   first.click("Roll")
-  helpers.set_aim(second, three_star_throws[0])
+  set_aim(second, three_star_throws[0])
   second.click("Roll")
   first.click("Start over")
   second.reload()
@@ -83,6 +74,27 @@ test "starting over forgets an attempt, but not one that another tab has kept si
   second.click("Start over")
   second.reload()
   expect second.is_visible("8 throws before the wind")
+}
+
+test "of two tabs' attempts, the one with the latest throw or take-back is kept" {
+  set_time_limit(180s)
+  first = open_game()
+  roll(first, three_star_throws)
+  roll(open_game(), [Aim(50, 0, 100)])
+  first.click("Take back")
+
+  third = open_game()
+  expect balls_of(third) == ["137 in", "109 in"]
+  expect aim_of(third) == Aim(91, -33, 11) and remembered_count(third) == 1
+}
+
+test "a throw that's refused for want of snow doesn't replace another tab's attempt" {
+  set_time_limit(180s)
+  first = open_game()
+  roll(first, [Aim(10, 13, 93, 60)])
+  roll(open_game(), [three_star_throws[1]])
+  first.press("r")
+  expect balls_of(open_game()).size == 2
 }
 
 test "a saved attempt or hill that makes no sense is ignored" {
@@ -97,25 +109,13 @@ test "a saved attempt or hill that makes no sense is ignored" {
   }
 }
 
-test "of two tabs' attempts, the one with the latest throw or take-back is kept" {
-  set_time_limit(180s)
-  first = open_game()
-  helpers.roll(first, three_star_throws)
-  helpers.roll(open_game(), [Aim(50, 0, 100)])
-  first.click("Take back")
-
-  third = open_game()
-  expect balls_of(third) == ["137 in", "109 in"]
-  expect aim_of(third) == Aim(91, -33, 11) and remembered_count(third) == 1
-}
-
-test "a throw that's refused for want of snow doesn't replace another tab's attempt" {
-  set_time_limit(180s)
-  first = open_game()
-  helpers.roll(first, [Aim(10, 13, 93, 60)])
-  helpers.roll(open_game(), [three_star_throws[1]])
-  first.press("r")
-  expect balls_of(open_game()).size == 2
+test "saved records that make no sense are ignored" {
+  tab = open_game()
+  tab.store(:local, "records", `{"best":{"Home Slope":{"stars":2,"shape":91}}}`)
+  expect records_of(tab)[0] == "Home Slope 91% ★★☆"
+  tab.store(:local, "records", `{"best":{"Home Slope":{"stars":9,"shape":91}}}`)
+  tab.reload()
+  expect records_of(tab)[0] == "Home Slope ☆☆☆"
 }
 
 // Four throws on Home Slope, as they were saved before there was Take back.

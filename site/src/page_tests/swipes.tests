@@ -1,11 +1,11 @@
 // A finger on the sliders.
 import test_tabs { BrowserTab, css }
-import ./page_tests/helpers {
+import ../rules/aim { Aim }
+import ../rules/samples { three_star_throws }
+import ../rules/vector { Vector }
+import ./helpers {
   aim_of, middle_of, open_game, phone, plan_of, readings, scrolled, wait_for_throw, widths_of,
 }
-import ./rules/aim { Aim }
-import ./rules/samples { three_star_throws }
-import ./rules/vector { Vector }
 
 with test_tabs
 
