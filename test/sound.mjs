@@ -14,6 +14,7 @@ const games = {
 }
 
 await withBrowser(async browser => {
+  await test("each move starts just its own notes", () => eachMoveHasItsNotes(browser))
   await test("Mute stops the fanfare", () => muteStopsTheFanfare(browser))
   for (const [ending, way] of [["snowman", "another tab"], ["puddle", "the button"]]) {
     const game = `on the way to a ${ending}, muting by ${way}`
@@ -21,6 +22,26 @@ await withBrowser(async browser => {
     await test(`${game} ends every sound for good`, () => muteEndsEverySound(browser, ending, way))
   }
 })
+
+async function eachMoveHasItsNotes(browser) {
+  const notesOf = moves => browser.play(async (player, moves) => {
+    const counts = []
+    for (const move of moves) {
+      const before = player.notesStarted()
+      await player.make(move)
+      await player.wait(9000)
+      counts.push(player.notesStarted() - before)
+    }
+
+    return counts
+  }, moves)
+
+  // A keepsake has two notes, a stop in the ring has two, and the fanfare has six.
+  assert.deepEqual(await notesOf([...games.snowman, "Take back", "Take back"]), [4, 4, 4, 6, 0, 0])
+
+  // A stop outside the ring has one, and the puddle's tune has three.
+  assert.deepEqual(await notesOf(games.puddle), [1, 1, 1, 1, 1, 1, 1, 1 + 3])
+}
 
 async function muteStopsTheFanfare(browser) {
   const [fanfare, restOfFanfare, mutedThrow, unmutedThrow] = await browser.play(async player => {

@@ -43,6 +43,14 @@
     }
   }
 
+  // Each note is an oscillator. The crunch and the gust are noise, and so aren't counted.
+  let notesStarted = 0
+  const { start } = OscillatorNode.prototype
+  OscillatorNode.prototype.start = function (...times) {
+    notesStarted++
+    return start.apply(this, times)
+  }
+
   const settle = () => scheduler.postTask(() => {}, { priority: "background" })
 
   function control(name) {
@@ -53,6 +61,7 @@
   window.player = {
     now: () => nowMs,
     pens: () => [...pens],
+    notesStarted: () => notesStarted,
 
     // Draws a frame with no time passing, and returns the picture.
     async picture() {

@@ -7,7 +7,8 @@ import ../rules/hills { hills }
 import ../rules/samples { played, puddle_throws, south_face_throws, three_star_throws }
 import ../rules/snowman { build }
 import ./helpers {
-  balls_of, carrot_orange, choose, color_at, is_snow, open_game, records_of, roll, wait_for_throw,
+  balls_of, carrot_orange, choose, color_at, is_snow, open_game, plan_of, record_of, records_of,
+  roll, wait_for_throw,
 }
 
 with test_tabs
@@ -86,4 +87,23 @@ test "the builder builds without being asked once the throws run out" {
   wait(3s)
   expect records_of(tab)[4].ends_with("★★★") and records_of(tab)[0] == "Home Slope ☆☆☆"
   expect tab.is_focused("Try again") and not tab.is_visible("Next hill")
+}
+
+test "after the last hill's snowman, Enter starts that hill again" {
+  set_time_limit(120s)
+  tab = open_game(hill: "South Face")
+  roll(tab, south_face_throws)
+  tab.press("b")
+  expect plan_of(tab) == "Shape 98%, 274 cm tall"
+  tab.press("enter")
+  expect balls_of(tab).is_empty() and record_of(tab) == "South Face 98% ★★★"
+}
+
+test "after a puddle, Enter starts the same hill again" {
+  set_time_limit(120s)
+  tab = open_game(thrown: puddle_throws[..7])
+  roll(tab, puddle_throws[7..])
+  expect tab.is_visible("Only a puddle")
+  tab.press("enter")
+  expect balls_of(tab).is_empty() and record_of(tab) == "Home Slope ☆☆☆"
 }

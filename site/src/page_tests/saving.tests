@@ -4,8 +4,8 @@ import ../rules/aim { Aim }
 import ../rules/hills { hills }
 import ../rules/samples { played, south_face_throws, three_star_throws, wrecking_throw }
 import ./helpers {
-  aim_of, balls_of, choose, expect_three_star_trio, has_trace, open_game, plan_of, records_of,
-  remembered_count, roll, set_aim, snow_of, throw_time, widths_of,
+  aim_of, balls_of, choose, expect_three_star_trio, has_trace, open_game, plan_of, record_of,
+  records_of, remembered_count, roll, set_aim, snow_of, throw_time, wait_for_throw, widths_of,
 }
 
 with test_tabs
@@ -149,4 +149,38 @@ test "throws that were saved before there was a Size open as fistfuls" {
   tab.reload()
   expect widths_of(tab) == [135]
   expect remembered_count(tab) == 1 and aim_of(tab) == Aim(30, 0, 60, 10)
+}
+
+test "an attempt is stored as its aims, and those that are remembered" {
+  set_time_limit(120s)
+  tab = open_game()
+  roll(tab, [Aim(10, 13, 93, 50), Aim(61, -21, 12, 30)])
+  tab.click("Take back")
+  expect tab.stored(:local, "unfinished")
+    == `{"aims":{"Home Slope":[{"place":10,"angle":13,"push":93,"size":50}]},`
+      + `"later_aims":{"Home Slope":[{"place":61,"angle":-21,"push":12,"size":30}]}}`
+}
+
+const two_attempts = `{"aims":{"Fir Wood":[{"place":78,"angle":-24,"push":72,"size":10},`
+  + `{"place":39,"angle":-3,"push":21,"size":10}],"Home Slope":[]},`
+  + `"later_aims":{"Fir Wood":[{"place":35,"angle":2,"push":24,"size":50}],`
+  + `"Home Slope":[{"place":10,"angle":13,"push":93,"size":60}]}}`
+
+test "the page opens with the hill, muting, records and attempts that were stored" {
+  set_time_limit(120s)
+  tab = open_game()
+  tab.store(:local, "hill", `"Fir Wood"`)
+  tab.store(:local, "muted", "true")
+  tab.store(:local, "records", `{"best":{"Home Slope":{"stars":3,"shape":94}}}`)
+  tab.store(:local, "unfinished", two_attempts)
+  tab.reload()
+  expect record_of(tab) == "Fir Wood ☆☆☆" and tab.attribute("Mute", "aria-pressed") == "true"
+  expect widths_of(tab) == [131, 106] and aim_of(tab) == Aim(35, 2, 24, 50)
+  tab.click("Roll")
+  wait_for_throw()
+  expect widths_of(tab) == [131, 106, 65] and plan_of(tab) == "Shape 93%, 302 cm tall"
+
+  choose(tab, "Home Slope")
+  expect balls_of(tab).is_empty() and record_of(tab) == "Home Slope 94% ★★★"
+  expect remembered_count(tab) == 1 and aim_of(tab) == Aim(10, 13, 93, 60)
 }

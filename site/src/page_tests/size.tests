@@ -1,5 +1,5 @@
 // Choosing how big a ball sets off, and what happens when there's too little snow for it.
-import test_tabs { TestColor, css, wait }
+import test_tabs { BrowserTab, TestColor, css, wait }
 import ../picture/camera { scale_at, to_picture }
 import ../rules/aim { Aim }
 import ../rules/hills { hills }
@@ -184,6 +184,8 @@ test "a throw's size is kept with the attempt" {
   }
 }
 
+fn has_notice(tab: BrowserTab) -> Bool { tab.has_text(css(".news"), "Too little snow") }
+
 test "with too little snow for its size, the page says so, and nothing rolls until that's mended" {
   set_time_limit(180s)
   tab = open_game()
@@ -201,7 +203,7 @@ test "with too little snow for its size, the page says so, and nothing rolls unt
 
   (slider, level, ball) = each(("Size", "30", "30 …"), ("Stand", "50", "60 …"))
   tab.type(slider, level)
-  expect not tab.has_text(css(".news"), "Too little snow")
+  expect not has_notice(tab)
   tab.click("Roll")
   expect balls_of(tab)[1] == ball
 }
@@ -234,4 +236,43 @@ test "with too little snow, the ball is faint and has no dots" {
   set_aim(tab, fistful)
   wait(500ms)
   expect is_aiming_blue(ground_color(tab, hills[0], path[30]))
+}
+
+test "the notice goes at just the size that there's snow for" {
+  set_time_limit(120s)
+  tab = open_game(thrown: [Aim(10, 13, 93, 60)])
+  tab.type("Size", "42")
+  expect tab.has_text(css(".news"), "Too little snow here for 42 cm") and tab.is_disabled("Roll")
+  tab.type("Size", "41")
+  expect not has_notice(tab)
+  tab.click("Roll")
+  expect widths_of(tab)[1] == 41
+  wait_for_throw()
+  expect tab.has_text(css(".news"), "stopped off to the side, 65 cm wide, with nothing but snow")
+}
+
+test "on thin snow, a fistful is refused though a bigger ball isn't" {
+  set_time_limit(120s)
+  aims = [Aim(69, 3, 26, 57), Aim(69, -13, 24, 12), Aim(75, -31, 11, 49), Aim(74, -14, 23)]
+  tab = open_game(thrown: aims)
+  expect widths_of(tab) == [116, 93, 57, 16]
+  tab.type("Stand", "72")
+  expect tab.has_text(css(".news"), "Too little snow here for 10 cm")
+  tab.type("Size", "11")
+  expect not has_notice(tab)
+  tab.click("Roll")
+  expect widths_of(tab)[4] == 11
+}
+
+test "the notice goes at the result, where the keys don't aim, and comes back with the hill" {
+  set_time_limit(120s)
+  tab = open_game(thrown: three_star_throws[..2])
+  roll(tab, [Aim(91, -33, 11, 60)])
+  expect tab.has_text(css(".news"), "Too little snow here for 60 cm")
+  expect plan_of(tab) == "Shape 84%, 330 cm tall"
+  tab.click("Build it now")
+  expect not has_notice(tab)
+  for key in ["a", "s", "left", "up", "r", "u"] { tab.press(key) }
+  expect widths_of(tab) == [137, 109, 84] and aim_of(tab) == Aim(91, -33, 11, 60)
+  expect has_notice(tab)
 }
