@@ -61,7 +61,7 @@ view Sliders() {
 
 view ThrowsLeft() {
   live left = play.attempt.game.throws_left()
-  live remembered = play.attempt.later_aims.size
+  live remembered = play.attempt.aims.later.size
 
   <div class="throws">
     <div class="pips" aria-hidden="true">

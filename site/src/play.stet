@@ -6,7 +6,7 @@ import ./sounds
 import ./rules/finds { keepsakes }
 import ./drag { Drag }
 import ./rules/vector { Vector }
-import ./rules/aim { Aim }
+import ./rules/aim { Aim, Aims }
 import ./rules/attempt { Attempt, Ending }
 import ./rules/ball { tick_seconds }
 import ./rules/hills { hills }
@@ -49,8 +49,8 @@ var spare_seconds = 0.0
 pub live can_throw = @attempt.game.can_throw() and not @is_over
 pub live lacks_snow = @can_throw and not @attempt.game.has_snow_for(@aim)
 pub live can_build = @planned is not none and not @attempt.game.is_rolling() and not @is_over
-pub live can_take_back = not @attempt.aims.is_empty()
-pub live can_start_over = @can_take_back or not @attempt.later_aims.is_empty()
+pub live can_take_back = not @attempt.aims.thrown.is_empty()
+pub live can_start_over = @can_take_back or not @attempt.aims.later.is_empty()
 pub live path: List<Vector> = if @can_throw { @attempt.game.foresee(@aim, foresight) } else { [] }
 
 // From the moment that no throw can change a snowman, the hill's record is at least as good.
@@ -69,19 +69,16 @@ pub fn go_to(number: Int) {
 
 task resume_on_opening { resume() }
 
-fn resume() {
-  (aims, later_aims) = @begun.value.at(hills[@hill_number].name)
-  start_from(aims, later_aims)
-}
+fn resume() { start_from(@begun.value.at(hills[@hill_number].name)) }
 
 pub fn start() {
   forget_attempt()
-  start_from([], [])
+  start_from(Aims {})
 }
 
-fn start_from(aims: [Aim], later_aims: [Aim]) {
-  @attempt = Attempt.replayed(hills[@hill_number], aims, later_aims)
-  @aim = later_aims.first() else aims.last() else Aim {}
+fn start_from(aims: Aims) {
+  @attempt = Attempt.replayed(hills[@hill_number], aims)
+  @aim = aims.later.first() else aims.thrown.last() else Aim {}
   @drag = none
   @gust = none
   consult_builder()
@@ -89,13 +86,13 @@ fn start_from(aims: [Aim], later_aims: [Aim]) {
 }
 
 fn keep_attempt() {
-  (name, aims, later_aims) = (@attempt.game.hill.name, @attempt.aims, @attempt.later_aims)
-  @begun.change(it => it.keep(name, aims, later_aims))
+  (name, aims) = (@attempt.game.hill.name, @attempt.aims)
+  @begun.change(it => it.keep(name, aims))
 }
 
 fn forget_attempt() {
-  (name, aims, later_aims) = (@attempt.game.hill.name, @attempt.aims, @attempt.later_aims)
-  @begun.change(it => it.forget(name, aims, later_aims))
+  (name, aims) = (@attempt.game.hill.name, @attempt.aims)
+  @begun.change(it => it.forget(name, aims))
 }
 
 pub fn build_now() {
@@ -132,8 +129,7 @@ pub fn throw() {
 
 pub fn take_back() {
   if not @can_take_back { return }
-  if @attempt.ending != :asked { @aim = @attempt.aims[@attempt.aims.size - 1] }
-  @attempt.take_back()
+  if @attempt.take_back() is some(undone) { @aim = undone }
   keep_attempt()
   @drag = none
   @gust = none
@@ -199,7 +195,7 @@ fn roll(seconds: F64) {
   // The portrait waits for the last gust, but the player may leave sooner.
   if @attempt.game.throws_left() == 0 { save_result() }
   consult_builder()
-  if @attempt.later_aims.first() is some(remembered) { @aim = remembered }
+  if @attempt.aims.later.first() is some(remembered) { @aim = remembered }
   @gust = 0.0
   sounds.stopped(@attempt.game.offers()[@attempt.game.balls.size - 1].is_within_reach)
   sounds.gust()

@@ -2,7 +2,7 @@
 import json
 import test_tabs { BrowserTab, TestColor, css, open_blank_tab, wait }
 import ../picture/camera
-import ../rules/aim { Aim }
+import ../rules/aim { Aim, Aims }
 import ../rules/hill { Hill }
 import ../rules/unfinished { Unfinished }
 import ../rules/vector { Vector }
@@ -29,7 +29,7 @@ pub fn open_game(device: Device = laptop, hill: Str? = none, thrown: [Aim] = [])
   if hill is some(name) { tab.store(:local, "hill", json.encode(name)) }
   if not thrown.is_empty() {
     var saved = Unfinished {}
-    saved.keep(hill else "Home Slope", thrown, [])
+    saved.keep(hill else "Home Slope", Aims { thrown })
     tab.store(:local, "unfinished", json.encode(saved))
   }
 

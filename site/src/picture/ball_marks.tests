@@ -98,7 +98,7 @@ test "a trace's tag is clear of the others, the dots and its path, and moves no 
     while attempt.game.is_rolling() { attempt.tick() }
   }
 
-  attempt.take_back()
+  _ = attempt.take_back()
   for text_size in text_sizes {
     marks = BallMarks(attempt.game, attempt.trace, text_size)
     expect marks.tags == BallMarks(attempt.game, none, text_size).tags

@@ -26,6 +26,10 @@ pub data Aim {
 
 pub Aim is Json
 
+// All the aims of one attempt: those of the throws that stand, in the order `thrown`, and those
+// that are remembered for `later` throws, the next one first.
+pub data Aims { thrown: List<Aim> = [], later: List<Aim> = [] }
+
 const ridge_margin = 15.0
 const cells_per_place = (grid.width - 2.0 * ridge_margin) / 100.0
 

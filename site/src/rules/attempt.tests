@@ -1,7 +1,7 @@
 import ./hills { hills }
 import ./samples { played, three_star_throws, within_means, wrecking_throw }
 
-fn attempted(aims: [Aim]) -> Attempt { Attempt.replayed(hills[0], aims, []) }
+fn attempted(aims: [Aim]) -> Attempt { Attempt.replayed(hills[0], Aims { thrown: aims }) }
 
 test "the plan takes a better ball when one arrives" {
   expect attempted(three_star_throws).planned?.head.ball == 2
@@ -29,8 +29,9 @@ test "taking back a throw brings back the snow, the knocked ball and the plan" {
   var attempt = attempted(three_star_throws)
   attempt.throw(wrecking_throw)
   for _ in 0..each(0, 200, 3000) { attempt.tick() }
-  attempt.take_back()
-  expect attempt.game == played(hills[0], three_star_throws) and attempt.aims == three_star_throws
+  expect attempt.take_back() == wrecking_throw
+  expect attempt.game == played(hills[0], three_star_throws)
+  expect attempt.aims.thrown == three_star_throws
   expect attempt.planned?.height() == 316
 }
 
@@ -73,8 +74,8 @@ fn make(edit attempt: Attempt, move: Move) {
     :roll_a_little => attempt.tick()
     :settle => while attempt.game.is_rolling() { attempt.tick() }
     :build => if not attempt.game.is_rolling() { attempt.finish(:asked) }
-    :take_back => attempt.take_back()
-    :reload => attempt = Attempt.replayed(hills[0], attempt.aims, attempt.later_aims)
+    :take_back => _ = attempt.take_back()
+    :reload => attempt = Attempt.replayed(hills[0], attempt.aims)
   }
 }
 
@@ -84,8 +85,8 @@ test "after any moves, it's as if only the remaining throws had been made" (move
   for move in moves.list() + [Move.settle] {
     make(edit attempt, move)
     model.make(move)
-    expect attempt.aims == model.latest[..model.made]
-    expect attempt.later_aims == model.latest[model.made..]
+    expect attempt.aims.thrown == model.latest[..model.made]
+    expect attempt.aims.later == model.latest[model.made..]
     expect attempt.is_over() == model.is_built
   }
 
@@ -106,6 +107,6 @@ test "a trace follows its ball through every tick of the throw" (aim: Aim) {
   ended = copy attempt.game.balls[3]
   attempt.throw(within_means(attempt.game, aim))
   make(edit attempt, :settle)
-  for _ in 0..2 { attempt.take_back() }
+  for _ in 0..2 { _ = attempt.take_back() }
   expect attempt.trace?.path == seen and attempt.trace?.ball == ended
 }
