@@ -1,11 +1,12 @@
 // The hills to choose from, each with the player's best result there.
 import ./play
 import ./rules/hills { hills }
+import ./saving
 
 pub view HillList() {
   <div class="hills" role="group" aria-label="Hills">
     for number, hill in hills key number {
-      best = play.records.best.get(hill.name)
+      best = saving.records.best.get(hill.name)
       stars = best?.stars else 0
       <button class="ghost" aria-pressed={number == play.hill_number} on.click={play.go_to(number)}>
         <b>"{hill.name} "</b>

@@ -1,16 +1,13 @@
 // The attempt that's being played, and how it moves on in time.
-import storage
-import ./rules/records { Records, Score }
 import ./commentary { wish }
-import ./sounds
-import ./rules/finds { keepsakes }
+import ./cues
 import ./drag { Drag }
-import ./rules/vector { Vector }
 import ./rules/aim { Aim, Aims }
 import ./rules/attempt { Attempt, Ending }
 import ./rules/ball { tick_seconds }
 import ./rules/hills { hills }
-import ./rules/unfinished { Unfinished }
+import ./rules/vector { Vector }
+import ./saving
 
 // Throws are shown a little faster than life.
 const pace = 1.25
@@ -19,12 +16,7 @@ const gust_seconds = 1.4
 // The player is shown this many cells of a throw, and has to judge the rest.
 const foresight = 90.0
 
-live saved = storage.slot("records", Records {})
-pub live records = @saved.value
-live begun = storage.slot("unfinished", Unfinished {})
-live latest_hill = storage.slot("hill", hills[0].name)
-
-pub var hill_number = hills.find_where(hill => hill.name == @latest_hill.value) else 0
+pub var hill_number = saving.latest_hill_number()
 
 // Read `attempt.game` directly. A live value for it nearly doubles the work of a throw.
 pub var attempt = Attempt(hills[@hill_number])
@@ -55,7 +47,7 @@ pub live path: List<Vector> = if @can_throw { @attempt.game.foresee(@aim, foresi
 
 // From the moment that no throw can change a snowman, the hill's record is at least as good.
 tested claim if @planned is some(snowman) and not @can_throw and not @attempt.game.is_rolling() {
-  @records.best.get(@attempt.game.hill.name) is some(best)
+  saving.records.best.get(@attempt.game.hill.name) is some(best)
     and (best.stars, best.shape) >= (snowman.stars(), snowman.shape())
 }
 
@@ -63,16 +55,16 @@ tested claim if @planned is some(snowman) and not @can_throw and not @attempt.ga
 pub fn go_to(number: Int) {
   if number == @hill_number { return }
   @hill_number = number
-  @latest_hill.set(hills[number].name)
+  saving.keep_latest_hill(hills[number])
   resume()
 }
 
 task resume_on_opening { resume() }
 
-fn resume() { start_from(@begun.value.at(hills[@hill_number].name)) }
+fn resume() { start_from(saving.aims_at(hills[@hill_number])) }
 
 pub fn start() {
-  forget_attempt()
+  saving.forget_attempt(@attempt)
   start_from(Aims {})
 }
 
@@ -85,16 +77,6 @@ fn start_from(aims: Aims) {
   if @attempt.game.throws_left() == 0 { end(:wind) }
 }
 
-fn keep_attempt() {
-  (name, aims) = (@attempt.game.hill.name, @attempt.aims)
-  @begun.change(it => it.keep(name, aims))
-}
-
-fn forget_attempt() {
-  (name, aims) = (@attempt.game.hill.name, @attempt.aims)
-  @begun.change(it => it.forget(name, aims))
-}
-
 pub fn build_now() {
   if @can_build { end(:asked) }
 }
@@ -103,15 +85,9 @@ fn end(ending: Ending) {
   @attempt.finish(ending)
   @drag = none
   @seconds_since_end = 0.0
-  if @planned is none { sounds.melted() } else { sounds.built() }
-  save_result()
-  forget_attempt()
-}
-
-fn save_result() {
-  built = @planned else return
-  (name, score) = (@attempt.game.hill.name, Score { stars: built.stars(), shape: built.shape() })
-  @saved.change(it => it.add(name, score))
+  cues.ended(@attempt)
+  saving.keep_result(@attempt)
+  saving.forget_attempt(@attempt)
 }
 
 pub fn set_aim(chosen: Aim) {
@@ -120,9 +96,9 @@ pub fn set_aim(chosen: Aim) {
 
 pub fn throw() {
   if not @can_throw or @lacks_snow { return }
-  sounds.wake()
+  cues.threw()
   @attempt.throw(@aim)
-  keep_attempt()
+  saving.keep_attempt(@attempt)
   @drag = none
   @gust = none
 }
@@ -130,7 +106,7 @@ pub fn throw() {
 pub fn take_back() {
   if not @can_take_back { return }
   if @attempt.take_back() is some(undone) { @aim = undone }
-  keep_attempt()
+  saving.keep_attempt(@attempt)
   @drag = none
   @gust = none
   consult_builder()
@@ -187,36 +163,23 @@ fn roll(seconds: F64) {
   @spare_seconds += seconds * pace
   while @spare_seconds >= tick_seconds {
     @spare_seconds -= tick_seconds
-    tick_aloud()
+    tick()
   }
 
   if @attempt.game.is_rolling() { return }
 
   // The portrait waits for the last gust, but the player may leave sooner.
-  if @attempt.game.throws_left() == 0 { save_result() }
+  if @attempt.game.throws_left() == 0 { saving.keep_result(@attempt) }
   consult_builder()
   if @attempt.aims.later.first() is some(remembered) { @aim = remembered }
   @gust = 0.0
-  sounds.stopped(@attempt.game.offers()[@attempt.game.balls.size - 1].is_within_reach)
-  sounds.gust()
+  cues.stopped(@attempt.game)
 }
 
-// The ball crunches at each radian that it turns, if it's gathering snow just then.
-fn tick_aloud() {
-  thrown = @attempt.game.balls.size - 1
-  (turned, snow, keepsakes_before) =
-    (@attempt.game.balls[thrown].turned, @attempt.game.snow.balls[thrown], keepsakes_found())
+fn tick() {
+  before = cues.Progress(@attempt.game)
   @attempt.tick()
-  ball = @attempt.game.balls[thrown]
-  if ball.turned.floor() > turned.floor() and @attempt.game.snow.balls[thrown] > snow {
-    sounds.crunch(ball.width)
-  }
-
-  if keepsakes_found() > keepsakes_before { sounds.found_keepsake() }
-}
-
-fn keepsakes_found() -> Int {
-  @attempt.game.finds.count(find => find.carrier is not none and keepsakes.has(find.kind))
+  cues.ticked(before, @attempt.game)
 }
 
 fn consult_builder() { @builders_wish = wish(@attempt.game, @planned) }
