@@ -1,5 +1,6 @@
 // Playing from the keyboard.
 import widgets/shortcuts { Command }
+import ./dragging
 import ./play
 
 pub type Move = walk(Int) | turn(Int) | push(Int) | grow(Int) | roll | take_back | build | call_off
@@ -31,6 +32,6 @@ pub fn press(event: KeyEvent) {
     :roll => play.throw()
     :take_back => play.take_back()
     :build => play.build_now()
-    :call_off => play.cancel_drag()
+    :call_off => dragging.call_off()
   }
 }

@@ -1,5 +1,6 @@
 // The canvas, and the loop that paints it.
 import browser
+import ./dragging
 import ./picture/ball_marks { BallMarks }
 import ./picture/camera
 import ./picture/hillside { draw_figures, draw_ground_things }
@@ -13,6 +14,7 @@ import ./play
 import ./rules/grid
 import ./rules/trace { Trace }
 import ./rules/vector { Vector }
+import ./timing
 import ./picture/guides { draw_drag, draw_path, draw_signs }
 
 // A hidden tab gets no frames, so a longer gap than this counts as this long.
@@ -43,10 +45,10 @@ pub view Stage() {
     }
     class.portrait={play.is_over}
     on.mount={await animate(element)}
-    on.pointerdown={if event.button == 0 { play.start_drag(event.id, point_of(event)) }}
-    on.pointermove={play.move_drag(event.id, point_of(event))}
-    on.pointerup={play.end_drag(event.id)}
-    on.pointercancel={play.cancel_drag()}
+    on.pointerdown={if event.button == 0 { dragging.start(event.id, point_of(event)) }}
+    on.pointermove={dragging.move(event.id, point_of(event))}
+    on.pointerup={dragging.let_go(event.id)}
+    on.pointercancel={dragging.call_off()}
   ></canvas>
 }
 
@@ -76,11 +78,11 @@ fn animate(canvas: HTMLCanvasElement) {
       landscape = paint_landscape(canvas)
     }
 
-    landscape.update(play.attempt.game, (grid.width * (play.gust else 1.0)).to_int_clamped())
+    landscape.update(play.attempt.game, (grid.width * (timing.gust else 1.0)).to_int_clamped())
     fit(canvas, pen)
     @shown_width = canvas.client_width
     if play.is_over {
-      draw_portrait(pen, play.planned, play.seconds_since_end)
+      draw_portrait(pen, play.planned, timing.seconds_since_end)
     } else {
       draw_hill(pen, landscape, warmth, last_frame / 1000.0)
     }
@@ -88,7 +90,7 @@ fn animate(canvas: HTMLCanvasElement) {
     now = await Window.next_frame()
     seconds = min((now - last_frame) / 1000.0, longest_frame_seconds)
     last_frame = now
-    play.advance(seconds)
+    timing.advance(seconds)
     thrown = F64(play.attempt.game.balls.size) / F64(play.attempt.game.hill.throws)
     warmth += (thrown - warmth) * seconds
   }
@@ -129,12 +131,12 @@ fn draw_hill(pen: Pen, landscape: Landscape, warmth: F64, seconds: F64) {
     play.aim,
     if play.can_build { 0.8 + 0.2 * (seconds * 6.0).sin() } else { 0.0 },
   )
-  if play.gust is some(crossed) { draw_gust(pen, crossed) }
+  if timing.gust is some(crossed) { draw_gust(pen, crossed) }
   if play.attempt.game.balls.is_empty() { draw_signs(pen, play.attempt.game.hill, @text_size) }
   if play.attempt.trace is some(trace) {
     draw_trace_end(pen, play.attempt.game.hill, trace, @text_size)
   }
 
   @ball_marks.draw(pen, play.attempt.game)
-  if play.drag is some(drag) { draw_drag(pen, drag, @text_size) }
+  if dragging.drag is some(drag) { draw_drag(pen, drag, @text_size) }
 }
