@@ -3,7 +3,7 @@ import browser
 import ./dragging
 import ./picture/ball_marks { BallMarks }
 import ./picture/camera
-import ./picture/hillside { draw_figures, draw_ground_things }
+import ./picture/hillside { draw_ground_things, draw_uprights }
 import ./picture/landscape { Landscape }
 import ./picture/pen { Pen }
 import ./picture/portrait { draw_portrait }
@@ -15,7 +15,8 @@ import ./rules/grid
 import ./rules/trace { Trace }
 import ./rules/vector { Vector }
 import ./timing
-import ./picture/guides { draw_drag, draw_path, draw_signs }
+import ./picture/aiming { draw_drag, draw_path }
+import ./picture/signs { draw_signs }
 
 // A hidden tab gets no frames, so a longer gap than this counts as this long.
 const longest_frame_seconds = 0.25
@@ -125,7 +126,7 @@ fn draw_hill(pen: Pen, landscape: Landscape, warmth: F64, seconds: F64) {
 
   draw_path(pen, play.attempt.game.hill, play.path)
   draw_ground_things(pen, play.attempt.game, seconds)
-  draw_figures(
+  draw_uprights(
     pen,
     play.attempt.game,
     play.aim,

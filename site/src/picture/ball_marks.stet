@@ -2,10 +2,11 @@
 import ../rules/game { Game }
 import ../rules/trace { Trace }
 import ./camera { to_picture }
-import ./guides { draw_pill, ink, signs_of }
 import ./pen { Pen, line }
+import ./pill { Pill, draw_pill, ink, room_for }
 import ./ring { Dot, dots_of, draw_dots, draw_edge, edge_beside, reach_color }
-import ./tags { Pill, Tag, outline_of, place, room_for, spread }
+import ./signs { signs_of }
+import ./tags { Tag, outline_of, place, spread }
 import ./tracing { draw_trace_tag, violet }
 
 // `tags` has one for each ball, in the order thrown.

@@ -6,8 +6,8 @@ import ../rules/finds { Find, keepsakes }
 import ../rules/game { Game }
 import ../rules/hill { Hill, reach }
 import ../rules/vector { Vector }
+import ./aiming { path_blue }
 import ./camera { scale_at, to_picture }
-import ./guides { path_blue }
 import ./pen { Pen, disc, oval, placed }
 import ./people { Child, draw_child }
 import ./ring { draw_ring }
@@ -15,7 +15,8 @@ import ./scenery { draw_fir }
 import ./snowball { draw_ball }
 import ./things { draw_loose }
 
-type Figure = tree | child(Child, cheer: F64) | ball(Int) | next_ball
+// Whatever stands up from the ground, and so can hide what's behind it.
+type Upright = tree | child(Child, cheer: F64) | ball(Int) | next_ball
 
 // The builder's ring and the loose finds, which are all flat on the ground.
 pub fn draw_ground_things(pen: Pen, game: Game, seconds: F64) {
@@ -35,17 +36,17 @@ fn draw_lying(pen: Pen, hill: Hill, find: Find, seconds: F64) {
 }
 
 // The trees, children and balls, from the furthest to the nearest.
-pub fn draw_figures(pen: Pen, game: Game, aim: Aim, builder_cheer: F64) {
-  var figures = game.hill.trees.map(tree => (tree, Figure.tree))
-  figures.push(
+pub fn draw_uprights(pen: Pen, game: Game, aim: Aim, builder_cheer: F64) {
+  var uprights = game.hill.trees.map(tree => (tree, Upright.tree))
+  uprights.push(
     (aim.start() + Vector(0.0, -1.5), :child(:thrower, if game.is_rolling() { 0.9 } else { 0.1 }))
   )
-  figures.push((game.hill.site + Vector(reach + 6.0, 6.0), :child(:builder, builder_cheer)))
-  for i, ball in game.balls { figures.push((ball.position, :ball(i))) }
-  if game.can_throw() { figures.push((aim.start(), :next_ball)) }
+  uprights.push((game.hill.site + Vector(reach + 6.0, 6.0), :child(:builder, builder_cheer)))
+  for i, ball in game.balls { uprights.push((ball.position, :ball(i))) }
+  if game.can_throw() { uprights.push((aim.start(), :next_ball)) }
 
-  for (position, figure) in figures.sorted_by(((position, _)) => position.y) {
-    placed(pen, to_picture(game.hill, position), scale_at(position.y), () => match figure {
+  for (position, upright) in uprights.sorted_by(((position, _)) => position.y) {
+    placed(pen, to_picture(game.hill, position), scale_at(position.y), () => match upright {
       :tree => draw_fir(pen)
       :child(child, cheer) => draw_child(pen, child, cheer)
       :ball(i) => draw_ball(pen, game.balls[i], game.carried_by(i))

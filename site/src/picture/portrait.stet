@@ -4,12 +4,12 @@ import ../rules/grid
 import ../rules/snowman { Snowman }
 import ../rules/vector { Vector }
 import ./camera
-import ./figure { draw_snowman, seconds_to_build }
 import ./pen { Pen, disc, follow, line, oval, placed, scatter }
 import ./people { draw_child }
 import ./pose { Pose, foot }
 import ./scenery { draw_fir }
 import ./sky { draw_sky }
+import ./snowman_figure { draw_snowman, seconds_to_build }
 
 const horizon = 560.0
 

@@ -2,9 +2,9 @@
 import browser
 import ../rules/snowman { Snowman }
 import ./camera
-import ./figure { seconds_to_build }
 import ./pen { new_layer }
 import ./portrait { draw_portrait }
+import ./snowman_figure { seconds_to_build }
 
 const sharpness = 1.5
 

@@ -5,32 +5,7 @@ import ../rules/ball { Ball }
 import ../rules/hill { Hill }
 import ../rules/vector { Vector }
 import ./camera { scale_at, to_picture }
-
-// A circle that's drawn out by `stretch` to each side. Tags, balls and dots all have this shape.
-pub data Pill { center: Vector, radius: F64, stretch: F64 = 0.0 }
-
-// The pill for a line of text that's this long.
-pub fn pill_around(center: Vector, length: F64, text_size: F64) -> Pill {
-  Pill { center, radius: 0.75 * text_size, stretch: length / 2.0 - 0.2 * text_size }
-}
-
-// This allows for a wide font and measures nothing, so tags go to the same places in every browser.
-pub fn room_for(words: Str, center: Vector, text_size: F64) -> Pill {
-  pill_around(center, 0.66 * text_size * F64(words.size), text_size)
-}
-
-pub fn Pill.text_size(self) -> F64 { @radius / 0.75 }
-
-// This is negative if they overlap.
-fn Pill.gap_to(self, other: Pill) -> F64 {
-  across = max(0.0, (@center.x - other.center.x).abs() - @stretch - other.stretch)
-  Vector(across, @center.y - other.center.y).length() - @radius - other.radius
-}
-
-fn Pill.is_in_picture(self) -> Bool {
-  half = @radius + @stretch
-  half <= @center.x <= camera.width - half and @radius <= @center.y <= camera.height - @radius
-}
+import ./pill { Pill, room_for }
 
 pub fn outline_of(hill: Hill, ball: Ball) -> Pill {
   radius = ball.radius() * scale_at(ball.position.y)

@@ -6,8 +6,8 @@ import ../rules/hill { Hill }
 import ../rules/trace { Trace }
 import ../rules/vector { Vector }
 import ./camera { to_picture }
-import ./guides { draw_pill }
 import ./pen { Pen, line }
+import ./pill { draw_pill }
 import ./tags { Tag, outline_of }
 
 pub const violet = "#8e35c9"
