@@ -1,5 +1,6 @@
 // What the builder has to work with, and the stars that it would earn.
 import ./commentary { role_of }
+import ./picture/things { carrot_orange, hat_band, hat_black, stripe, wool }
 import ./play
 import ./rules/finds { Kind, keepsakes }
 import ./rules/snowman { Snowman, Star }
@@ -44,26 +45,21 @@ pub view Workshop() {
   </section>
 }
 
-// These have the colors that they have on the hill. The hat needs an outline on the dark panel.
+// The hat needs an outline on the dark panel.
 view Keepsake(kind: Kind) {
   <svg viewBox="0 0 16 16" role="img" aria-label="Carries the {kind.one}">
     match kind {
       :carrot => {
         <path d="M12 4 12.5 1M12 4 15 3.5" stroke="#58c070" stroke-width="2"/>
-        <path d="M1 15 7.5 4.5a3 3 0 0 1 4.5 4z" fill="#f57c1c"/>
+        <path d="M1 15 7.5 4.5a3 3 0 0 1 4.5 4z" fill={carrot_orange}/>
       }
       :scarf => {
-        <path d="M2 14C3 5 13 11 14 2" stroke="#d8353f" stroke-width="4"/>
-        <path
-          d="M2 14C3 5 13 11 14 2"
-          stroke="#fff1d6"
-          stroke-width="4"
-          stroke-dasharray="1.2 3.2"
-        />
+        <path d="M2 14C3 5 13 11 14 2" stroke={wool} stroke-width="4"/>
+        <path d="M2 14C3 5 13 11 14 2" stroke={stripe} stroke-width="4" stroke-dasharray="1.2 3.2"/>
       }
       :hat => {
-        <path d="M3.5 2h9l-.7 10H15v2.5H1V12h3.2z" fill="#1f2130" stroke="#dbe5fb"/>
-        <path d="M4.6 10.3h6.8" stroke="#3fa58c" stroke-width="2.4"/>
+        <path d="M3.5 2h9l-.7 10H15v2.5H1V12h3.2z" fill={hat_black} stroke="#dbe5fb"/>
+        <path d="M4.6 10.3h6.8" stroke={hat_band} stroke-width="2.4"/>
       }
       else => {}
     }

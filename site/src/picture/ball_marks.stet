@@ -6,7 +6,8 @@ import ./pen { Pen, line }
 import ./pill { Pill, draw_pill, ink, room_for }
 import ./ring { Dot, dots_of, draw_dots, draw_edge, edge_beside, reach_color }
 import ./signs { signs_of }
-import ./tags { Tag, outline_of, place, spread }
+import ./snowball { outline_of }
+import ./tags { Tag, place, spread }
 import ./tracing { draw_trace_tag, violet }
 
 // `tags` has one for each ball, in the order thrown.

@@ -1,18 +1,16 @@
 // Everything that lies or stands on the hill.
 import browser
 import ../rules/aim { Aim }
-import ../rules/ball { Ball }
 import ../rules/finds { Find, keepsakes }
 import ../rules/game { Game }
 import ../rules/hill { Hill, reach }
 import ../rules/vector { Vector }
-import ./aiming { path_blue }
 import ./camera { scale_at, to_picture }
-import ./pen { Pen, disc, oval, placed }
+import ./pen { Pen, oval, placed }
 import ./people { Child, draw_child }
 import ./ring { draw_ring }
 import ./scenery { draw_fir }
-import ./snowball { draw_ball }
+import ./snowball { draw_ball, draw_next_ball }
 import ./things { draw_loose }
 
 // Whatever stands up from the ground, and so can hide what's behind it.
@@ -53,13 +51,4 @@ pub fn draw_uprights(pen: Pen, game: Game, aim: Aim, builder_cheer: F64) {
       :next_ball => draw_next_ball(pen, aim, game.has_snow_for(aim))
     })
   }
-}
-
-// The ball at the thrower's feet is at its true size, so that every step of Size shows. A rim in
-// the color of its dots sets it off from the snow.
-fn draw_next_ball(pen: Pen, aim: Aim, has_snow: Bool) {
-  if not has_snow { pen.global_alpha = 0.3 }
-  ball = Ball { position: aim.start(), velocity: Vector {}, width: aim.size }
-  disc(pen, path_blue, 0.0, -0.7 * ball.radius(), ball.radius() + 0.25)
-  draw_ball(pen, ball, [], least_radius: 0.0)
 }

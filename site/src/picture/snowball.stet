@@ -1,10 +1,15 @@
 // A ball of snow, and the things that turn with it as it rolls.
 import browser
 import math { tau }
+import ../rules/aim { Aim }
 import ../rules/ball { Ball }
 import ../rules/finds { Find, keepsakes }
+import ../rules/hill { Hill }
 import ../rules/vector { Vector }
-import ./pen { Pen, follow, oval, placed, scatter }
+import ./aiming { path_blue }
+import ./camera { scale_at, to_picture }
+import ./pen { Pen, disc, follow, oval, placed, scatter }
+import ./pill { Pill }
 import ./things { draw_loose }
 
 // A slightly lumpy sphere with a radius of 1, lit from the upper left.
@@ -27,12 +32,22 @@ fn outline_at(angle: F64, turned: F64) -> (F64, F64) {
   (radius * angle.cos(), radius * angle.sin())
 }
 
+// Where a ball's center is drawn, from the spot that it rests on. That's less than a radius up,
+// since the ground is seen at a slant and the bottom of the ball hides its spot.
+fn center_for(radius: F64) -> Vector { Vector(0.0, -0.7 * radius) }
+
+// Where a ball is in the picture, for the tags and the trace to go by.
+pub fn outline_of(hill: Hill, ball: Ball) -> Pill {
+  radius = ball.radius() * scale_at(ball.position.y)
+  Pill { center: to_picture(hill, ball.position) + center_for(radius), radius }
+}
+
 // Draws a ball that rests on the origin, measured in cells. Once it's thrown, a fistful would be
 // too small to follow at its true size.
 pub fn draw_ball(pen: Pen, ball: Ball, finds: [Find], least_radius: F64 = 0.9) {
   radius = max(ball.radius(), least_radius)
   oval(pen, "rgb(30 45 100 / 0.3)", radius * 0.35, radius * 0.1, radius * 1.1, radius * 0.45)
-  placed(pen, Vector(0.0, -0.7 * radius), radius, () => {
+  placed(pen, center_for(radius), radius, () => {
     draw_sphere(pen, ball.turned)
     for clod in 0..14 {
       point = surface_point(clod, ball.turned) else continue
@@ -53,6 +68,16 @@ pub fn draw_ball(pen: Pen, ball: Ball, finds: [Find], least_radius: F64 = 0.9) {
       }
     }
   })
+}
+
+// The ball at the thrower's feet is at its true size, so that every step of Size shows. A rim in
+// the color of its dots sets it off from the snow.
+pub fn draw_next_ball(pen: Pen, aim: Aim, has_snow: Bool) {
+  if not has_snow { pen.global_alpha = 0.3 }
+  ball = Ball { position: aim.start(), velocity: Vector {}, width: aim.size }
+  center = center_for(ball.radius())
+  disc(pen, path_blue, center.x, center.y, ball.radius() + 0.25)
+  draw_ball(pen, ball, [], least_radius: 0.0)
 }
 
 // Where a mark on the surface has turned to, or none if it's around the back.

@@ -1,16 +1,8 @@
 // Where the balls' tags go, so that each can be read and is plainly its own ball's. Everything is
 // in the picture's units.
 import math { tau }
-import ../rules/ball { Ball }
-import ../rules/hill { Hill }
 import ../rules/vector { Vector }
-import ./camera { scale_at, to_picture }
 import ./pill { Pill, room_for }
-
-pub fn outline_of(hill: Hill, ball: Ball) -> Pill {
-  radius = ball.radius() * scale_at(ball.position.y)
-  Pill { center: to_picture(hill, ball.position) - Vector(0.0, 0.7 * radius), radius }
-}
 
 // If a tag `is_tied`, a line joins it to `pin`, which is on its ball.
 pub data Tag { words: Text, pill: Pill, ball: Pill, pin: Vector, is_tied: Bool = false }

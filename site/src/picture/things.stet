@@ -5,10 +5,14 @@ import ../rules/finds { Find, keepsakes }
 import ../rules/vector { Vector }
 import ./pen { Pen, disc, line, oval, placed, polygon, scatter }
 
+// The builder's panel draws its own carrot, scarf and hat in these colors too.
+pub const carrot_orange = "#f57c1c"
 pub const wool = "#d8353f"
 pub const stripe = "#fff1d6"
-pub const bark = "#68452c"
+pub const hat_black = "#1f2130"
+pub const hat_band = "#3fa58c"
 
+const bark = "#68452c"
 const leaf_colors: List<Text> = ["#c9642a", "#dc9a2e", "#a9482c", "#b8843a"]
 
 // Draws a find at an angle of its own, as if it had just been dropped.
@@ -35,10 +39,10 @@ pub fn draw_find(pen: Pen, find: Find) {
 }
 
 fn draw_hat(pen: Pen) {
-  oval(pen, "#1f2130", 0.0, 0.55, 1.05, 0.22)
+  oval(pen, hat_black, 0.0, 0.55, 1.05, 0.22)
   polygon(pen, "#2d3044", [(-0.58, 0.55), (-0.68, -0.7), (0.68, -0.7), (0.58, 0.55)])
   oval(pen, "#414560", 0.0, -0.7, 0.68, 0.13)
-  polygon(pen, "#3fa58c", [(-0.585, 0.5), (-0.61, 0.22), (0.61, 0.22), (0.585, 0.5)])
+  polygon(pen, hat_band, [(-0.585, 0.5), (-0.61, 0.22), (0.61, 0.22), (0.585, 0.5)])
 }
 
 // A length of striped scarf.
@@ -52,8 +56,8 @@ pub fn draw_wool(pen: Pen, thickness: F64, points: [(F64, F64)]) {
 }
 
 fn draw_carrot(pen: Pen) {
-  oval(pen, "#f57c1c", -0.9, 0.0, 0.24, 0.3)
-  polygon(pen, "#f57c1c", [(-0.9, -0.3), (0.1, -0.2), (1.25, 0.04), (0.1, 0.23), (-0.9, 0.3)])
+  oval(pen, carrot_orange, -0.9, 0.0, 0.24, 0.3)
+  polygon(pen, carrot_orange, [(-0.9, -0.3), (0.1, -0.2), (1.25, 0.04), (0.1, 0.23), (-0.9, 0.3)])
   for x in [-0.55, -0.15, 0.3] {
     line(pen, "#c95a10", 0.06, [(x, 0.18 - x * 0.1), (x + 0.04, 0.06)])
   }
@@ -84,7 +88,7 @@ fn draw_holly(pen: Pen) {
   for (x, y) in [(-0.22, -0.15), (0.22, -0.15), (0.0, -0.48)] { disc(pen, "#e0243a", x, y, 0.25) }
 }
 
-pub fn draw_leaf(pen: Pen, color: Str) {
+fn draw_leaf(pen: Pen, color: Str) {
   pen.fill_style = color
   pen.begin_path()
   pen.move_to(-0.8, 0)

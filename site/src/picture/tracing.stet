@@ -8,7 +8,8 @@ import ../rules/vector { Vector }
 import ./camera { to_picture }
 import ./pen { Pen, line }
 import ./pill { draw_pill }
-import ./tags { Tag, outline_of }
+import ./snowball { outline_of }
+import ./tags { Tag }
 
 pub const violet = "#8e35c9"
 
