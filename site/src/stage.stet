@@ -3,20 +3,15 @@ import browser
 import ./dragging
 import ./picture/ball_marks { BallMarks }
 import ./picture/camera
-import ./picture/hillside { draw_ground_things, draw_uprights }
 import ./picture/landscape { Landscape }
 import ./picture/pen { Pen }
 import ./picture/portrait { draw_portrait }
-import ./picture/sky { draw_sky }
-import ./picture/tracing { draw_trace_end, draw_trace_path }
-import ./picture/weather { draw_gust, draw_sunbeams }
+import ./picture/scene { Scene }
 import ./play
 import ./rules/grid
 import ./rules/trace { Trace }
 import ./rules/vector { Vector }
 import ./timing
-import ./picture/aiming { draw_drag, draw_path }
-import ./picture/signs { draw_signs }
 
 // A hidden tab gets no frames, so a longer gap than this counts as this long.
 const longest_frame_seconds = 0.25
@@ -85,7 +80,7 @@ fn animate(canvas: HTMLCanvasElement) {
     if play.is_over {
       draw_portrait(pen, play.planned, timing.seconds_since_end)
     } else {
-      draw_hill(pen, landscape, warmth, last_frame / 1000.0)
+      draw_scene(pen, landscape, warmth, last_frame / 1000.0)
     }
 
     now = await Window.next_frame()
@@ -116,28 +111,20 @@ fn fit(canvas: HTMLCanvasElement, pen: Pen) {
   pen.set_transform(F64(width) / camera.width, 0, 0, F64(height) / camera.height, 0, 0)
 }
 
-fn draw_hill(pen: Pen, landscape: Landscape, warmth: F64, seconds: F64) {
-  draw_sky(pen, camera.ridge_y, warmth, seconds)
-  landscape.draw(pen)
-  draw_sunbeams(pen, play.attempt.game.hill, warmth, seconds)
-  if play.attempt.trace is some(trace) {
-    draw_trace_path(pen, play.attempt.game.hill, trace, @text_size)
+fn draw_scene(pen: Pen, landscape: Landscape, warmth: F64, seconds: F64) {
+  scene = Scene {
+    attempt: play.attempt,
+    landscape,
+    ball_marks: @ball_marks,
+    aim: play.aim,
+    path: play.path,
+    drag: dragging.drag,
+    gust: timing.gust,
+    can_build: play.can_build,
+    warmth,
+    seconds,
+    text_size: @text_size,
   }
 
-  draw_path(pen, play.attempt.game.hill, play.path)
-  draw_ground_things(pen, play.attempt.game, seconds)
-  draw_uprights(
-    pen,
-    play.attempt.game,
-    play.aim,
-    if play.can_build { 0.8 + 0.2 * (seconds * 6.0).sin() } else { 0.0 },
-  )
-  if timing.gust is some(crossed) { draw_gust(pen, crossed) }
-  if play.attempt.game.balls.is_empty() { draw_signs(pen, play.attempt.game.hill, @text_size) }
-  if play.attempt.trace is some(trace) {
-    draw_trace_end(pen, play.attempt.game.hill, trace, @text_size)
-  }
-
-  @ball_marks.draw(pen, play.attempt.game)
-  if dragging.drag is some(drag) { draw_drag(pen, drag, @text_size) }
+  scene.draw(pen)
 }
