@@ -31,7 +31,7 @@ pub fn pack(edit snow: Snow, start: Vector, size: BallSize) {
   if size == smallest_size {
     deep_cells = cells_near(start, arms_length).filter(cell => snow.ground[cell] >= fistful)
     nearest = deep_cells.min_by(cell => grid.center_of(cell).distance_to(start))
-    snow.pack(nearest else panic("there's a fistful to hand"))
+    snow.pack_fistful(nearest else panic("there's a fistful to hand"))
   } else {
     cells = cells_outward(start, arms_length)
     snow.scrape(cells, units_for(size))

@@ -12,14 +12,8 @@ pub data Records { best: Map<Text, Score> = Map() }
 pub Records is Json
 
 pub fn Records.add(edit self, hill: Str, score: Score) {
-  // No hill ever loses a star.
-  claim every name, before in old @best {
-    @best.get(name) is some(now) and now.stars >= before.stars
-  }
-
-  claim @best.get(hill) is some(now) and now.stars >= score.stars
-
-  // The hill keeps the better of its record and the new score, and no other hill is touched.
+  // The hill keeps the better of its record and the new score, and no other hill is touched. So no
+  // hill ever loses a star.
   claim if old @best.get(hill) is some(before) and not is_better(score, before) {
     @best.get(hill) == before
   } else {

@@ -23,7 +23,7 @@ pub fn Snow.new(take ground: List<Units>) -> Snow {
 }
 
 // Packs a new ball from a fistful of a cell's snow.
-pub fn Snow.pack(edit self, cell: Int) {
+pub fn Snow.pack_fistful(edit self, cell: Int) {
   require 0 <= cell < @ground.size and @ground[cell] >= fistful
   claim @balls == old @balls + [fistful]
   claim @ground[cell] == old @ground[cell] - fistful

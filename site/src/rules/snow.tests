@@ -1,6 +1,6 @@
 test "a new ball's snow comes off the ground" {
   var snow = Snow([9, 5])
-  snow.pack(1)
+  snow.pack_fistful(1)
   expect snow.ground == [9, 1] and snow.balls == [4] and snow.fallen == 14
 }
 
@@ -12,8 +12,8 @@ test "a scraped ball empties each cell in turn, and leaves what it doesn't need"
 
 test "a cell that one ball has stripped gives the next one nothing" {
   var snow = Snow([8, 7])
-  snow.pack(0)
-  snow.pack(0)
+  snow.pack_fistful(0)
+  snow.pack_fistful(0)
   snow.strip(1, 0)
   snow.strip(1, 1)
   expect snow.ground == [0, 0] and snow.balls == [11, 4]
