@@ -88,7 +88,7 @@ button:not(.primary, .ghost) { background: #34416b }
 button:not(.primary, :disabled):hover { background: var(--dim) }
 
 /* Nothing in the panel changes its height as the result comes or goes, or other controls would move. */
-.throw { grid-template: var(--sliders-height, 6.3rem) 1fr 1fr / minmax(0, 1fr) }
+.controls { grid-template: var(--sliders-height, 6.3rem) 1fr 1fr / minmax(0, 1fr) }
 .vacant { visibility: hidden }
 
 .verdict { display: grid; align-content: center; gap: 0.3rem }
@@ -98,12 +98,13 @@ button:not(.primary, :disabled):hover { background: var(--dim) }
 .choices button { padding-inline: 0.3rem }
 
 .sliders { display: grid; align-content: space-between }
-.throw label { grid-template-columns: 2.8rem 1fr 3.9rem; align-items: center }
-.throw label > * { grid-column: auto; grid-row: auto }
-.throw label span { color: var(--mist); font-size: 0.82rem; text-align: end }
-.throw input { min-width: 0; accent-color: var(--gold) }
-.throws { display: flex; justify-content: space-between; align-items: center; gap: 0.5rem; text-align: end; user-select: none }
-.throws p { display: grid; align-content: center; min-height: 2lh; line-height: 1rem; white-space: nowrap }
+.slider { grid-template-columns: 2.8rem 1fr 3.9rem; align-items: center }
+.slider > * { grid-column: auto; grid-row: auto }
+.slider span { color: var(--mist); font-size: 0.82rem; text-align: end }
+.slider input { min-width: 0; accent-color: var(--gold) }
+
+.countdown { display: flex; justify-content: space-between; align-items: center; gap: 0.5rem; text-align: end; user-select: none }
+.countdown p { display: grid; align-content: center; min-height: 2lh; line-height: 1rem; white-space: nowrap }
 .pips { display: flex; gap: min(5px, 1vw); min-width: 0 }
 .pips span { width: 13px; height: 13px; border-radius: 50%; background: white; transition: 0.5s }
 .pips .remembered { border-radius: 2px; background: var(--gold); rotate: 45deg; scale: 0.9 }
@@ -162,7 +163,7 @@ button:not(.primary, :disabled):hover { background: var(--dim) }
 .shield { position: fixed; z-index: 1; width: 4rem; height: 4rem; translate: -50% -50% }
 
 @media (pointer: coarse) {
-  .throw { --sliders-height: 7.2rem }
+  .controls { --sliders-height: 7.2rem }
   .hills button { min-height: 2.6rem }
 }
 

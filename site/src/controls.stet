@@ -2,11 +2,12 @@
 import ./outcome { Choices, Verdict }
 import ./play
 import ./rules/aim { Aim, Angle, largest_size, smallest_size, widest_angle }
+import ./slider { Slider }
 
 // A press may land just after the result comes or goes. So Roll and Take back stay where they are,
 // and above and below them, controls change places only with words.
 pub view Controls() {
-  <section class="throw" aria-label={if play.is_over { "Result" } else { "Throw" }}>
+  <section class="controls" aria-label={if play.is_over { "Result" } else { "Throw" }}>
     if play.is_over { <Verdict/> } else { <Sliders/> }
     <div class="row">
       <button
@@ -63,7 +64,7 @@ view ThrowsLeft() {
   live left = play.attempt.game.throws_left()
   live remembered = play.attempt.aims.later.size
 
-  <div class="throws">
+  <div class="countdown">
     <div class="pips" aria-hidden="true">
       for n in 0..play.attempt.game.hill.throws {
         <span class.remembered={n < @remembered} class.spent={n >= @left}></span>
@@ -74,41 +75,6 @@ view ThrowsLeft() {
       if @remembered > 0 { <small id="remembered">{reminder(@remembered)}</small> }
     </p>
   </div>
-}
-
-// The browser sets a slider as soon as a finger lands, and only later finds that it's scrolling.
-type Touch = lifted | down(earlier: Int) | scrolling
-
-view Slider(label: Str, low: Int, high: Int, level: Int, reading: Str, on.slide: Int) {
-  var touch = Touch.lifted
-
-  fn call_off_touch() {
-    :down(earlier) = @touch else return
-    on.slide(earlier)
-    @touch = :scrolling
-  }
-
-  // A slider that has the focus keeps the arrow keys for itself. A handler on its label would go on
-  // taking them once a throw had disabled the slider, and left nothing with the focus.
-  <label>
-    {label}
-    <input
-      type="range"
-      aria-label={label}
-      aria-valuetext={reading}
-      min={low}
-      max={high}
-      disabled={not play.can_throw}
-      value={level}
-      on.input={if @touch != :scrolling { on.slide(value) }}
-      on.pointerdown={@touch = if play.can_throw { :down(level) } else { :lifted }}
-      on.pointercancel={call_off_touch()}
-      on.touchend={@touch = :lifted}
-      on.touchcancel={@touch = :lifted}
-      on.keydown={if event.key.starts_with("Arrow") { event.stop_propagation() }}
-    />
-    <span>{reading}</span>
-  </label>
 }
 
 fn reminder(count: Int) -> Text {

@@ -111,7 +111,7 @@ pub fn aim_of(tab: BrowserTab) -> Aim {
 }
 
 // The words beside the sliders.
-pub fn readings(tab: BrowserTab) -> List<Text> { tab.texts(css(".throw label span")) }
+pub fn readings(tab: BrowserTab) -> List<Text> { tab.texts(css(".slider span")) }
 
 pub fn has_thrown(tab: BrowserTab) -> Bool { not tab.has_text(css("#throws-left"), "8 throws") }
 pub fn remembered_count(tab: BrowserTab) -> Int { tab.count(css(".pips .remembered")) }

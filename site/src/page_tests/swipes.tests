@@ -27,7 +27,7 @@ fn swipe(tab: BrowserTab, slider: Str, along: F64, stroke: Vector) {
   tab.finger_up()
 }
 
-fn scroll_to_top(tab: BrowserTab) { tab.scroll_by(css(".throws"), 0.0, -2000.0) }
+fn scroll_to_top(tab: BrowserTab) { tab.scroll_by(css(".countdown"), 0.0, -2000.0) }
 
 test "swipes up from each slider scroll the page, and the remembered aim then rolls as it did" {
   set_time_limit(120s)
@@ -57,7 +57,7 @@ test "a touch on a slider either scrolls the page or sets that slider, and never
   tab = open_with_remembered_aim()
   for n, slider in sliders {
     for stroke in strokes {
-      tab.scroll_by(css(".throws"), 0.0, 200.0 - scrolled(tab))
+      tab.scroll_by(css(".countdown"), 0.0, 200.0 - scrolled(tab))
       tab.type(slider, "10")
       before = readings(tab)
       swipe(tab, slider, 0.45, stroke)
