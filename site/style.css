@@ -7,9 +7,13 @@
   --font-heading: "Iowan Old Style", Palatino, Georgia, serif;
   --night: #151c33;
   --slate: #222c4b;
+  --raised: #34416b;
   --dim: #46537d;
   --mist: #b3c0e2;
   --gold: #ffc45e;
+
+  /* The picture's width and height in picture/camera.stet. Any other shape would stretch it. */
+  --picture-shape: 1000 / 880;
 }
 
 html, body, main { background: var(--night) }
@@ -19,7 +23,7 @@ main {
   --stage-height: calc(100dvh - 2rem);
   --news-height: 0rem;
   display: grid;
-  grid-template: "stage header" auto "stage panel" 1fr / minmax(0, calc(var(--stage-height) * 1000 / 880)) 21rem;
+  grid-template: "stage header" auto "stage panel" 1fr / minmax(0, calc(var(--stage-height) * var(--picture-shape))) 21rem;
   justify-content: center;
   gap: 0.6rem 1.1rem;
   max-width: none;
@@ -34,9 +38,9 @@ h1 { margin: 0 auto 0 0; font-size: 1.65rem; white-space: nowrap }
 canvas {
   display: block;
   width: 100%;
-  max-width: max(15rem, (var(--stage-height) - var(--news-height)) * 1000 / 880);
+  max-width: max(15rem, (var(--stage-height) - var(--news-height)) * var(--picture-shape));
   margin-inline: auto;
-  aspect-ratio: 1000 / 880;
+  aspect-ratio: var(--picture-shape);
   cursor: crosshair;
   touch-action: none;
   user-select: none;
@@ -46,9 +50,17 @@ canvas {
 canvas.portrait { cursor: auto; touch-action: auto; animation: sunset 0.7s ease-out }
 @keyframes sunset { from { opacity: 0 } }
 
+/* The news lies in the sky. */
 .news {
+  /* The sun reaches 15% of the way across (picture/sky.stet), so less than this could hide it. */
+  --clear-of-sun: 17%;
+
+  /* The longest news takes three lines at this width, which comes first in a middling picture. A
+     fourth line would cover the thrower, and layout.tests would fail. */
+  --room-for-longest: 38rem;
+
   position: absolute;
-  inset: 0.6rem min(17%, 50% - 19rem) auto;
+  inset: 0.6rem min(var(--clear-of-sun), 50% - var(--room-for-longest) / 2) auto;
   width: fit-content;
   margin: 0 auto;
   padding: 0.45rem 1rem;
@@ -84,11 +96,18 @@ canvas.portrait { cursor: auto; touch-action: auto; animation: sunset 0.7s ease-
 
 .panel .row { --gap: 0.5rem }
 .panel .row button { flex: 1; white-space: nowrap }
-button:not(.primary, .ghost) { background: #34416b }
+button:not(.primary, .ghost) { background: var(--raised) }
 button:not(.primary, :disabled):hover { background: var(--dim) }
 
 /* Nothing in the panel changes its height as the result comes or goes, or other controls would move. */
-.controls { grid-template: var(--sliders-height, 6.3rem) 1fr 1fr / minmax(0, 1fr) }
+.controls {
+  /* Four sliders of 1.5rem, with 0.1rem between them. The verdict gets the same room. With much
+     less, they'd run into Roll, and with much more, the panel wouldn't fit a window 800px high. */
+  --sliders-height: 6.3rem;
+
+  grid-template: var(--sliders-height) 1fr 1fr / minmax(0, 1fr);
+}
+
 .vacant { visibility: hidden }
 
 .verdict { display: grid; align-content: center; gap: 0.3rem }
@@ -150,7 +169,7 @@ button:not(.primary, :disabled):hover { background: var(--dim) }
 
 .hills { display: grid }
 .hills button { height: auto; min-height: 1.7rem; padding: 0 0.9rem }
-.hills button[aria-pressed="true"] { background: #34416b; color: white }
+.hills button[aria-pressed="true"] { background: var(--raised); color: white }
 .hills b { margin-right: auto; font-weight: 500 }
 .hills span { color: var(--mist); letter-spacing: 2px }
 .hills em { color: var(--gold); font-style: normal }
@@ -163,6 +182,7 @@ button:not(.primary, :disabled):hover { background: var(--dim) }
 .shield { position: fixed; z-index: 1; width: 4rem; height: 4rem; translate: -50% -50% }
 
 @media (pointer: coarse) {
+  /* This puts 0.4rem between the sliders, so that a finger is less likely to catch the wrong one. */
   .controls { --sliders-height: 7.2rem }
   .hills button { min-height: 2.6rem }
 }
