@@ -31,6 +31,7 @@ view Sliders() {
       high={100}
       level={play.aim.place}
       reading="{play.aim.place}"
+      is_disabled={not play.can_throw}
       on.slide={play.set_aim(Aim { ..play.aim, place: value })}
     />
     <Slider
@@ -39,6 +40,7 @@ view Sliders() {
       high={widest_angle}
       level={play.aim.angle}
       reading={bearing(play.aim.angle)}
+      is_disabled={not play.can_throw}
       on.slide={play.set_aim(Aim { ..play.aim, angle: value })}
     />
     <Slider
@@ -47,6 +49,7 @@ view Sliders() {
       high={100}
       level={play.aim.push}
       reading="{play.aim.push}%"
+      is_disabled={not play.can_throw}
       on.slide={play.set_aim(Aim { ..play.aim, push: value })}
     />
     <Slider
@@ -55,6 +58,7 @@ view Sliders() {
       high={largest_size}
       level={play.aim.size}
       reading="{play.aim.size} cm"
+      is_disabled={not play.can_throw}
       on.slide={play.set_aim(Aim { ..play.aim, size: value })}
     />
   </div>

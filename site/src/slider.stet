@@ -1,11 +1,17 @@
 // A labeled slider, which a swipe that scrolls the page leaves as it was.
 
-import ./play
-
 // The browser sets a slider as soon as a finger lands, and only later finds that it's scrolling.
 type Touch = lifted | down(earlier: Int) | scrolling
 
-pub view Slider(label: Str, low: Int, high: Int, level: Int, reading: Str, on.slide: Int) {
+pub view Slider(
+  label: Str,
+  low: Int,
+  high: Int,
+  level: Int,
+  reading: Str,
+  is_disabled: Bool,
+  on.slide: Int,
+) {
   var touch = Touch.lifted
 
   fn call_off_touch() {
@@ -24,10 +30,10 @@ pub view Slider(label: Str, low: Int, high: Int, level: Int, reading: Str, on.sl
       aria-valuetext={reading}
       min={low}
       max={high}
-      disabled={not play.can_throw}
+      disabled={is_disabled}
       value={level}
       on.input={if @touch != :scrolling { on.slide(value) }}
-      on.pointerdown={@touch = if play.can_throw { :down(level) } else { :lifted }}
+      on.pointerdown={@touch = if is_disabled { :lifted } else { :down(level) }}
       on.pointercancel={call_off_touch()}
       on.touchend={@touch = :lifted}
       on.touchcancel={@touch = :lifted}
