@@ -20,8 +20,7 @@ Press where you want to stand, drag downhill, and let go. Dots show the first pa
 path. You can also set the sliders and press Roll, or use the keys: A and D walk, the arrows aim and
 push, W and S change the size, R rolls, U takes back and B builds.
 
-Go through a drift for a big ball, and over thawed ground or an old track for a small one. You want
-widths near 4 : 3 : 2, and the carrot, scarf and hat that lie on the hill.
+Go through a drift for a big ball, and over thawed ground or an old track for a small one.
 
 For a first game, make these three throws on Home Slope with the sliders, and let each ball stop.
 
@@ -36,9 +35,8 @@ the next hill, Molehills, opens.
 
 ## The rules
 
-A rule that's marked *(proved)* holds for any hill and any throws, within the limits given
-[below](#whats-proved-and-whats-only-tested). An *attempt* is one try at a hill, an *aim* is all four
-sliders, and a *cell* is a 10 cm square of ground.
+Rules marked *(proved)* hold for any hill and any throws. An *attempt* is one try at a hill, an *aim*
+is all four sliders, and a *cell* is a 10 cm square of ground.
 
 ### The builder and the score
 
@@ -137,8 +135,7 @@ sliders, and a *cell* is a 10 cm square of ground.
 - It's drawn in violet, as the ball's whole path, an outline where it lay, and a tag with its width
   and "in" or "out". It changes nothing in play.
 - There's no trace during a throw, at the end, or on a hill that's just been opened. *(proved)*
-- So it goes when you throw, build, start over, leave the hill or reload, and undoing a building
-  doesn't bring it back.
+- Starting over, leaving or reloading removes it too, and undoing a building doesn't bring it back.
 
 ### Remembered aims
 
@@ -173,10 +170,10 @@ sliders, and a *cell* is a 10 cm square of ground.
 
 - Your aims and your snowman change only when you press something that's meant to change them.
   Pressing the hill that you're on does nothing, in play or at the result.
-- No control moves, or takes another's spot, as the result comes or goes. Take back stays where it is,
-  Roll stays beside it and is disabled, and the result's own buttons take the place of the pips.
-- Build it now scrolls the portrait into view. The wind doesn't, since you may be about to press
-  something. So on a short phone, you may have to scroll to the result's buttons.
+- No control moves, or takes another's spot, as the result comes or goes. Take back stays, Roll stays
+  and is disabled, and the result's own buttons replace the pips.
+- Build it now scrolls the portrait into view. The wind doesn't, so on a short phone you may have to
+  scroll to the result's buttons.
 - A double click that closes the help doesn't reach what was behind it.
 - A swipe that scrolls the page leaves the sliders as they were. One may move as the finger lands, and
   goes back when the scrolling begins. A tap or a sideways drag sets it.
@@ -191,17 +188,16 @@ sliders, and a *cell* is a 10 cm square of ground.
 - Each mound has a lit side and a shaded side, and shows under snow, in the sun and on bare ground. One
   is labeled until the first throw.
 - If the browser resets its graphics, the picture is drawn again as soon as they're back.
-- The first hint and each ball's news are in the sky, or under the picture if that's small. The picture
-  then shrinks to leave them room, so that both show without scrolling in any window of 640 by 360 or
-  more, and on an upright phone.
+- The first hint and each ball's news are in the sky, or under a small picture, which shrinks to leave
+  them room. Both show without scrolling in any window of 640 by 360 or more, and on an upright phone.
 - The whole panel fits a desktop window that's 800 pixels high.
 - Mute silences every sound at once, in every tab. A sound that it cut off doesn't come back, but new
   ones play after unmuting.
 
 ## What's proved and what's only tested
 
-`stet prove` proves the rules that are marked, and the rest are only tested, except where this section
-says otherwise. The proofs don't rule out a crash, and they leave these parts to the tests:
+`stet prove` proves the marked rules, and the others are left to the tests. The proofs don't rule out
+a crash, and they leave these parts to the tests too:
 
 - **The page.** Only tests check that the controls pass on what you chose, that what's shown and drawn
   matches the game, and that the right attempt or result is saved at the right time. That includes
@@ -217,7 +213,7 @@ says otherwise. The proofs don't rule out a crash, and they leave these parts to
 
 That nothing is built while a ball rolls is checked on every call. It's proved that the saved picture
 is drawn as of a moment after the building should be over, but only tested that the snowman is whole
-by then. Nothing checks that a throw's limit is 30 seconds.
+by then. Nothing checks the 30-second limit, the sky's easing, or that a sound outlasts Take back.
 
 Some of the tests have limits of their own:
 
@@ -252,12 +248,11 @@ Some of the tests have limits of their own:
   chooses the sounds. The views begin at app.stet, and stage.stet has the canvas and its frame loop.
 - **site/src/page_tests/** has the tests that open the page, in a file for each subject, such as
   size.tests or taking_back.tests. They share helpers.tests. The first game above is in app.tests, and
-  each other test is beside the module that it checks.
-- **test/** has scripts that play the built page in Chromium, for what a page test can't reach: the
-  sound, the saved picture, a graphics reset, and the whole picture after taking back.
+  the other tests are beside the modules that they check.
+- **test/** has scripts that play the built page in Chromium, for what a page test can't reach.
 
-The page uses Stet's look, icons, dialog and shortcuts. It has no tables, tabs or menus, so it needs
-none of the other parts. The panel's carrot, scarf and hat are drawn by hand, to match the hill's.
+The page uses Stet's look, icons, dialog and shortcuts. It has no tables, tabs or menus, and needs
+no other parts. The panel's carrot, scarf and hat are drawn by hand, to match the hill's.
 
 Many tests replay known throws. A change to a hill or to the way that balls move will need new ones,
 in rules/samples.tests and rules/hills.tests, and in each test that has throws of its own. An
